@@ -1,0 +1,31 @@
+// lock-loss-watchdog FOLDER
+import cli
+import io
+import logging
+import ./sample
+
+// Reads a servo daemon's log.
+data Options { folder: cli.File }
+
+Options is cli.Cli { folder as "FOLDER" }
+
+fn read_log(options: Options) {
+  io.open("{options.folder.path()}/servo.log").each_line(line => {
+    _ = sample.parse(line) catch problem {
+      logging.warn("line skipped", [("reason", problem.message)])
+      return
+    }
+  })
+}
+
+fn main() -> u8 {
+  options = cli.read<Options>("lock-loss-watchdog") catch e { return cli.report(e) }
+  with Log = logging.JsonLogger.new() {
+    read_log(options) catch e {
+      logging.error("can't read the logs", [("reason", "{e}")])
+      return 1
+    }
+  }
+
+  0
+}
