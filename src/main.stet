@@ -2,7 +2,9 @@
 import cli
 import io
 import logging
+import ./report
 import ./sample
+import ./watchdog { Watchdog }
 
 // Reads a servo daemon's log.
 data Options { folder: cli.File }
@@ -10,11 +12,14 @@ data Options { folder: cli.File }
 Options is cli.Cli { folder as "FOLDER" }
 
 fn read_log(options: Options) {
+  var watchdog = Watchdog.new()
   io.open("{options.folder.path()}/servo.log").each_line(line => {
-    _ = sample.parse(line) catch problem {
+    parsed = sample.parse(line) catch problem {
       logging.warn("line skipped", [("reason", problem.message)])
       return
     }
+
+    if watchdog.observe(parsed) is some(event) { report.log_event(event) }
   })
 }
 

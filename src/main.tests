@@ -7,3 +7,11 @@ test "a line that isn't a sample is reported" with scenarios {
     expect run_command("elsewhere").exit_code == 1
   })
 }
+
+test "a holdover is dated from its last locked sample" with scenarios {
+  log = "1799316000000000007 locked 0 0\n1799316005000000000 holdover 0 0\n"
+  scenarios.run(main, autostart: false, files: [("logs/servo.log", log)], () => {
+    expect run_command("logs").stderr
+      .contains(`"msg":"holdover started","start":"2027-01-07T10:00:00.000000007Z"`)
+  })
+}
