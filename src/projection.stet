@@ -1,0 +1,138 @@
+// Models the time error during a holdover, and finds when it will exceed the budget.
+//
+// The arithmetic is exact. A correction has six decimals of ppb, so a correction times a count of
+// nanoseconds is in units of 10^-15 ns, and errors are kept in those units.
+import big
+import ./sample { Correction, Instant, Ppb, Sample }
+
+part proofs/projection
+
+pub const ns_per_second = 1_000_000_000
+const ns_per_day = 86_400 * ns_per_second
+const units_per_ns = 1_000_000_000_000_000
+
+// The last whole second that a timestamp can name, in the year 2262.
+const final_second = 9_223_372_036
+
+pub type Budget = Int where it >= 0, "can't be negative"
+pub type Aging = Ppb where it >= 0, "is a size, so leave out its sign"
+pub type Second = Int where 0 <= it <= final_second
+
+pub data Model { budget_ns: Budget, aging_per_day: Aging }
+
+pub type Deadline =
+  | at(Second)
+  | at_start  // The last locked sample's own offset was over the budget.
+  | unlimited
+
+// The model, as README.md gives it. `coasted` is the samples that came after `locked`, and this is
+// the error at `time` apart from aging. Each correction lasts until the next sample.
+pub spec fn phase_error(locked: Sample, coasted: [Sample], time: Int) -> Int {
+  last = coasted.last() else return locked.offset_ns.abs() * 1_000_000_000_000_000
+  earlier = coasted[..coasted.size - 1]
+  if time <= last.time { return phase_error(locked, earlier, time) }
+  straying = (last.correction.units - locked.correction.units).abs()
+  phase_error(locked, earlier, last.time) + straying * (time - last.time)
+}
+
+// Whether error + aging * days * elapsed / 2 <= budget, multiplied out so that nothing rounds.
+pub spec fn fits(model: Model, error: Int, elapsed: Int) -> Bool {
+  opaque
+  two_days = 2 * 24 * 60 * 60 * 1_000_000_000
+  error * two_days + model.aging_per_day.units * (elapsed * elapsed)
+    <= model.budget_ns * 1_000_000_000_000_000 * two_days
+}
+
+pub spec fn Projection.is_modeled_within(self, time: Int) -> Bool {
+  fits(@model, phase_error(@locked, @coasted, time), max(time - @locked.time, 0))
+}
+
+// Whether no timestamp of this holdover is earlier than the one before it.
+pub spec fn is_in_order(locked: Sample, coasted: [Sample]) -> Bool {
+  last = coasted.last() else return true
+  earlier = coasted[..coasted.size - 1]
+  is_in_order(locked, earlier) and (earlier.last() else locked).time <= last.time
+}
+
+// The error apart from aging was `accrued` at `since`, and grows by `drift` each nanosecond after.
+type Ramp { since: Instant, accrued: Accrued, drift: Drift }
+
+// These hold any Int of nanoseconds, and the distance between any two corrections.
+type Accrued = i128 where 0 <= it <= 10_000_000_000_000_000_000_000_000_000_000_000
+type Drift = Int where 0 <= it <= 2 * units_per_ns
+
+fn Ramp.error_at(self, time: Instant) -> i128 { @accrued + i128(@drift) * max(time - @since, 0) }
+
+// A holdover may last for weeks, so one Ramp stands in for all of its samples.
+pub type Projection {
+  pub readonly model: Model,
+  pub readonly locked: Sample,
+  pub readonly coasted: ProofOnly<List<Sample>> = proof_only([]),
+  ramp: Ramp,
+}
+  claim if is_in_order(@locked, @coasted) { @ramp.stands_for(@model, @locked, @coasted) }
+
+pub fn Projection.new(model: Model, locked: Sample) -> Projection {
+  claim result.model == model and result.locked == locked and result.coasted.size == 0
+
+  accrued = i128(locked.offset_ns).abs() * units_per_ns
+  Projection { model, locked, ramp: Ramp { since: locked.time, accrued, drift: 0 } }
+}
+
+// Takes in the holdover's next sample.
+pub fn Projection.coast(edit self, sample: Sample) {
+  claim @model == old @model and @locked == old @locked and @coasted == old @coasted + [sample]
+
+  spec before = self
+  time = max(sample.time, @ramp.since)
+
+  // Once the budget is spent, the deadline is in the past, and no correction can move it.
+  if @is_within_budget(time) {
+    drift = (sample.correction.units - @locked.correction.units).abs()
+    @ramp = Ramp { since: time, accrued: @ramp.error_at(time), drift }
+  }
+
+  @coasted = proof_only(@coasted + [sample])
+  proof if is_in_order(@locked, @coasted) { coasting_keeps_ramp_true(before, sample, @ramp) }
+}
+
+pub fn Projection.is_within_budget(self, time: Instant) -> Bool {
+  claim result == @is_ramp_within(time)
+  claim if is_in_order(@locked, @coasted) { result == @is_modeled_within(time) }
+
+  spare = i128(@model.budget_ns) * units_per_ns - @ramp.error_at(time)
+  elapsed = max(time - @locked.time, 0)
+  aged = big.Integer.from_i128(i128(elapsed) * elapsed).mul_int(@model.aging_per_day.units)
+  aged.compare(big.Integer.from_i128(spare).mul_int(2 * ns_per_day)) <= 0
+}
+
+// The error never shrinks, so a binary search finds the last second that's within budget.
+pub fn Projection.deadline(self) -> Deadline {
+  // Every second up to the deadline is within budget, and none after it is.
+  claim if is_in_order(@locked, @coasted) {
+    every second in 0..=final_second {
+      @is_modeled_within(second * 1_000_000_000) == match result {
+        :at(last) => second <= last
+        :at_start => false
+        :unlimited => true
+      }
+    }
+  }
+
+  prove every a: Int, b: Int {
+    if a <= b and @is_ramp_within(b) { @is_ramp_within(a) }
+  }
+
+  if not @is_within_budget(0) { return :at_start }
+  if @is_within_budget(final_second * ns_per_second) { return :unlimited }
+
+  var within: Second = 0, beyond: Second = final_second
+  while beyond - within > 1 {
+    invariant not @is_ramp_within(beyond * ns_per_second)
+
+    middle = (within + beyond) / 2
+    if @is_within_budget(middle * ns_per_second) { within = middle } else { beyond = middle }
+  }
+
+  :at(within)
+}

@@ -1,0 +1,98 @@
+// Why a Ramp can stand in for all of a holdover's samples.
+part of projection
+
+spec fn Ramp.exact_error(self, time: Int) -> Int { @accrued + @drift * max(time - @since, 0) }
+
+spec fn Projection.is_ramp_within(self, time: Int) -> Bool {
+  fits(@model, @ramp.exact_error(time), max(time - @locked.time, 0))
+}
+
+spec fn Ramp.agrees_at(self, model: Model, locked: Sample, coasted: [Sample], time: Int) -> Bool {
+  elapsed = max(time - locked.time, 0)
+  fits(model, phase_error(locked, coasted, time), elapsed)
+    == fits(model, @exact_error(time), elapsed)
+}
+
+// The ramp agrees with the model on when the budget is kept. Until the budget is spent, it also has
+// the exact error from the latest sample on.
+spec fn Ramp.stands_for(self, model: Model, locked: Sample, coasted: [Sample]) -> Bool {
+  latest = coasted.last() else locked
+  @since <= latest.time
+    and (every time: Int { @agrees_at(model, locked, coasted, time) })
+    and if fits(model, @exact_error(latest.time), max(latest.time - locked.time, 0)) {
+      every time: Int {
+        if time >= latest.time { phase_error(locked, coasted, time) == @exact_error(time) }
+      }
+    }
+}
+
+proof fn less_fits(model: Model, error: Int, elapsed: Int, more_error: Int, more_elapsed: Int) {
+  require error <= more_error, 0 <= elapsed <= more_elapsed
+  claim if fits(model, more_error, more_elapsed) { fits(model, error, elapsed) }
+}
+
+proof fn error_never_shrinks(projection: Projection, early: Int, late: Int) {
+  claim if early <= late and projection.is_ramp_within(late) { projection.is_ramp_within(early) }
+}
+
+proof fn coasting_keeps_ramp_true(before: Projection, sample: Sample, ramp: Ramp) {
+  require is_in_order(before.locked, before.coasted + [sample])
+  require if before.is_ramp_within(max(sample.time, before.ramp.since)) {
+    ramp.since == max(sample.time, before.ramp.since)
+      and ramp.accrued == before.ramp.exact_error(ramp.since)
+      and ramp.drift == (sample.correction.units - before.locked.correction.units).abs()
+  } else {
+    ramp == before.ramp
+  }
+
+  claim ramp.stands_for(before.model, before.locked, before.coasted + [sample])
+
+  model = before.model
+  locked = before.locked
+  coasted = before.coasted + [sample]
+  so_far = phase_error(locked, before.coasted, sample.time)
+  elapsed = max(sample.time - locked.time, 0)
+  prove coasted[..coasted.size - 1] == before.coasted
+  prove before.ramp.stands_for(model, locked, before.coasted)
+  prove before.ramp.since <= sample.time
+  error_never_shrinks(before, (before.coasted.last() else locked).time, sample.time)
+
+  // A sample doesn't change the past.
+  prove every time: Int {
+    if time <= sample.time {
+      phase_error(locked, coasted, time) == phase_error(locked, before.coasted, time)
+    }
+  }
+
+  if before.is_ramp_within(sample.time) {
+    // The new ramp is exact from here on, and every earlier time was within budget.
+    prove so_far == ramp.accrued
+    prove every time: Int {
+      if time >= sample.time { phase_error(locked, coasted, time) == ramp.exact_error(time) }
+    }
+
+    prove every time: Int { ramp.agrees_at(model, locked, coasted, time) } by {
+      if time <= sample.time {
+        error_never_shrinks(before, time, sample.time)
+        prove before.ramp.agrees_at(model, locked, before.coasted, time)
+        less_fits(model, so_far, max(time - locked.time, 0), so_far, elapsed)
+      }
+    }
+  } else {
+    // The budget is spent in both, and stays spent.
+    prove before.ramp.agrees_at(model, locked, before.coasted, sample.time)
+    prove every time: Int { ramp.agrees_at(model, locked, coasted, time) } by {
+      prove before.ramp.agrees_at(model, locked, before.coasted, time)
+      if time > sample.time {
+        error_never_shrinks(before, sample.time, time)
+        less_fits(
+          model,
+          so_far,
+          elapsed,
+          phase_error(locked, coasted, time),
+          max(time - locked.time, 0),
+        )
+      }
+    }
+  }
+}
