@@ -1,18 +1,25 @@
-// lock-loss-watchdog FOLDER
+// lock-loss-watchdog FOLDER --budget NS --aging PPB
 import cli
 import io
 import logging
+import ./projection { Aging, Budget, Model }
 import ./report
 import ./sample
 import ./watchdog { Watchdog }
 
 // Reads a servo daemon's log.
-data Options { folder: cli.File }
+data Options {
+  folder: cli.File,
+  budget: Budget,  // the largest time error that's allowed, in nanoseconds
+  aging: Aging,    // how fast the oscillator's frequency may age, in ppb a day
+}
 
-Options is cli.Cli { folder as "FOLDER" }
+Options is cli.Cli {
+  folder as "FOLDER", budget as "--budget NS", aging as "--aging PPB"
+}
 
 fn read_log(options: Options) {
-  var watchdog = Watchdog.new()
+  var watchdog = Watchdog.new(Model { budget_ns: options.budget, aging_per_day: options.aging })
   io.open("{options.folder.path()}/servo.log").each_line(line => {
     parsed = sample.parse(line) catch problem {
       logging.warn("line skipped", [("reason", problem.message)])
@@ -21,6 +28,8 @@ fn read_log(options: Options) {
 
     if watchdog.observe(parsed) is some(event) { report.log_event(event) }
   })
+
+  if watchdog.refresh() is some(deadline) { report.log_projection(deadline, Clock.now()) }
 }
 
 fn main() -> u8 {

@@ -7,7 +7,7 @@ import ./sample { Correction, Instant, Ppb, Sample }
 
 part proofs/projection
 
-pub const ns_per_second = 1_000_000_000
+const ns_per_second = 1_000_000_000
 const ns_per_day = 86_400 * ns_per_second
 const units_per_ns = 1_000_000_000_000_000
 

@@ -1,18 +1,46 @@
 // Words what the watchdog finds, as lines of its own log.
 import logging
 import time
+import ./projection { Deadline }
 import ./sample { Instant }
-import ./watchdog { Event }
+import ./watchdog { Ending, Event }
 
 pub fn log_event(event: Event) {
   match event {
     :started(start) => logging.warn("holdover started", [("start", show_start(start))])
-    :ended(ending) => {
-      logging.info("holdover ended", [
-        ("start", show_start(ending.start)),
-        ("end", show(ending.end)),
-      ])
+    :ended(ending) => log_ending(ending)
+  }
+}
+
+fn log_ending(ending: Ending) {
+  budget: LogLine = match ending.kept_budget {
+    some(true) => "kept"
+    some(false) => "exceeded"
+    none => "unknown"
+  }
+
+  fields: List<(LogLine, LogLine)> = [
+    ("start", show_start(ending.start)),
+    ("end", show(ending.end)),
+    ("budget", budget),
+  ]
+  logging.info("holdover ended", fields)
+}
+
+pub fn log_projection(deadline: Deadline, now: Moment) {
+  log_with_deadline(:info, "deadline projected", deadline, now)
+}
+
+fn log_with_deadline(level: logging.Level, message: LogLine, deadline: Deadline, now: Moment) {
+  match deadline {
+    :at(second) => {
+      moment = Moment.from_seconds(second)
+      seconds_left = (moment - now).micros().floor_div(1_000_000)
+      fields: List<(LogLine, LogLine)> = [("deadline", "{time.Timestamp.of(moment).text()}")]
+      logging.log(level, message, fields, [("seconds_left", seconds_left)])
     }
+    :at_start => logging.log(level, message, [("deadline", "over budget from the start")])
+    :unlimited => logging.log(level, message, [("deadline", "none")])
   }
 }
 

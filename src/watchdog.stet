@@ -1,29 +1,46 @@
 // Follows the servo in and out of holdover. It knows nothing of files, and reads no clock.
+import ./projection { Deadline, Model, Projection }
 import ./sample { Instant, Sample }
 
 pub type Event =
   | started(start: Instant?)  // There's no start if the logs have no locked sample before it.
   | ended(Ending)
 
-pub data Ending { start: Instant?, end: Instant }
+pub data Ending { start: Instant?, end: Instant, kept_budget: Bool? }
 
-type Holdover { start: Instant? }
+type Holdover {
+  projection: Projection?,  // This is none if there's no locked sample to project from.
+  announced: Deadline? = none,
+}
+
+fn Holdover.start(self) -> Instant? { @projection?.locked.time }
 
 pub type Watchdog {
+  model: Model,
   last_locked: Sample? = none,
   holdover: Holdover? = none,
   seen: ProofOnly<List<Sample>> = proof_only([]),
 }
   claim @last_locked == last_locked_in(@seen)
   claim (@holdover is not none) == (@seen.last() is some(latest) and latest.state != :locked)
-  claim if @holdover is some(holdover) { holdover.start == last_locked_in(@seen)?.time }
+  claim if @holdover is some(holdover) { holdover.projection?.locked == last_locked_in(@seen) }
+
+  // The projection has taken in every sample since that one.
+  claim if @holdover?.projection is some(projection) {
+    projection.model == @model and projection.coasted == since_lock_in(@seen)
+  }
 
 spec fn last_locked_in(samples: [Sample]) -> Sample? {
   latest = samples.last() else return none
   if latest.state == :locked { latest } else { last_locked_in(samples[..samples.size - 1]) }
 }
 
-pub fn Watchdog.new() -> Watchdog { Watchdog {} }
+spec fn since_lock_in(samples: [Sample]) -> [Sample] {
+  latest = samples.last() else return []
+  if latest.state == :locked { [] } else { since_lock_in(samples[..samples.size - 1]) + [latest] }
+}
+
+pub fn Watchdog.new(model: Model) -> Watchdog { Watchdog { model } }
 
 pub fn Watchdog.observe(edit self, sample: Sample) -> Event? {
   claim @seen == old @seen + [sample]
@@ -42,10 +59,29 @@ pub fn Watchdog.observe(edit self, sample: Sample) -> Event? {
   if sample.state == :locked {
     @last_locked = sample
     holdover = try @holdover.take()
-    return :ended(Ending { start: holdover.start, end: sample.time })
+    kept_budget = holdover.projection.map(projection => projection.is_within_budget(sample.time))
+    return :ended(Ending { start: holdover.start(), end: sample.time, kept_budget })
   }
 
-  if @holdover is not none { return none }
-  @holdover = Holdover { start: @last_locked?.time }
-  :started(@last_locked?.time)
+  is_new = @holdover is none
+  var holdover = @holdover.take()
+    else Holdover { projection: @last_locked.map(locked => Projection.new(@model, locked)) }
+  if edit holdover.projection is some(projection) { projection.coast(sample) }
+  start = holdover.start()
+  @holdover = holdover
+  if is_new { :started(start) } else { none }
+}
+
+// Returns none if there's no holdover, or nothing to project it from.
+pub fn Watchdog.deadline(self) -> Deadline? { (try @holdover?.projection).deadline() }
+
+// Returns the deadline, unless it's the one that was last returned for this holdover.
+pub fn Watchdog.refresh(edit self) -> Deadline? {
+  claim @seen == old @seen
+
+  deadline = @deadline()
+  edit holdover = @holdover else return none
+  if holdover.announced == deadline { return none }
+  holdover.announced = deadline
+  deadline
 }

@@ -1,28 +1,48 @@
-import ./sample { State }
+import ./sample { Correction, State }
 
 fn at(second: Int) -> Instant { second * 1_000_000_000 }
 
-fn Watchdog.see(edit self, second: Int, state: State) -> Event? {
-  @observe(Sample { time: at(second), state, offset_ns: 0, correction: 0 })
+// With no aging, straying by 1 ppb uses up this budget in 100 s.
+fn new_watchdog() -> Watchdog { Watchdog.new(Model { budget_ns: 100, aging_per_day: 0 }) }
+
+fn Watchdog.see(edit self, second: Int, state: State, correction: Correction = 0) -> Event? {
+  @observe(Sample { time: at(second), state, offset_ns: 0, correction })
 }
 
 test "a holdover runs from the last locked sample to the next one" {
-  var watchdog = Watchdog.new()
+  var watchdog = new_watchdog()
   expect watchdog.see(1, :locked) is none and watchdog.see(2, :locked) is none
   expect watchdog.see(9, each(State.holdover, State.unlocked)) == :started(at(2))
   expect watchdog.see(10, :holdover) is none and watchdog.see(11, :unlocked) is none
-  expect watchdog.see(12, :locked) == :ended(Ending { start: at(2), end: at(12) })
+  expect watchdog.see(12, :locked)
+    == :ended(Ending { start: at(2), end: at(12), kept_budget: true })
   expect watchdog.see(13, :holdover) == :started(at(12))
 }
 
 test "a holdover that's under way when the logs begin has no start" {
-  var watchdog = Watchdog.new()
+  var watchdog = new_watchdog()
   expect watchdog.see(5, :holdover) == :started(none)
-  expect watchdog.see(6, :locked) == :ended(Ending { start: none, end: at(6) })
+  expect watchdog.refresh() is none
+  expect watchdog.see(6, :locked) == :ended(Ending { start: none, end: at(6), kept_budget: none })
 }
 
 test "the last locked sample counts even if the clock was stepped back" {
-  var watchdog = Watchdog.new()
+  var watchdog = new_watchdog()
   expect watchdog.see(50, :locked) is none and watchdog.see(20, :locked) is none
   expect watchdog.see(21, :holdover) == :started(at(20))
+}
+
+test "the deadline is announced at first, and again whenever a sample moves it" {
+  var watchdog = new_watchdog()
+  _ = watchdog.see(10, :locked, 7)
+  expect watchdog.refresh() is none
+  _ = watchdog.see(11, :holdover, 8)
+  expect watchdog.refresh() == :at(111)
+  _ = watchdog.see(12, :holdover, 8)
+  expect watchdog.refresh() is none
+  _ = watchdog.see(21, :holdover, 9)
+  expect watchdog.refresh() == :at(66)
+  expect watchdog.see(67, :locked)
+    == :ended(Ending { start: at(10), end: at(67), kept_budget: false })
+  expect watchdog.refresh() is none
 }
