@@ -2,6 +2,7 @@
 import cli
 import io
 import logging
+import ./alert { Notice }
 import ./projection { Aging, Budget, Model }
 import ./report
 import ./sample
@@ -10,12 +11,14 @@ import ./watchdog { Watchdog }
 // Reads a servo daemon's log.
 data Options {
   folder: cli.File,
-  budget: Budget,  // the largest time error that's allowed, in nanoseconds
-  aging: Aging,    // how fast the oscillator's frequency may age, in ppb a day
+  budget: Budget,        // the largest time error that's allowed, in nanoseconds
+  aging: Aging,          // how fast the oscillator's frequency may age, in ppb a day
+  notice: Notice = 10m,  // how long before the deadline to raise the alert
 }
 
 Options is cli.Cli {
   folder as "FOLDER", budget as "--budget NS", aging as "--aging PPB"
+  notice as "--notice DURATION"
 }
 
 fn read_log(options: Options) {
@@ -29,7 +32,11 @@ fn read_log(options: Options) {
     if watchdog.observe(parsed) is some(event) { report.log_event(event) }
   })
 
-  if watchdog.refresh() is some(deadline) { report.log_projection(deadline, Clock.now()) }
+  now = Clock.now()
+  if watchdog.refresh() is some(deadline) { report.log_projection(deadline, now) }
+  if watchdog.escalate(now, options.notice) is some(raised) {
+    report.log_alert(raised, watchdog.deadline(), now)
+  }
 }
 
 fn main() -> u8 {

@@ -31,3 +31,11 @@ test "a wrong command line is refused" with scenarios {
     expect run_command("logs {options}").exit_code == 2
   })
 }
+
+test "a holdover whose deadline is long past raises an alert" with scenarios {
+  log = "1000000000 locked 0 0\n2000000000 holdover 0 0\n"
+  scenarios.run(main, autostart: false, files: [("logs/servo.log", log)], () => {
+    expect run_command("logs --budget 43200 --aging 1").stderr
+      .contains(`"msg":"alert: the deadline has passed","deadline":"1970-01-02T00:00:01Z"`)
+  })
+}

@@ -1,6 +1,7 @@
 // Words what the watchdog finds, as lines of its own log.
 import logging
 import time
+import ./alert { Alert }
 import ./projection { Deadline }
 import ./sample { Instant }
 import ./watchdog { Ending, Event }
@@ -25,6 +26,21 @@ fn log_ending(ending: Ending) {
     ("budget", budget),
   ]
   logging.info("holdover ended", fields)
+  if ending.cleared is not none { logging.info("alert cleared") }
+}
+
+pub fn log_alert(raised: Alert, deadline: Deadline?, now: Moment) {
+  message: LogLine = match raised {
+    :near => "alert: the deadline is near"
+    :passed => "alert: the deadline has passed"
+    :no_deadline => "alert: no locked sample to project from"
+  }
+
+  if deadline is some(known) {
+    log_with_deadline(:error, message, known, now)
+  } else {
+    logging.error(message)
+  }
 }
 
 pub fn log_projection(deadline: Deadline, now: Moment) {

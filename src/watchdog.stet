@@ -1,16 +1,18 @@
 // Follows the servo in and out of holdover. It knows nothing of files, and reads no clock.
-import ./projection { Deadline, Model, Projection }
+import ./alert { Alert, Notice }
+import ./projection { Deadline, Model, Projection, Second }
 import ./sample { Instant, Sample }
 
 pub type Event =
   | started(start: Instant?)  // There's no start if the logs have no locked sample before it.
   | ended(Ending)
 
-pub data Ending { start: Instant?, end: Instant, kept_budget: Bool? }
+pub data Ending { start: Instant?, end: Instant, kept_budget: Bool?, cleared: Alert? }
 
 type Holdover {
   projection: Projection?,  // This is none if there's no locked sample to project from.
   announced: Deadline? = none,
+  alert: Alert? = none,
 }
 
 fn Holdover.start(self) -> Instant? { @projection?.locked.time }
@@ -55,12 +57,17 @@ pub fn Watchdog.observe(edit self, sample: Sample) -> Event? {
     ending.start == last_locked_in(old @seen)?.time and ending.end == sample.time
   }
 
+  // A lock clears the alert and says so, and no other sample touches it.
+  claim @alert() == if sample.state == :locked { none } else { old @alert() }
+  claim if result is some(:ended(ending)) { ending.cleared == old @alert() }
+
   @seen = proof_only(@seen + [sample])
   if sample.state == :locked {
     @last_locked = sample
     holdover = try @holdover.take()
     kept_budget = holdover.projection.map(projection => projection.is_within_budget(sample.time))
-    return :ended(Ending { start: holdover.start(), end: sample.time, kept_budget })
+    cleared = holdover.alert
+    return :ended(Ending { start: holdover.start(), end: sample.time, kept_budget, cleared })
   }
 
   is_new = @holdover is none
@@ -72,16 +79,64 @@ pub fn Watchdog.observe(edit self, sample: Sample) -> Event? {
   if is_new { :started(start) } else { none }
 }
 
+pub fn Watchdog.alert(self) -> Alert? { @holdover?.alert }
+
 // Returns none if there's no holdover, or nothing to project it from.
 pub fn Watchdog.deadline(self) -> Deadline? { (try @holdover?.projection).deadline() }
 
 // Returns the deadline, unless it's the one that was last returned for this holdover.
 pub fn Watchdog.refresh(edit self) -> Deadline? {
-  claim @seen == old @seen
+  claim @seen == old @seen and @alert() == old @alert()
 
   deadline = @deadline()
   edit holdover = @holdover else return none
   if holdover.announced == deadline { return none }
   holdover.announced = deadline
   deadline
+}
+
+// Raises the alert that's due at `now`, and returns it unless it has been raised already.
+pub fn Watchdog.escalate(edit self, now: Moment, notice: Notice) -> Alert? {
+  claim @seen == old @seen
+
+  // An alert is never lowered here, and any change is returned.
+  claim @alert() == (result else old @alert())
+  claim if result is some(raised) { raised.rank > (old @alert()?.rank else 0) }
+
+  // Nobody runs out of budget unwarned: if the model has it exceeded at any second up to the end
+  // of the notice, or there's no telling, then an alert is up.
+  claim if @holdover is some(holdover) and holdover.projection is none { @alert() is not none }
+  claim every second: Second {
+    if @is_over_budget_at(second) and Moment.from_seconds(second) - now <= notice {
+      @alert() is not none
+    }
+  }
+
+  // Nor is the deadline called near unless the budget is exceeded by a second after the notice.
+  claim if result is some(:near) and @has_ordered_projection() {
+    any second: Second {
+      @is_over_budget_at(second) and Moment.from_seconds(second - 1) - now <= notice
+    }
+  }
+
+  deadline = @deadline()
+  edit holdover = @holdover else return none
+  due = try alert.due(deadline, now, notice)
+  if holdover.alert is some(raised) and raised.rank >= due.rank { return none }
+  holdover.alert = due
+  prove if @has_ordered_projection() and deadline is some(:at(last)) {
+    @is_over_budget_at(last + 1)
+  }
+
+  due
+}
+
+spec fn Watchdog.has_ordered_projection(self) -> Bool {
+  @holdover?.projection is some(current) and projection.is_in_order(current.locked, current.coasted)
+}
+
+spec fn Watchdog.is_over_budget_at(self, second: Int) -> Bool {
+  @has_ordered_projection()
+    and @holdover?.projection is some(current)
+    and not current.is_modeled_within(second * 1_000_000_000)
 }

@@ -15,7 +15,7 @@ test "a holdover runs from the last locked sample to the next one" {
   expect watchdog.see(9, each(State.holdover, State.unlocked)) == :started(at(2))
   expect watchdog.see(10, :holdover) is none and watchdog.see(11, :unlocked) is none
   expect watchdog.see(12, :locked)
-    == :ended(Ending { start: at(2), end: at(12), kept_budget: true })
+    == :ended(Ending { start: at(2), end: at(12), kept_budget: true, cleared: none })
   expect watchdog.see(13, :holdover) == :started(at(12))
 }
 
@@ -23,7 +23,8 @@ test "a holdover that's under way when the logs begin has no start" {
   var watchdog = new_watchdog()
   expect watchdog.see(5, :holdover) == :started(none)
   expect watchdog.refresh() is none
-  expect watchdog.see(6, :locked) == :ended(Ending { start: none, end: at(6), kept_budget: none })
+  expect watchdog.see(6, :locked)
+    == :ended(Ending { start: none, end: at(6), kept_budget: none, cleared: none })
 }
 
 test "the last locked sample counts even if the clock was stepped back" {
@@ -43,6 +44,44 @@ test "the deadline is announced at first, and again whenever a sample moves it" 
   _ = watchdog.see(21, :holdover, 9)
   expect watchdog.refresh() == :at(66)
   expect watchdog.see(67, :locked)
-    == :ended(Ending { start: at(10), end: at(67), kept_budget: false })
+    == :ended(Ending { start: at(10), end: at(67), kept_budget: false, cleared: none })
   expect watchdog.refresh() is none
+}
+
+fn Watchdog.check_at(edit self, second: Int) -> Alert? {
+  @escalate(Moment.from_seconds(second), 30s)
+}
+
+test "each alert is raised once, and only a lock clears it" {
+  var watchdog = new_watchdog()
+  _ = watchdog.see(0, :locked)
+  expect watchdog.check_at(500) is none
+  _ = watchdog.see(0, :holdover, 1)
+  expect watchdog.check_at(69) is none
+  expect watchdog.check_at(70) == :near and watchdog.check_at(71) is none
+  expect watchdog.check_at(101) == :passed and watchdog.check_at(102) is none
+  _ = watchdog.see(103, :unlocked)
+  expect watchdog.check_at(0) is none and watchdog.alert() == :passed
+  expect watchdog.see(104, :locked) is some(:ended(Ending { cleared: some(:passed), .. }))
+  expect watchdog.check_at(105) is none and watchdog.alert() is none
+
+  // The next holdover has alerts of its own.
+  _ = watchdog.see(106, :holdover, 1)
+  expect watchdog.check_at(106) is none and watchdog.check_at(176) == :near
+}
+
+test "an alert stays up when the deadline moves away" {
+  var watchdog = new_watchdog()
+  _ = watchdog.see(0, :locked)
+  _ = watchdog.see(0, :holdover, 1)
+  expect watchdog.check_at(80) == :near
+  _ = watchdog.see(81, :holdover, 0)
+  expect watchdog.refresh() == :unlimited
+  expect watchdog.check_at(81) is none and watchdog.alert() == :near
+}
+
+test "a holdover that can't be projected raises an alert at once" {
+  var watchdog = new_watchdog()
+  _ = watchdog.see(0, :holdover)
+  expect watchdog.check_at(0) == :no_deadline and watchdog.check_at(1) is none
 }
