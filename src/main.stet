@@ -5,7 +5,7 @@ import logging
 import ./alert { Notice }
 import ./projection { Aging, Budget, Model }
 import ./report
-import ./sample
+import ./tail { Tail }
 import ./watchdog { Watchdog }
 
 // Reads a servo daemon's log.
@@ -23,13 +23,9 @@ Options is cli.Cli {
 
 fn read_log(options: Options) {
   var watchdog = Watchdog.new(Model { budget_ns: options.budget, aging_per_day: options.aging })
-  io.open("{options.folder.path()}/servo.log").each_line(line => {
-    parsed = sample.parse(line) catch problem {
-      logging.warn("line skipped", [("reason", problem.message)])
-      return
-    }
-
-    if watchdog.observe(parsed) is some(event) { report.log_event(event) }
+  var tail = Tail.new(io.open("{options.folder.path()}/servo.log"), "servo.log")
+  tail.read_new(sample => {
+    if watchdog.observe(sample) is some(event) { report.log_event(event) }
   })
 
   now = Clock.now()
