@@ -1,14 +1,11 @@
 // lock-loss-watchdog FOLDER --budget NS --aging PPB
 import cli
-import io
 import logging
 import ./alert { Notice }
+import ./monitor
 import ./projection { Aging, Budget, Model }
-import ./report
-import ./tail { Tail }
-import ./watchdog { Watchdog }
 
-// Reads a servo daemon's log.
+// Follows a servo daemon's logs, and warns before a holdover exceeds its time error budget.
 data Options {
   folder: cli.File,
   budget: Budget,        // the largest time error that's allowed, in nanoseconds
@@ -21,25 +18,17 @@ Options is cli.Cli {
   notice as "--notice DURATION"
 }
 
-fn read_log(options: Options) {
-  var watchdog = Watchdog.new(Model { budget_ns: options.budget, aging_per_day: options.aging })
-  var tail = Tail.new(io.open("{options.folder.path()}/servo.log"), "servo.log")
-  tail.read_new(sample => {
-    if watchdog.observe(sample) is some(event) { report.log_event(event) }
-  })
-
-  now = Clock.now()
-  if watchdog.refresh() is some(deadline) { report.log_projection(deadline, now) }
-  if watchdog.escalate(now, options.notice) is some(raised) {
-    report.log_alert(raised, watchdog.deadline(), now)
-  }
-}
-
 fn main() -> u8 {
   options = cli.read<Options>("lock-loss-watchdog") catch e { return cli.report(e) }
+  settings = monitor.Settings {
+    folder: options.folder.path(),
+    model: Model { budget_ns: options.budget, aging_per_day: options.aging },
+    notice: options.notice,
+  }
+
   with Log = logging.JsonLogger.new() {
-    read_log(options) catch e {
-      logging.error("can't read the logs", [("reason", "{e}")])
+    monitor.run(settings) catch e {
+      logging.error("can't watch the folder", [("reason", "{e}")])
       return 1
     }
   }

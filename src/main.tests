@@ -1,41 +1,127 @@
 // These tests run the real main on a simulated machine.
-import server/scenarios { run_command }
+import file_details
+import server/scenarios { HostProcess, main_host, run_command, start_command, wait }
 
-test "a line that isn't a sample is reported" with scenarios {
-  scenarios.run(main, autostart: false, files: [("logs/servo.log", "1 lost 0 0\n")], () => {
-    expect run_command("logs --budget 43200 --aging 1").stderr
-      .contains("the state isn't locked, holdover or unlocked")
-    expect run_command("elsewhere --budget 1 --aging 1").exit_code == 1
+// Aging alone uses up this budget in 864 s, so the alert is due 264 s into a holdover.
+const arguments = "logs --budget 432 --aging 100"
+
+// 2100-01-01T00:00:00Z, which is ahead of the simulated machine's clock.
+const midnight = 4_102_444_800
+
+fn line(second: Int, state: Str, correction: Int = 4000) -> Text {
+  "{midnight + second}000000000 {state} 0 {correction}\n"
+}
+
+fn append(text: Str, name: Str = "servo.log") {
+  main_host().run_function(() => {
+    file_details.append("logs/{name}", text, 0o644) catch e { panic("can't append: {e}") }
   })
 }
 
-test "a holdover is dated from its last locked sample" with scenarios {
-  log = "1799316000000000007 locked 0 0\n1799316005000000000 holdover 0 0\n"
+fn with_log(log: Str, scene: fn(HostProcess)) {
   scenarios.run(main, autostart: false, files: [("logs/servo.log", log)], () => {
-    expect run_command("logs --budget 43200 --aging 1").stderr
-      .contains(`"msg":"holdover started","start":"2027-01-07T10:00:00.000000007Z"`)
+    process = start_command(arguments)
+    wait(10ms)
+    scene(process)
+    process.signal(:term)
+    expect process.wait_for_exit(1s) == 143
   })
 }
 
-test "a holdover's deadline is projected" with scenarios {
-  log = "1799316000000000007 locked 0 0\n1799316005000000000 holdover 0 0\n"
-  scenarios.run(main, autostart: false, files: [("logs/servo.log", log)], () => {
-    expect run_command("logs --budget 43200 --aging 1").stderr
-      .contains(`"msg":"deadline projected","deadline":"2027-01-08T10:00:00Z"`)
+// What has been logged since "watching", without the times and JSON's punctuation.
+fn said(process: HostProcess) -> List<Text> {
+  process.stderr().lines()[1..].map(logged => {
+    rest = logged.cut_text(`"level":`).1 else panic("every line has a level")
+    rest
+      .replace(`"msg":`, "")
+      .replace(`":`, "=")
+      .replace(`,"`, " ")
+      .replace(`"`, "")
+      .replace("}", "")
   })
 }
 
-test "a wrong command line is refused" with scenarios {
-  options = each("--budget 1", "--aging 1", "--budget=-1 --aging 1", "--budget 1 --aging=-1")
+fn times_said(process: HostProcess, words: Str) -> Int {
+  said(process).count(each => each.contains(words))
+}
+
+test "a holdover, from its start to the next lock" with scenarios {
+  with_log(line(0, "locked"), process => {
+    // The file changes long after the last locked sample, and the change is seen at once.
+    wait(20.5s)
+    append(line(20, "holdover"))
+    wait(10ms)
+    expect said(process).size == 2
+
+    // Straying by 1 ppb from 22 s on, the error at 373 s is 351 + 80.5 ns.
+    append(line(21, "holdover") + line(22, "holdover", 4001))
+    wait(10ms)
+    append(line(400, "holdover", 4001))
+    wait(10ms)
+    append(line(401, "locked"))
+    wait(10ms)
+    expect said(process) == [
+      "warn holdover started start=2100-01-01T00:00:00Z",
+      "info deadline projected deadline=2100-01-01T00:14:24Z seconds_left=844",
+      "info deadline projected deadline=2100-01-01T00:06:13Z seconds_left=351",
+      "error alert: the deadline is near deadline=2100-01-01T00:06:13Z seconds_left=351",
+      "error alert: the deadline has passed deadline=2100-01-01T00:06:13Z seconds_left=-27",
+      "info holdover ended start=2100-01-01T00:00:00Z end=2100-01-01T00:06:41Z budget=exceeded",
+      "info alert cleared",
+    ]
+  })
+}
+
+test "the alerts come on time even if the daemon stops logging" with scenarios {
+  with_log(line(0, "locked") + line(1, "holdover"), process => {
+    wait(262s)
+    expect times_said(process, "alert") == 0
+    wait(2s)
+    expect times_said(process, "the deadline is near") == 1
+    wait(598s)
+    expect times_said(process, "alert") == 1
+    wait(3s)
+    expect times_said(process, "the deadline has passed") == 1 and times_said(process, "alert") == 2
+  })
+}
+
+test "stale logs are judged by the host's clock" with scenarios {
+  with_log("1000000007 locked 0 0\n2000000000 holdover 0 0\n", process => {
+    expect said(process)[0] == "warn holdover started start=1970-01-01T00:00:01.000000007Z"
+    expect times_said(process, "the deadline has passed deadline=1970-01-01T00:14:25Z") == 1
+  })
+}
+
+test "a holdover that ended before the watchdog began is logged, but raises no alert"
+    with scenarios {
+  with_log(line(0, "locked") + line(900, "holdover") + line(901, "locked"), process => {
+    expect said(process) == [
+      "warn holdover started start=2100-01-01T00:00:00Z",
+      "info holdover ended start=2100-01-01T00:00:00Z end=2100-01-01T00:15:01Z budget=exceeded",
+    ]
+  })
+}
+
+test "a holdover with no locked sample before it raises an alert" with scenarios {
+  with_log(line(0, "holdover"), process => {
+    append(line(1, "locked"))
+    wait(10ms)
+    expect said(process) == [
+      "warn holdover started start=unknown",
+      "error alert: no locked sample to project from",
+      "info holdover ended start=unknown end=2100-01-01T00:00:01Z budget=unknown",
+      "info alert cleared",
+    ]
+  })
+}
+
+test "a wrong command line or a missing folder is refused" with scenarios {
   scenarios.run(main, autostart: false, () => {
-    expect run_command("logs {options}").exit_code == 2
-  })
-}
+    for options in ["--budget 1", "--aging 1", "--budget=-1 --aging 1", "--budget 1 --aging=-1"] {
+      expect run_command("logs {options}").exit_code == 2
+    }
 
-test "a holdover whose deadline is long past raises an alert" with scenarios {
-  log = "1000000000 locked 0 0\n2000000000 holdover 0 0\n"
-  scenarios.run(main, autostart: false, files: [("logs/servo.log", log)], () => {
-    expect run_command("logs --budget 43200 --aging 1").stderr
-      .contains(`"msg":"alert: the deadline has passed","deadline":"1970-01-02T00:00:01Z"`)
+    missing = run_command(arguments)
+    expect missing.exit_code == 1 and missing.stderr.contains("no such file or folder")
   })
 }

@@ -1,0 +1,65 @@
+// The main loop. It reads what's new, looks at the deadline, and waits for the folder to change.
+import file_watch { TreeWatch }
+import io
+import logging
+import tasks
+import ./alert { Notice }
+import ./projection { Model }
+import ./report
+import ./sample { Sample }
+import ./tail { Tail }
+import ./watchdog { Watchdog }
+
+// A deadline nears even when nothing is written, so no wait is longer than this.
+const tick = 1s
+
+pub data Settings { folder: Path, model: Model, notice: Notice }
+
+type Monitor { settings: Settings, watchdog: Watchdog, latest: Reading? = none }
+
+// A sample's timestamp, and when it was read.
+type Reading { stamped: Moment, read_at: MonotonicTime }
+
+pub fn run(settings: Settings) {
+  // The watch begins before the first read, so that no write can fall between the two.
+  var watch = watch_folder(settings.folder)
+  var tail = Tail.new(io.open("{settings.folder}/servo.log"), "servo.log")
+  var monitor = Monitor { settings, watchdog: Watchdog.new(settings.model) }
+  logging.info("watching", [("folder", "{settings.folder.display()}")])
+
+  while not tasks.is_canceled() {
+    // The backlog is read first, so that a holdover that's long over raises no alert.
+    tail.read_new(sample => monitor.take_in(sample))
+    monitor.review()
+
+    // A change only says that it's time to look, so it doesn't matter if some are lost.
+    _ = tasks.limit_waits(tick, () => watch.next_skipping(is_subfolder))
+  }
+}
+
+fn watch_folder(folder: Path) -> TreeWatch {
+  file_watch.watch_tree_filtered(folder, [], is_subfolder)
+}
+
+fn is_subfolder(_name: [u8], is_folder: Bool) -> Bool { is_folder }
+
+fn Monitor.take_in(edit self, sample: Sample) {
+  stamped = Moment.epoch() + (sample.time / 1000) * 1us
+  @latest = Reading { stamped, read_at: Clock.monotonic() }
+  if @watchdog.observe(sample) is some(event) { report.log_event(event) }
+}
+
+fn Monitor.review(edit self) {
+  now = @now()
+  if @watchdog.refresh() is some(deadline) { report.log_projection(deadline, now) }
+  if @watchdog.escalate(now, @settings.notice) is some(raised) {
+    report.log_alert(raised, @watchdog.deadline(), now)
+  }
+}
+
+// The host's clock may be behind the servo's, and the logs may be stale. Either would delay an
+// alert, so this goes by whichever is later.
+fn Monitor.now(self) -> Moment {
+  latest = @latest else return Clock.now()
+  max(Clock.now(), latest.stamped + (Clock.monotonic() - latest.read_at))
+}
