@@ -1,5 +1,8 @@
 // These tests run the real main on a simulated machine.
 import file_details
+import io
+import sim
+import system
 import server/scenarios { HostProcess, main_host, run_command, start_command, wait }
 
 // Aging alone uses up this budget in 864 s, so the alert is due 264 s into a holdover.
@@ -18,10 +21,19 @@ fn append(text: Str, name: Str = "servo.log") {
   })
 }
 
+fn rename(from: Str, to: Str) {
+  main_host().run_function(() => {
+    io.rename(system.any_path(from), system.any_path(to)) catch e { panic("can't rename: {e}") }
+  })
+}
+
+// This is enough for the fake disk's calls, and too short for the watchdog to have looked unasked.
+fn settle() { wait(100ms) }
+
 fn with_log(log: Str, scene: fn(HostProcess)) {
   scenarios.run(main, autostart: false, files: [("logs/servo.log", log)], () => {
     process = start_command(arguments)
-    wait(10ms)
+    settle()
     scene(process)
     process.signal(:term)
     expect process.wait_for_exit(1s) == 143
@@ -46,20 +58,21 @@ fn times_said(process: HostProcess, words: Str) -> Int {
 }
 
 test "a holdover, from its start to the next lock" with scenarios {
+  sim.set_max_delay(0ms)  // The seconds left are exact only if reading takes no time.
   with_log(line(0, "locked"), process => {
     // The file changes long after the last locked sample, and the change is seen at once.
-    wait(20.5s)
+    wait(20.3s)
     append(line(20, "holdover"))
-    wait(10ms)
+    settle()
     expect said(process).size == 2
 
     // Straying by 1 ppb from 22 s on, the error at 373 s is 351 + 80.5 ns.
     append(line(21, "holdover") + line(22, "holdover", 4001))
-    wait(10ms)
+    settle()
     append(line(400, "holdover", 4001))
-    wait(10ms)
+    settle()
     append(line(401, "locked"))
-    wait(10ms)
+    settle()
     expect said(process) == [
       "warn holdover started start=2100-01-01T00:00:00Z",
       "info deadline projected deadline=2100-01-01T00:14:24Z seconds_left=844",
@@ -105,7 +118,7 @@ test "a holdover that ended before the watchdog began is logged, but raises no a
 test "a holdover with no locked sample before it raises an alert" with scenarios {
   with_log(line(0, "holdover"), process => {
     append(line(1, "locked"))
-    wait(10ms)
+    settle()
     expect said(process) == [
       "warn holdover started start=unknown",
       "error alert: no locked sample to project from",
@@ -123,5 +136,16 @@ test "a wrong command line or a missing folder is refused" with scenarios {
 
     missing = run_command(arguments)
     expect missing.exit_code == 1 and missing.stderr.contains("no such file or folder")
+  })
+}
+
+test "a holdover that begins in a new file is dated from the old one" with scenarios {
+  with_log(line(0, "locked"), process => {
+    append(line(1, "locked"))
+    rename("logs/servo.log", "logs/servo-1.log")
+    wait(30s)
+    append(line(31, "holdover"))
+    settle()
+    expect said(process)[0] == "warn holdover started start=2100-01-01T00:00:01Z"
   })
 }

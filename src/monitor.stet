@@ -1,13 +1,12 @@
 // The main loop. It reads what's new, looks at the deadline, and waits for the folder to change.
 import file_watch { TreeWatch }
-import io
 import logging
 import tasks
 import ./alert { Notice }
+import ./follower { Follower }
 import ./projection { Model }
 import ./report
 import ./sample { Sample }
-import ./tail { Tail }
 import ./watchdog { Watchdog }
 
 // A deadline nears even when nothing is written, so no wait is longer than this.
@@ -23,13 +22,13 @@ type Reading { stamped: Moment, read_at: MonotonicTime }
 pub fn run(settings: Settings) {
   // The watch begins before the first read, so that no write can fall between the two.
   var watch = watch_folder(settings.folder)
-  var tail = Tail.new(io.open("{settings.folder}/servo.log"), "servo.log")
+  var logs = Follower.new(settings.folder)
   var monitor = Monitor { settings, watchdog: Watchdog.new(settings.model) }
   logging.info("watching", [("folder", "{settings.folder.display()}")])
 
   while not tasks.is_canceled() {
     // The backlog is read first, so that a holdover that's long over raises no alert.
-    tail.read_new(sample => monitor.take_in(sample))
+    logs.catch_up(sample => monitor.take_in(sample))
     monitor.review()
 
     // A change only says that it's time to look, so it doesn't matter if some are lost.

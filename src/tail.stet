@@ -37,6 +37,17 @@ pub fn Tail.read_new(edit self, handle: fn(Sample)) {
   }
 }
 
+// Reads the rest of a file that won't grow again. Half a line may have lost some digits, so it
+// isn't taken for a sample.
+pub fn Tail.finish(edit self, handle: fn(Sample)) {
+  @read_new(handle)
+  if @is_in_long_line or @file.size() > @offset {
+    @report_skipped("the file ends partway through it")
+  }
+}
+
+pub fn Tail.is_reading(self, file: io.File) -> Bool { @file.stat().is_same_file(file.stat()) }
+
 // Returns how many of the chunk's bytes are done with.
 fn Tail.read_lines(edit self, chunk: [u8], handle: fn(Sample)) -> Size {
   (lines, some(unfinished)) = chunk.cut_last('\n') else {

@@ -1,0 +1,107 @@
+// Follows the log folder through rotations. The daemon writes to servo.log, and rotates by renaming
+// it to servo-N.log, with the next number, and starting another.
+//
+// That can happen between any two calls here, so the order of the calls matters.
+import io
+import logging
+import ./sample { Sample }
+import ./tail { Tail }
+
+const live_name = "servo.log"
+
+type Numbered { number: Size, name: Text }
+
+pub type Follower {
+  folder: Path,
+  current: Tail? = none,
+  last_number: Size? = none,
+  // How many files have been opened as servo.log since then. Each will have used up a number.
+  unnumbered: Size = 0,
+  // The numbered files that have been dealt with, and are still in the folder.
+  handled: Set<Text> = Set(),
+}
+
+pub fn Follower.new(folder: Path) -> Follower { Follower { folder } }
+
+// Passes on each sample that has been logged since the last call, in order. After a failure, the
+// next call goes on from the same place.
+pub fn Follower.catch_up(edit self, handle: fn(Sample)) {
+  @read_current(handle)
+  folder = io.Folder.open_to_read(@folder)
+  loop {
+    // This is opened first, so that every file before it has its number in time for the listing.
+    live = open_log(folder, live_name)
+    unread = @list_unread(folder)
+    if unread.is_empty() {
+      // Until the new file has something in it, the daemon may still be writing to the old one.
+      if take live is some(file) and file.size() > 0 and not @is_current(file) {
+        @move_to(file, live_name, handle)
+        @unnumbered += 1
+      }
+
+      return @read_current(handle)
+    }
+
+    // A listing that overlaps two rotations may have the later file and not the earlier. A second
+    // one is complete as far as the first one went.
+    newest = unread[unread.size - 1].number
+    for log in @list_unread(folder) {
+      if log.number > newest { break }
+      if open_log(folder, log.name) is some(file) { @visit(file, log, handle) }
+      @handled.add(log.name)
+    }
+  }
+}
+
+fn Follower.list_unread(edit self, folder: io.Folder) -> List<Numbered> {
+  logs = folder.list_names().filter_map(name => parse_name(name))
+  @handled = Set.of(logs.map(log => log.name).filter(name => @handled.has(name)))
+  logs.filter(log => not @handled.has(log.name)).sorted_by(log => log.number)
+}
+
+fn Follower.visit(edit self, take file: io.File, log: Numbered, handle: fn(Sample)) {
+  var files_read = @unnumbered
+  if not @is_current(file) {
+    if @last_number is some(last) and log.number <= last {
+      return logging.warn("file came out of sequence, and is skipped", [("file", "{log.name}")])
+    }
+
+    @move_to(file, log.name, handle)
+    files_read += 1
+  }
+
+  if @last_number is some(last) and log.number - last > files_read {
+    lost = log.number - last - files_read
+    logging.log(:warn, "files are missing", [("before", "{log.name}")], [("count", lost)])
+  }
+
+  @last_number = log.number
+  @unnumbered = 0
+}
+
+// The current file is held open, so no other file can have been given its inode.
+fn Follower.is_current(self, file: io.File) -> Bool {
+  @current is some(tail) and tail.is_reading(file)
+}
+
+// Now that a later file is open, nothing more will be added to the current one.
+fn Follower.move_to(edit self, take file: io.File, name: Str, handle: fn(Sample)) {
+  if edit @current is some(tail) { tail.finish(handle) }
+  @current = Tail.new(file, name)
+}
+
+fn Follower.read_current(edit self, handle: fn(Sample)) {
+  if edit @current is some(tail) { tail.read_new(handle) }
+}
+
+// Returns none if there's no regular file of that name.
+fn open_log(folder: io.Folder, name: Str) -> io.File? {
+  folder.open(name) catch io.Error { reason: :missing | :is_folder | :not_file | :link, .. } {
+    none
+  }
+}
+
+fn parse_name(name: Str) -> Numbered? {
+  digits = try (try name.strip_prefix("servo-")).strip_suffix(".log")
+  Numbered { number: try Size.of(try digits.parse_digits(10)), name }
+}
