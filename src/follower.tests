@@ -1,5 +1,6 @@
 import file_details
 import system { FakeDisk, FakeLog }
+import tasks
 
 with Fs, Disk, FileInfo, FileControl = FakeDisk.new(), Log = FakeLog.new()
 
@@ -131,4 +132,47 @@ test "every sample is read once and in order, however the files rotate" (steps: 
   }
 
   expect Log.lines.is_empty()
+}
+
+test "a daemon that rotates while the folder is being read loses no sample" (pauses: [u8; 12]) {
+  var follower = under_way(), times = List<Int>()
+  simulate(
+    only: [],
+    () => tasks.cancel_when(
+      () => {
+        while not tasks.is_canceled() {
+          follower.catch_up(
+            sample => times.push(sample.time)
+          ) catch io.Error { reason: :canceled, .. } {}
+          _ = tasks.sleep(1ms)
+        }
+      },
+      () => {
+        for index, pause in pauses {
+          _ = tasks.sleep(Int(pause % 8) * 1ms)
+          log_time("servo.log", index)
+          io.rename("logs/servo.log", "logs/servo-{index + 2}.log", durable: false)
+        }
+      },
+    ),
+  )
+
+  expect times + follower.new_times() == List.filled_by(12, index => index) and Log.lines.is_empty()
+}
+
+test "reads that fail lose no sample, and repeat none" {
+  var follower = under_way(), times = List<Int>()
+  for time in 3..=5 {
+    log_time("servo.log", time)
+    rotate_to("servo-{time - 1}.log")
+  }
+
+  log_time("servo.log", 6)
+  simulate(() => {
+    for _ in 0..2 {
+      follower.catch_up(sample => times.push(sample.time)) catch _ {}
+    }
+  })
+
+  expect times + follower.new_times() == [3, 4, 5, 6] and Log.lines.is_empty()
 }
