@@ -149,3 +149,39 @@ test "a holdover that begins in a new file is dated from the old one" with scena
     expect said(process)[0] == "warn holdover started start=2100-01-01T00:00:01Z"
   })
 }
+
+test "the alert still comes while the folder is gone, and a new folder is watched" with scenarios {
+  with_log(line(0, "locked") + line(1, "holdover"), process => {
+    rename("logs", "old")
+    wait(5m)
+    expect times_said(process, "can't read the logs") == 1
+    expect times_said(process, "lost the watch") == 1
+    expect times_said(process, "the deadline is near") == 1
+
+    main_host().write_file("new/servo.log", line(300, "holdover"))
+    rename("new", "logs")
+    wait(1.1s)
+    expect times_said(process, "can be read again") == 1
+    append(line(302, "locked"))
+    settle()
+    expect times_said(process, "alert cleared") == 1
+  })
+}
+
+test "a file that can't be opened is waited for, and not skipped" with scenarios {
+  with_log(line(0, "locked"), process => {
+    rename("logs/servo.log", "logs/servo-1.log")
+    main_host().edit_disk(disk => {
+      disk.files["logs/servo-2.log"] = line(1, "locked").bytes
+      disk.denied = ["logs/servo-2.log"]
+    })
+
+    append(line(2, "holdover"))
+    wait(10s)
+    expect said(process).size == 1 and times_said(process, "can't read the logs") == 1
+
+    main_host().edit_disk(disk => disk.denied.clear())
+    wait(1.1s)
+    expect times_said(process, "holdover started start=2100-01-01T00:00:01Z") == 1
+  })
+}

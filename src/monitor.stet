@@ -1,5 +1,6 @@
 // The main loop. It reads what's new, looks at the deadline, and waits for the folder to change.
 import file_watch { TreeWatch }
+import io
 import logging
 import tasks
 import ./alert { Notice }
@@ -14,25 +15,43 @@ const tick = 1s
 
 pub data Settings { folder: Path, model: Model, notice: Notice }
 
-type Monitor { settings: Settings, watchdog: Watchdog, latest: Reading? = none }
+type Monitor {
+  settings: Settings,
+  watchdog: Watchdog,
+  latest: Reading? = none,
+  read_failure: io.Error? = none,  // This is kept so that a lasting one is logged only once.
+}
 
 // A sample's timestamp, and when it was read.
 type Reading { stamped: Moment, read_at: MonotonicTime }
 
 pub fn run(settings: Settings) {
   // The watch begins before the first read, so that no write can fall between the two.
-  var watch = watch_folder(settings.folder)
+  var watch: TreeWatch? = watch_folder(settings.folder)
   var logs = Follower.new(settings.folder)
   var monitor = Monitor { settings, watchdog: Watchdog.new(settings.model) }
   logging.info("watching", [("folder", "{settings.folder.display()}")])
 
   while not tasks.is_canceled() {
     // The backlog is read first, so that a holdover that's long over raises no alert.
-    logs.catch_up(sample => monitor.take_in(sample))
+    monitor.read_from(edit logs)
     monitor.review()
+    wait_for_change(edit watch, settings.folder)
+  }
+}
 
-    // A change only says that it's time to look, so it doesn't matter if some are lost.
-    _ = tasks.limit_waits(tick, () => watch.next_skipping(is_subfolder))
+// A change only says that it's time to look, so it doesn't matter if some are lost. A watch ends
+// when its folder goes away, and until there can be another, each tick stands in for a change.
+fn wait_for_change(edit watch: TreeWatch?, folder: Path) {
+  if edit watch is some(active) {
+    _ = tasks.limit_waits(tick, () => active.next_skipping(is_subfolder)) catch e {
+      logging.warn("lost the watch on the folder", [("reason", "{e}")])
+      watch = none
+      return
+    }
+  } else {
+    _ = tasks.sleep(tick)
+    watch = watch_folder(folder) catch _ { none }
   }
 }
 
@@ -41,6 +60,18 @@ fn watch_folder(folder: Path) -> TreeWatch {
 }
 
 fn is_subfolder(_name: [u8], is_folder: Bool) -> Bool { is_folder }
+
+// A failure doesn't stop the program, since a holdover may be under way and its alert still to
+// come.
+fn Monitor.read_from(edit self, edit logs: Follower) {
+  logs.catch_up(sample => @take_in(sample)) catch e {
+    if @read_failure != e { logging.error("can't read the logs", [("reason", "{e}")]) }
+    @read_failure = e
+    return
+  }
+
+  if @read_failure.take() is not none { logging.info("the logs can be read again") }
+}
 
 fn Monitor.take_in(edit self, sample: Sample) {
   stamped = Moment.epoch() + (sample.time / 1000) * 1us
