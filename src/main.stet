@@ -8,14 +8,16 @@ import ./projection { Aging, Budget, Model }
 // Follows a servo daemon's logs, and warns before a holdover exceeds its time error budget.
 data Options {
   folder: cli.File,
-  budget: Budget,        // the largest time error that's allowed, in nanoseconds
-  aging: Aging,          // how fast the oscillator's frequency may age, in ppb a day
-  notice: Notice = 10m,  // how long before the deadline to raise the alert
+  budget: Budget,                 // the largest time error that's allowed, in nanoseconds
+  aging: Aging,                   // how fast the oscillator's frequency may age, in ppb a day
+  notice: Notice = 10m,           // how long before the deadline to raise the alert
+  silence: monitor.Silence = 1m,  // how long to go without a sample before warning of it
 }
 
 Options is cli.Cli {
   folder as "FOLDER", budget as "--budget NS", aging as "--aging PPB"
   notice as "--notice DURATION"
+  silence as "--silence DURATION"
 }
 
 fn main() -> u8 {
@@ -24,6 +26,7 @@ fn main() -> u8 {
     folder: options.folder.path(),
     model: Model { budget_ns: options.budget, aging_per_day: options.aging },
     notice: options.notice,
+    silence: options.silence,
   }
 
   with Log = logging.JsonLogger.new() {

@@ -185,3 +185,24 @@ test "a file that can't be opened is waited for, and not skipped" with scenarios
     expect times_said(process, "holdover started start=2100-01-01T00:00:01Z") == 1
   })
 }
+
+test "a daemon that goes quiet is reported once, and isn't taken for a holdover" with scenarios {
+  with_log(each("", line(0, "locked")), process => {
+    wait(58s)
+    expect said(process) == []
+    wait(5m)
+    append(line(400, "locked"))
+    settle()
+    expect said(process)
+      == ["warn no samples are arriving seconds=60", "info samples are arriving again"]
+  })
+}
+
+test "a clock that's stepped back is reported, and its samples still count" with scenarios {
+  with_log(line(50, "locked") + line(20, "locked") + line(21, "holdover"), process => {
+    expect said(process)[..2] == [
+      "warn the timestamps went back from=2100-01-01T00:00:50.000Z to=2100-01-01T00:00:20.000Z",
+      "warn holdover started start=2100-01-01T00:00:20Z",
+    ]
+  })
+}

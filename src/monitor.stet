@@ -13,12 +13,16 @@ import ./watchdog { Watchdog }
 // A deadline nears even when nothing is written, so no wait is longer than this.
 const tick = 1s
 
-pub data Settings { folder: Path, model: Model, notice: Notice }
+pub type Silence = Duration where it > 0s, "has to be more than zero"
+
+pub data Settings { folder: Path, model: Model, notice: Notice, silence: Silence }
 
 type Monitor {
   settings: Settings,
   watchdog: Watchdog,
+  started_at: MonotonicTime,
   latest: Reading? = none,
+  is_silent: Bool = false,
   read_failure: io.Error? = none,  // This is kept so that a lasting one is logged only once.
 }
 
@@ -29,13 +33,19 @@ pub fn run(settings: Settings) {
   // The watch begins before the first read, so that no write can fall between the two.
   var watch: TreeWatch? = watch_folder(settings.folder)
   var logs = Follower.new(settings.folder)
-  var monitor = Monitor { settings, watchdog: Watchdog.new(settings.model) }
+  var monitor = Monitor {
+    settings,
+    watchdog: Watchdog.new(settings.model),
+    started_at: Clock.monotonic(),
+  }
+
   logging.info("watching", [("folder", "{settings.folder.display()}")])
 
   while not tasks.is_canceled() {
     // The backlog is read first, so that a holdover that's long over raises no alert.
     monitor.read_from(edit logs)
     monitor.review()
+    monitor.check_for_silence()
     wait_for_change(edit watch, settings.folder)
   }
 }
@@ -75,6 +85,11 @@ fn Monitor.read_from(edit self, edit logs: Follower) {
 
 fn Monitor.take_in(edit self, sample: Sample) {
   stamped = Moment.epoch() + (sample.time / 1000) * 1us
+  if @latest is some(previous) and stamped < previous.stamped {
+    logging.warn("the timestamps went back", [("from", "{previous.stamped}"), ("to", "{stamped}")])
+  }
+
+  if replace(edit @is_silent, false) { logging.info("samples are arriving again") }
   @latest = Reading { stamped, read_at: Clock.monotonic() }
   if @watchdog.observe(sample) is some(event) { report.log_event(event) }
 }
@@ -85,6 +100,14 @@ fn Monitor.review(edit self) {
   if @watchdog.escalate(now, @settings.notice) is some(raised) {
     report.log_alert(raised, @watchdog.deadline(), now)
   }
+}
+
+// A daemon that dies while it's locked logs no holdover, so silence mustn't pass for health.
+fn Monitor.check_for_silence(edit self) {
+  quiet_for = Clock.monotonic() - (@latest?.read_at else @started_at)
+  if @is_silent or quiet_for < @settings.silence { return }
+  @is_silent = true
+  logging.log(:warn, "no samples are arriving", numbers: [("seconds", quiet_for.seconds())])
 }
 
 // The host's clock may be behind the servo's, and the logs may be stale. Either would delay an
