@@ -1,0 +1,98 @@
+#!/usr/bin/env python3
+"""Runs the built program, $PROGRAM, against a fast daemon and a large backlog."""
+import contextlib
+import datetime
+import json
+import os
+import subprocess
+import time
+
+EPOCH = 4_102_444_800  # 2100-01-01, so that this machine's clock plays no part.
+
+
+def sample(second, state, correction=4000):
+    return f"{EPOCH + second}000000000 {state} -3 {correction}\n"
+
+
+def stamp(second):
+    moment = datetime.datetime.fromtimestamp(EPOCH + second, datetime.timezone.utc)
+    return moment.strftime("%Y-%m-%dT%H:%M:%SZ")
+
+
+@contextlib.contextmanager
+def watchdog(folder):
+    """Gives a function that returns the lines logged up to the first one that passes a test."""
+    path = f"{folder}.said"
+    with open(path, "w") as log:
+        options = ["--budget", "1000000", "--aging", "0.01", "--silence", "1h"]
+        process = subprocess.Popen([os.environ["PROGRAM"], folder, *options], stderr=log)
+
+    def read_until(is_last):
+        lines, give_up = [], time.monotonic() + 120
+        while time.monotonic() < give_up and process.poll() is None:
+            with open(path) as log:
+                lines = [json.loads(line) for line in log if line.endswith("\n")]
+            if any(map(is_last, lines)):
+                return lines
+            time.sleep(0.05)
+        raise AssertionError(f"the line never came, and the last were {lines[-5:]}")
+
+    try:
+        yield read_until
+    finally:
+        process.kill()
+        process.wait()
+
+
+def fast_rotation(holdovers=20_000, samples_per_file=7):
+    """Each sample starts or ends a holdover, so any that's lost, repeated or moved shows."""
+    os.mkdir("fast")
+    with watchdog("fast") as read_until:
+        read_until(lambda line: line["msg"] == "watching")
+        last = 2 * holdovers
+        for number, first in enumerate(range(0, last + 1, samples_per_file)):
+            with open("fast/servo.log", "ab", buffering=0) as log:
+                for second in range(first, min(first + samples_per_file, last + 1)):
+                    line = sample(second, "holdover" if second % 2 else "locked").encode()
+                    log.write(line[: second % len(line)])
+                    log.write(line[second % len(line) :])
+            os.rename("fast/servo.log", f"fast/servo-{number}.log")
+        lines = read_until(lambda line: line.get("end") == stamp(last))
+
+    expected = [("watching", None, None)]
+    for second in range(0, last, 2):
+        expected.append(("holdover started", stamp(second), None))
+        expected.append(("holdover ended", stamp(second), stamp(second + 2)))
+    said = [(line["msg"], line.get("start"), line.get("end")) for line in lines]
+    said = [line for line in said if line[0] != "deadline projected"]
+    assert said == expected, next(pair for pair in zip(said, expected) if pair[0] != pair[1])
+
+
+def long_holdover(hours=30 * 24):
+    """A month of holdover, at a sample a second, is in the folder before the watchdog starts."""
+    os.mkdir("long")
+    for hour in range(hours):
+        with open(f"long/servo-{hour}.log", "w") as log:
+            for second in range(hour * 3600, (hour + 1) * 3600):
+                state = "holdover" if second else "locked"
+                log.write(sample(second, state, "4000.1" if second % 2 else "4000"))
+
+    with watchdog("long") as read_until:
+        lines = read_until(lambda line: line["msg"] == "deadline projected")
+
+    def is_within_budget(second):  # The error is multiplied by 200 days, to keep it whole.
+        logged = hours * 3600
+        seconds_strayed = logged // 2 + (second - logged)
+        return (3 * 200 + seconds_strayed * 20) * 86400 + second * second <= 1000000 * 200 * 86400
+
+    deadline = hours * 3600
+    while is_within_budget(deadline + 1):
+        deadline += 1
+    assert [line.get("start") or line.get("deadline") for line in lines[1:]] == [
+        stamp(0),
+        stamp(deadline),
+    ], lines
+
+
+fast_rotation()
+long_holdover()
