@@ -15,7 +15,9 @@ data Options {
 }
 
 Options is cli.Cli {
-  folder as "FOLDER", budget as "--budget NS", aging as "--aging PPB"
+  folder as "FOLDER"
+  budget as "--budget NS"
+  aging as "--aging PPB"
   notice as "--notice DURATION"
   silence as "--silence DURATION"
 }

@@ -206,3 +206,18 @@ test "a clock that's stepped back is reported, and its samples still count" with
     ]
   })
 }
+
+test "a budget that's already spent, or never will be, is said to be so" with scenarios {
+  log = "{midnight}000000000 locked 500 4000\n" + line(1, "holdover")
+  scenarios.run(main, autostart: false, files: [("logs/servo.log", log)], () => {
+    spent = start_command("logs --budget 499 --aging 0")
+    ample = start_command("logs --budget 500 --aging 0")
+    settle()
+    expect said(spent)[1..] == [
+      "info deadline projected deadline=over budget from the start",
+      "error alert: the deadline has passed deadline=over budget from the start",
+    ]
+    expect said(ample)[1..] == ["info deadline projected deadline=none"]
+    for process in [spent, ample] { process.signal(:term) }
+  })
+}

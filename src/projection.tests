@@ -48,7 +48,7 @@ test "a sample that's dated too early takes effect from the one before it" {
   expect deadline_of(100, 0, locked_at(0), coasted) == :at(start + 60)
 }
 
-test "one wild timestamp doesn't stop later samples from counting" {
+test "a timestamp far beyond the deadline doesn't stop later samples from counting" {
   coasted = [coasting_at(0, 4001), coasting_at(1 << 40, 4001), coasting_at(10_000, 4002)]
   expect deadline_of(100, 0, locked_at(0), coasted) == :at(start + 55)
 }

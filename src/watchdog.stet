@@ -14,6 +14,7 @@ type Holdover {
   announced: Deadline? = none,
   alert: Alert? = none,
 }
+  claim if @projection is none { @announced is none }
 
 fn Holdover.start(self) -> Instant? { @projection?.locked.time }
 
@@ -82,11 +83,19 @@ pub fn Watchdog.observe(edit self, sample: Sample) -> Event? {
 pub fn Watchdog.alert(self) -> Alert? { @holdover?.alert }
 
 // Returns none if there's no holdover, or nothing to project it from.
-pub fn Watchdog.deadline(self) -> Deadline? { (try @holdover?.projection).deadline() }
+pub fn Watchdog.deadline(self) -> Deadline? {
+  claim result == @holdover?.projection.map(current => current.deadline())
+
+  (try @holdover?.projection).deadline()
+}
 
 // Returns the deadline, unless it's the one that was last returned for this holdover.
 pub fn Watchdog.refresh(edit self) -> Deadline? {
   claim @seen == old @seen and @alert() == old @alert()
+
+  // The deadline that was last announced is always the current one.
+  claim @holdover?.announced == (result else old @holdover?.announced)
+  claim @holdover?.announced == @deadline()
 
   deadline = @deadline()
   edit holdover = @holdover else return none
