@@ -133,6 +133,8 @@ pub fn Watchdog.escalate(edit self, now: Moment, notice: Notice) -> Alert? {
   due = try alert.due(deadline, now, notice)
   if holdover.alert is some(raised) and raised.rank >= due.rank { return none }
   holdover.alert = due
+
+  // The second after the deadline is the one that shows that the alert isn't early.
   prove if @has_ordered_projection() and deadline is some(:at(last)) {
     @is_over_budget_at(last + 1)
   }

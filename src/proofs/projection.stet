@@ -74,25 +74,11 @@ proof fn coasting_keeps_ramp_true(before: Projection, sample: Sample, ramp: Ramp
     prove every time: Int { ramp.agrees_at(model, locked, coasted, time) } by {
       if time <= sample.time {
         error_never_shrinks(before, time, sample.time)
-        prove before.ramp.agrees_at(model, locked, before.coasted, time)
         less_fits(model, so_far, max(time - locked.time, 0), so_far, elapsed)
       }
     }
   } else {
     // The budget is spent in both, and stays spent.
     prove before.ramp.agrees_at(model, locked, before.coasted, sample.time)
-    prove every time: Int { ramp.agrees_at(model, locked, coasted, time) } by {
-      prove before.ramp.agrees_at(model, locked, before.coasted, time)
-      if time > sample.time {
-        error_never_shrinks(before, sample.time, time)
-        less_fits(
-          model,
-          so_far,
-          elapsed,
-          phase_error(locked, coasted, time),
-          max(time - locked.time, 0),
-        )
-      }
-    }
   }
 }
