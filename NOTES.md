@@ -19,3 +19,30 @@
 3. The deadline is the last whole second at which the modeled time error is within budget.
 4. I'm alerted when the deadline is near, even if the daemon has stopped logging.
 5. A return to lock ends the holdover and clears its alert, and nothing else does.
+
+## Other rules
+- `unlocked` counts as holdover, since the time error grows until there's a lock. Only a locked
+  sample's phase offset is used.
+- Nothing is saved. Each run reads all the logs in the folder, so it logs their past holdovers
+  again. Deadlines and alerts are only for a holdover that's still on once it has caught up.
+- If no locked sample comes before a holdover, its start is `unknown`, and an alert is raised at once.
+- The deadline is logged at first, and whenever it moves. It's `none` if the budget lasts until
+  timestamps run out in 2262, and `over budget from the start` if the last locked offset was.
+- A holdover has at most two alerts: that the deadline is near, and that it has passed. An alert
+  stays up even if the deadline moves away.
+- Alerts go by the later of the host's clock, and the latest timestamp plus the time since it was
+  read. They may come up to a second late.
+- A timestamp that goes back gets a warning, and its sample still counts. In a holdover, its
+  correction takes effect from the latest time before the step, and the time that the clock repeats
+  adds no error.
+- Silence gets a warning, but isn't a holdover.
+- A line that isn't a sample is skipped with a warning. So is one of 64 KiB or more, and half a line
+  at the end of a rotated file. Blank lines are ignored. A correction can be at most a billion ppb.
+- Other names, links and subfolders are ignored.
+- A gap in the files' numbers gets a warning when the next numbered file is seen. A file that turns
+  up after a later one is skipped with a warning. The numbers may start over, if the file being
+  read is the one that gets the lower number.
+- Rotation has to be by renaming. If the file being read is cut short or overwritten, it's read
+  from its start with a warning, and a copy under a log's name is taken for new samples.
+- A file or folder that can't be read is logged as an error, and tried again each second. Later
+  files wait for it, and alerts go on meanwhile.
