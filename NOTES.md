@@ -11,6 +11,9 @@
   oscillator needed, so error grows by how far the servo strays from it, and not by its size. The
   starting offset, that straying and the aging are added as if all pushed the same way.
 - **Which whole seconds?** Those of the timestamps' clock, and not seconds counted from the start.
+- **Is a timestamp that jumps ahead in a holdover to be believed, if the next one comes back?** It
+  can't be told from a clock that was stepped back, so it's believed. One wild timestamp can
+  therefore spend the budget and raise an alert. Ignoring it could call a spent budget kept.
 
 ## Rules that must always hold
 1. A holdover is dated from the last locked sample before it, never from when a file changed or was
@@ -31,7 +34,8 @@
 - A holdover has at most two alerts: that the deadline is near, and that it has passed. An alert
   stays up even if the deadline moves away.
 - Alerts go by the later of the host's clock, and the latest timestamp plus the time since it was
-  read. They may come up to a second late.
+  read. They never go by less than the holdover's highest timestamp. They may come up to a second
+  late.
 - A timestamp that goes back gets a warning, and its sample still counts. In a holdover, its
   correction takes effect from the latest time before the step, and the time that the clock repeats
   adds no error.

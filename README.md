@@ -49,7 +49,7 @@ At a time *t* after the last locked sample, the modeled time error is the sum of
 The deadline is the last whole second of the clock at which that's no more than the budget.
 
 ## What's proved
-For any samples that are read:
+For any samples that are read, even if their timestamps go back:
 
 - A holdover is dated from the last locked sample before it. Its start and its end are each
   announced once.
@@ -60,11 +60,9 @@ For any samples that are read:
   isn't called near any sooner than the notice.
 - A return to lock ends the holdover and clears its alert. No other sample, and no check, clears it.
 
-What's said of the modeled error assumes that timestamps don't go back during the holdover.
-
 ## What's only tested
 - That every sample is read once and in order. The tests have random rotations, a daemon that
   rotates during a read, failing reads, and thousands of real rotations at full speed.
 - That a check comes after each change and once a second, and what time it goes by.
-- When a near alert becomes a passed one, and timestamps that go back.
+- When a near alert becomes a passed one.
 - Parsing the samples, and the wording of the output.

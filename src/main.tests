@@ -207,6 +207,17 @@ test "a clock that's stepped back is reported, and its samples still count" with
   })
 }
 
+test "a step back neither gives back a spent budget nor hides its alert" with scenarios {
+  // These are read together, so there's no check while the clock is at 500 s.
+  log = line(0, "locked") + line(0, "holdover", 4001) + line(500, "holdover", 4001)
+  with_log(log + line(10, "holdover", each(4000, 4002)), process => {
+    expect said(process)[2..] == [
+      "info deadline projected deadline=2100-01-01T00:05:57Z seconds_left=-143",
+      "error alert: the deadline has passed deadline=2100-01-01T00:05:57Z seconds_left=-143",
+    ]
+  })
+}
+
 test "a budget that's already spent, or never will be, is said to be so" with scenarios {
   log = "{midnight}000000000 locked 500 4000\n" + line(1, "holdover")
   scenarios.run(main, autostart: false, files: [("logs/servo.log", log)], () => {

@@ -7,7 +7,7 @@ import ./alert { Notice }
 import ./follower { Follower }
 import ./projection { Model }
 import ./report
-import ./sample { Sample }
+import ./sample { Instant, Sample }
 import ./watchdog { Watchdog }
 
 // A deadline nears even when nothing is written, so no wait is longer than this.
@@ -84,7 +84,7 @@ fn Monitor.read_from(edit self, edit logs: Follower) {
 }
 
 fn Monitor.take_in(edit self, sample: Sample) {
-  stamped = Moment.epoch() + (sample.time / 1000) * 1us
+  stamped = moment_of(sample.time)
   if @latest is some(previous) and stamped < previous.stamped {
     logging.warn("the timestamps went back", [("from", "{previous.stamped}"), ("to", "{stamped}")])
   }
@@ -111,8 +111,12 @@ fn Monitor.check_for_silence(edit self) {
 }
 
 // The host's clock may be behind the servo's, and the logs may be stale. Either would delay an
-// alert, so this goes by whichever is later.
+// alert, so this goes by whichever is later. A step back doesn't undo the time that a holdover has
+// already lasted.
 fn Monitor.now(self) -> Moment {
   latest = @latest else return Clock.now()
-  max(Clock.now(), latest.stamped + (Clock.monotonic() - latest.read_at))
+  now = max(Clock.now(), latest.stamped + (Clock.monotonic() - latest.read_at))
+  if @watchdog.furthest() is some(furthest) { max(now, moment_of(furthest)) } else { now }
 }
+
+fn moment_of(instant: Instant) -> Moment { Moment.epoch() + (instant / 1000) * 1us }

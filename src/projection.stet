@@ -25,14 +25,24 @@ pub type Deadline =
   | at_start  // The last locked sample's own offset was over the budget.
   | unlimited
 
-// The model, as README.md gives it. `coasted` is the samples that came after `locked`, and this is
-// the error at `time` apart from aging. Each correction lasts until the next sample.
+// The highest timestamp of a holdover. `coasted` is the samples that came after `locked`.
+pub spec fn furthest_time(locked: Sample, coasted: [Sample]) -> Int {
+  claim result >= locked.time and every sample in coasted { result >= sample.time }
+
+  last = coasted.last() else return locked.time
+  max(furthest_time(locked, coasted[..coasted.size - 1]), last.time)
+}
+
+// The model, as README.md gives it. This is the error at `time` apart from aging. Each correction
+// lasts until the next sample, and one that's dated too early takes effect from the highest
+// timestamp before it.
 pub spec fn phase_error(locked: Sample, coasted: [Sample], time: Int) -> Int {
   last = coasted.last() else return locked.offset_ns.abs() * 1_000_000_000_000_000
   earlier = coasted[..coasted.size - 1]
-  if time <= last.time { return phase_error(locked, earlier, time) }
+  since = furthest_time(locked, coasted)
+  if time <= since { return phase_error(locked, earlier, time) }
   straying = (last.correction.units - locked.correction.units).abs()
-  phase_error(locked, earlier, last.time) + straying * (time - last.time)
+  phase_error(locked, earlier, since) + straying * (time - since)
 }
 
 // Whether error + aging * days * elapsed / 2 <= budget, multiplied out so that nothing rounds.
@@ -45,13 +55,6 @@ pub spec fn fits(model: Model, error: Int, elapsed: Int) -> Bool {
 
 pub spec fn Projection.is_modeled_within(self, time: Int) -> Bool {
   fits(@model, phase_error(@locked, @coasted, time), max(time - @locked.time, 0))
-}
-
-// Whether no timestamp of this holdover is earlier than the one before it.
-pub spec fn is_in_order(locked: Sample, coasted: [Sample]) -> Bool {
-  last = coasted.last() else return true
-  earlier = coasted[..coasted.size - 1]
-  is_in_order(locked, earlier) and (earlier.last() else locked).time <= last.time
 }
 
 // The error apart from aging was `accrued` at `since`, and grows by `drift` each nanosecond after.
@@ -68,23 +71,33 @@ pub type Projection {
   pub readonly model: Model,
   pub readonly locked: Sample,
   pub readonly coasted: ProofOnly<List<Sample>> = proof_only([]),
+  pub readonly furthest: Instant,
   ramp: Ramp,
 }
-  claim if is_in_order(@locked, @coasted) { @ramp.stands_for(@model, @locked, @coasted) }
+  claim @furthest == furthest_time(@locked, @coasted)
+  claim @ramp.stands_for(@model, @locked, @coasted)
 
 pub fn Projection.new(model: Model, locked: Sample) -> Projection {
   claim result.model == model and result.locked == locked and result.coasted.size == 0
 
   accrued = i128(locked.offset_ns).abs() * units_per_ns
-  Projection { model, locked, ramp: Ramp { since: locked.time, accrued, drift: 0 } }
+  ramp = Ramp { since: locked.time, accrued, drift: 0 }
+  Projection { model, locked, furthest: locked.time, ramp }
 }
 
 // Takes in the holdover's next sample.
 pub fn Projection.coast(edit self, sample: Sample) {
   claim @model == old @model and @locked == old @locked and @coasted == old @coasted + [sample]
 
+  // No sample rewrites the past, so none gives back a budget that was spent.
+  claim every time: Instant {
+    if time <= old @furthest {
+      @is_modeled_within(time) == (old self).is_modeled_within(time)
+    }
+  }
+
   spec before = self
-  time = max(sample.time, @ramp.since)
+  time = max(sample.time, @furthest)
 
   // Once the budget is spent, the deadline is in the past, and no correction can move it.
   if @is_within_budget(time) {
@@ -93,12 +106,13 @@ pub fn Projection.coast(edit self, sample: Sample) {
   }
 
   @coasted = proof_only(@coasted + [sample])
-  proof if is_in_order(@locked, @coasted) { coasting_keeps_ramp_true(before, sample, @ramp) }
+  @furthest = time
+  proof coasting_keeps_ramp_true(before, sample, @ramp)
 }
 
 pub fn Projection.is_within_budget(self, time: Instant) -> Bool {
   claim result == @is_ramp_within(time)
-  claim if is_in_order(@locked, @coasted) { result == @is_modeled_within(time) }
+  claim result == @is_modeled_within(time)
 
   spare = i128(@model.budget_ns) * units_per_ns - @ramp.error_at(time)
   elapsed = max(time - @locked.time, 0)
@@ -109,13 +123,11 @@ pub fn Projection.is_within_budget(self, time: Instant) -> Bool {
 // The error never shrinks, so a binary search finds the last second that's within budget.
 pub fn Projection.deadline(self) -> Deadline {
   // Every second up to the deadline is within budget, and none after it is.
-  claim if is_in_order(@locked, @coasted) {
-    every second in 0..=final_second {
-      @is_modeled_within(second * 1_000_000_000) == match result {
-        :at(last) => second <= last
-        :at_start => false
-        :unlimited => true
-      }
+  claim every second in 0..=final_second {
+    @is_modeled_within(second * 1_000_000_000) == match result {
+      :at(last) => second <= last
+      :at_start => false
+      :unlimited => true
     }
   }
 
@@ -128,6 +140,7 @@ pub fn Projection.deadline(self) -> Deadline {
 
   var within: Second = 0, beyond: Second = final_second
   while beyond - within > 1 {
+    invariant @is_ramp_within(within * ns_per_second)
     invariant not @is_ramp_within(beyond * ns_per_second)
 
     middle = (within + beyond) / 2

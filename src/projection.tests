@@ -48,27 +48,31 @@ test "a sample that's dated too early takes effect from the one before it" {
   expect deadline_of(100, 0, locked_at(0), coasted) == :at(start + 60)
 }
 
-test "a timestamp far beyond the deadline doesn't stop later samples from counting" {
-  coasted = [coasting_at(0, 4001), coasting_at(1 << 40, 4001), coasting_at(10_000, 4002)]
-  expect deadline_of(100, 0, locked_at(0), coasted) == :at(start + 55)
+test "a step back takes effect from the highest timestamp, even one that's beyond the deadline" {
+  // If the last sample took effect from its own time, it would move the deadline to 55 s, or away.
+  stepped = coasting_at(10_000, each(Ppb(4002), Ppb(4000)))
+  coasted = [coasting_at(0, 4001), coasting_at(each(200_000, 1 << 40), 4001), stepped]
+  expect deadline_of(100, 0, locked_at(0), coasted) == :at(start + 100)
 }
 
 test "no input overflows" (model: Model, locked: Sample, coasted: List<Sample>) {
   _ = deadline_of(model.budget_ns, model.aging_per_day, locked, coasted)
 }
 
-// Each step waits some quarters of a second, and then strays by some whole ppb.
+// Each step moves the clock by some quarters of a second, either way, and then strays by some whole
+// ppb.
 test "agrees with adding up the error a quarter of a second at a time" (
   budget: u8,
   aging: u8,
   offset: i8,
-  steps: List<(u8, i8)>,
+  steps: List<(i8, i8)>,
 ) {
-  var coasted = List<Sample>(), straying_from = Map<Int, Int>(), quarter = 0
+  var coasted = List<Sample>(), straying_from = Map<Int, Int>(), quarter = 0, furthest = 0
   for (wait, straying) in steps {
-    quarter += wait % 8
+    quarter += wait
+    furthest = max(furthest, quarter)
     coasted.push(coasting_at(quarter * 250, Ppb(4000 + Int(straying) % 5)))
-    straying_from[quarter] = (Int(straying) % 5).abs()
+    straying_from[furthest] = (Int(straying) % 5).abs()
   }
 
   // An aging of 5,400 ppb a day adds q * q / 512 ns in q quarters.

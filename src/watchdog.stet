@@ -82,6 +82,9 @@ pub fn Watchdog.observe(edit self, sample: Sample) -> Event? {
 
 pub fn Watchdog.alert(self) -> Alert? { @holdover?.alert }
 
+// The highest timestamp of the holdover that's being projected.
+pub fn Watchdog.furthest(self) -> Instant? { @holdover?.projection?.furthest }
+
 // Returns none if there's no holdover, or nothing to project it from.
 pub fn Watchdog.deadline(self) -> Deadline? {
   claim result == @holdover?.projection.map(current => current.deadline())
@@ -122,7 +125,7 @@ pub fn Watchdog.escalate(edit self, now: Moment, notice: Notice) -> Alert? {
   }
 
   // Nor is the deadline called near unless the budget is exceeded by a second after the notice.
-  claim if result is some(:near) and @has_ordered_projection() {
+  claim if result is some(:near) {
     any second: Second {
       @is_over_budget_at(second) and Moment.from_seconds(second - 1) - now <= notice
     }
@@ -135,19 +138,11 @@ pub fn Watchdog.escalate(edit self, now: Moment, notice: Notice) -> Alert? {
   holdover.alert = due
 
   // The second after the deadline is the one that shows that the alert isn't early.
-  prove if @has_ordered_projection() and deadline is some(:at(last)) {
-    @is_over_budget_at(last + 1)
-  }
+  prove if deadline is some(:at(last)) { @is_over_budget_at(last + 1) }
 
   due
 }
 
-spec fn Watchdog.has_ordered_projection(self) -> Bool {
-  @holdover?.projection is some(current) and projection.is_in_order(current.locked, current.coasted)
-}
-
 spec fn Watchdog.is_over_budget_at(self, second: Int) -> Bool {
-  @has_ordered_projection()
-    and @holdover?.projection is some(current)
-    and not current.is_modeled_within(second * 1_000_000_000)
+  @holdover?.projection is some(current) and not current.is_modeled_within(second * 1_000_000_000)
 }

@@ -14,14 +14,14 @@ spec fn Ramp.agrees_at(self, model: Model, locked: Sample, coasted: [Sample], ti
 }
 
 // The ramp agrees with the model on when the budget is kept. Until the budget is spent, it also has
-// the exact error from the latest sample on.
+// the exact error from the highest timestamp on.
 spec fn Ramp.stands_for(self, model: Model, locked: Sample, coasted: [Sample]) -> Bool {
-  latest = coasted.last() else locked
-  @since <= latest.time
+  furthest = furthest_time(locked, coasted)
+  @since <= furthest
     and (every time: Int { @agrees_at(model, locked, coasted, time) })
-    and if fits(model, @exact_error(latest.time), max(latest.time - locked.time, 0)) {
+    and if fits(model, @exact_error(furthest), max(furthest - locked.time, 0)) {
       every time: Int {
-        if time >= latest.time { phase_error(locked, coasted, time) == @exact_error(time) }
+        if time >= furthest { phase_error(locked, coasted, time) == @exact_error(time) }
       }
     }
 }
@@ -36,9 +36,8 @@ proof fn error_never_shrinks(projection: Projection, early: Int, late: Int) {
 }
 
 proof fn coasting_keeps_ramp_true(before: Projection, sample: Sample, ramp: Ramp) {
-  require is_in_order(before.locked, before.coasted + [sample])
-  require if before.is_ramp_within(max(sample.time, before.ramp.since)) {
-    ramp.since == max(sample.time, before.ramp.since)
+  require if before.is_ramp_within(max(sample.time, before.furthest)) {
+    ramp.since == max(sample.time, before.furthest)
       and ramp.accrued == before.ramp.exact_error(ramp.since)
       and ramp.drift == (sample.correction.units - before.locked.correction.units).abs()
   } else {
@@ -50,35 +49,37 @@ proof fn coasting_keeps_ramp_true(before: Projection, sample: Sample, ramp: Ramp
   model = before.model
   locked = before.locked
   coasted = before.coasted + [sample]
-  so_far = phase_error(locked, before.coasted, sample.time)
-  elapsed = max(sample.time - locked.time, 0)
+  since = max(sample.time, before.furthest)
+  so_far = phase_error(locked, before.coasted, since)
+  elapsed = max(since - locked.time, 0)
   prove coasted[..coasted.size - 1] == before.coasted
+  prove furthest_time(locked, coasted) == since
   prove before.ramp.stands_for(model, locked, before.coasted)
-  prove before.ramp.since <= sample.time
-  error_never_shrinks(before, (before.coasted.last() else locked).time, sample.time)
+  prove before.ramp.since <= since
+  error_never_shrinks(before, before.furthest, since)
 
   // A sample doesn't change the past.
   prove every time: Int {
-    if time <= sample.time {
+    if time <= since {
       phase_error(locked, coasted, time) == phase_error(locked, before.coasted, time)
     }
   }
 
-  if before.is_ramp_within(sample.time) {
+  if before.is_ramp_within(since) {
     // The new ramp is exact from here on, and every earlier time was within budget.
     prove so_far == ramp.accrued
     prove every time: Int {
-      if time >= sample.time { phase_error(locked, coasted, time) == ramp.exact_error(time) }
+      if time >= since { phase_error(locked, coasted, time) == ramp.exact_error(time) }
     }
 
     prove every time: Int { ramp.agrees_at(model, locked, coasted, time) } by {
-      if time <= sample.time {
-        error_never_shrinks(before, time, sample.time)
+      if time <= since {
+        error_never_shrinks(before, time, since)
         less_fits(model, so_far, max(time - locked.time, 0), so_far, elapsed)
       }
     }
   } else {
     // The budget is spent in both, and stays spent.
-    prove before.ramp.agrees_at(model, locked, before.coasted, sample.time)
+    prove before.ramp.agrees_at(model, locked, before.coasted, since)
   }
 }
