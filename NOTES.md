@@ -39,6 +39,8 @@
 - A timestamp that goes back gets a warning, and its sample still counts. In a holdover, its
   correction takes effect from the latest time before the step, and the time that the clock repeats
   adds no error.
+- A holdover ends with its budget `kept` if the modeled error was within it at the lock, and at the
+  holdover's highest timestamp. Otherwise it's `exceeded`, or `unknown` if the start is.
 - Silence gets a warning, but isn't a holdover.
 - A line that isn't a sample is skipped with a warning. So is one of 64 KiB or more, and half a line
   at the end of a rotated file. Blank lines are ignored. A correction can be at most a billion ppb.

@@ -57,6 +57,11 @@ pub spec fn Projection.is_modeled_within(self, time: Int) -> Bool {
   fits(@model, phase_error(@locked, @coasted, time), max(time - @locked.time, 0))
 }
 
+// Whether that's so at every nanosecond up to `end`, and up to every timestamp so far.
+pub spec fn Projection.is_modeled_within_until(self, end: Int) -> Bool {
+  every time in 0..=max(end, furthest_time(@locked, @coasted)) { @is_modeled_within(time) }
+}
+
 // The error apart from aging was `accrued` at `since`, and grows by `drift` each nanosecond after.
 type Ramp { since: Instant, accrued: Accrued, drift: Drift }
 
@@ -110,7 +115,7 @@ pub fn Projection.coast(edit self, sample: Sample) {
   proof coasting_keeps_ramp_true(before, sample, @ramp)
 }
 
-pub fn Projection.is_within_budget(self, time: Instant) -> Bool {
+fn Projection.is_within_budget(self, time: Instant) -> Bool {
   claim result == @is_ramp_within(time)
   claim result == @is_modeled_within(time)
 
@@ -118,6 +123,21 @@ pub fn Projection.is_within_budget(self, time: Instant) -> Bool {
   elapsed = max(time - @locked.time, 0)
   aged = big.Integer.from_i128(i128(elapsed) * elapsed).mul_int(@model.aging_per_day.units)
   aged.compare(big.Integer.from_i128(spare).mul_int(2 * ns_per_day)) <= 0
+}
+
+// Whether a holdover that ends at `end` kept its budget. A servo may step its clock back as it
+// locks, so `end` needn't be the highest timestamp.
+pub fn Projection.is_kept_until(self, end: Instant) -> Bool {
+  claim result == @is_modeled_within_until(end)
+
+  last = max(end, @furthest)
+  prove every time in 0..=last {
+    if @is_ramp_within(last) { @is_ramp_within(time) }
+  } by {
+    error_never_shrinks(self, time, last)
+  }
+
+  @is_within_budget(last)
 }
 
 // The error never shrinks, so a binary search finds the last second that's within budget.

@@ -58,6 +58,23 @@ pub fn Watchdog.observe(edit self, sample: Sample) -> Event? {
     ending.start == last_locked_in(old @seen)?.time and ending.end == sample.time
   }
 
+  // The budget is called kept just if the modeled error was within it all along, and its fate is
+  // unknown just if there was no locked sample to project from.
+  claim if result is some(:ended(ending)) {
+    if old @holdover?.projection is some(ended) {
+      ending.kept_budget == ended.is_modeled_within_until(sample.time)
+    } else {
+      ending.kept_budget is none
+    }
+  }
+
+  // In particular, a lock that steps the clock back can't hide that it was exceeded.
+  claim if result is some(:ended(ending)) and old @holdover?.projection is some(ended) {
+    every coasted in since_lock_in(old @seen) {
+      if not ended.is_modeled_within(coasted.time) { ending.kept_budget == false }
+    }
+  }
+
   // A lock clears the alert and says so, and no other sample touches it.
   claim @alert() == if sample.state == :locked { none } else { old @alert() }
   claim if result is some(:ended(ending)) { ending.cleared == old @alert() }
@@ -66,7 +83,7 @@ pub fn Watchdog.observe(edit self, sample: Sample) -> Event? {
   if sample.state == :locked {
     @last_locked = sample
     holdover = try @holdover.take()
-    kept_budget = holdover.projection.map(projection => projection.is_within_budget(sample.time))
+    kept_budget = holdover.projection.map(projection => projection.is_kept_until(sample.time))
     cleared = holdover.alert
     return :ended(Ending { start: holdover.start(), end: sample.time, kept_budget, cleared })
   }

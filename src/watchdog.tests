@@ -48,6 +48,22 @@ test "the deadline is announced at first, and again whenever a sample moves it" 
   expect watchdog.refresh() is none
 }
 
+test "the budget is kept to its last nanosecond, and a lock that steps back can't restore it" {
+  for (coasted_to, locked_at, kept) in [
+    (at(1), at(100), true),
+    (at(1), at(100) + 1, false),
+    (at(100), at(50), true),
+    (at(100) + 1, at(50), false),
+  ] {
+    var watchdog = new_watchdog()
+    _ = watchdog.see(0, :locked)
+    _ = watchdog.see(0, :holdover, 1)
+    _ = watchdog.observe(Sample { time: coasted_to, state: :holdover, offset_ns: 0, correction: 1 })
+    expect watchdog.observe(Sample { time: locked_at, state: :locked, offset_ns: 0, correction: 0 })
+      == :ended(Ending { start: 0, end: locked_at, kept_budget: kept, cleared: none })
+  }
+}
+
 fn Watchdog.check_at(edit self, second: Int) -> Alert? {
   @escalate(Moment.from_seconds(second), 30s)
 }
