@@ -151,6 +151,11 @@ pub fn Projection.deadline(self) -> Deadline {
     }
   }
 
+  // So there's a second just after it, which is over budget.
+  claim if result is :at(last) {
+    last < final_second and not @is_modeled_within((last + 1) * 1_000_000_000)
+  }
+
   prove every a: Int, b: Int {
     if a <= b and @is_ramp_within(b) { @is_ramp_within(a) }
   }

@@ -3,6 +3,8 @@ import ./alert { Alert, Notice }
 import ./projection { Deadline, Model, Projection, Second }
 import ./sample { Instant, Sample }
 
+part proofs/watchdog
+
 pub type Event =
   | started(start: Instant?)  // There's no start if the logs have no locked sample before it.
   | ended(Ending)
@@ -15,6 +17,7 @@ type Holdover {
   alert: Alert? = none,
 }
   claim if @projection is none { @announced is none }
+  claim if @alert is some(raised) { (raised == :no_deadline) == (@projection is none) }
 
 fn Holdover.start(self) -> Instant? { @projection?.locked.time }
 
@@ -141,25 +144,40 @@ pub fn Watchdog.escalate(edit self, now: Moment, notice: Notice) -> Alert? {
     }
   }
 
-  // Nor is the deadline called near unless the budget is exceeded by a second after the notice.
+  // An alert is up from the moment that the notice begins, and the deadline isn't called near any
+  // sooner, or once it has passed.
+  claim if @is_deadline_within(notice, now) { @alert() is not none }
   claim if result is some(:near) {
-    any second: Second {
-      @is_over_budget_at(second) and Moment.from_seconds(second - 1) - now <= notice
-    }
+    @is_deadline_within(notice, now) and not @has_deadline_passed(now)
   }
 
+  // Once the deadline has passed that's said, whichever alert was up, and it's never said sooner.
+  claim if @has_deadline_passed(now) { @alert() == :passed }
+  claim if result is some(:passed) { @has_deadline_passed(now) }
+
   deadline = @deadline()
+  proof deadline_settles_timing(self, deadline, now, notice)
   edit holdover = @holdover else return none
   due = try alert.due(deadline, now, notice)
   if holdover.alert is some(raised) and raised.rank >= due.rank { return none }
   holdover.alert = due
-
-  // The second after the deadline is the one that shows that the alert isn't early.
-  prove if deadline is some(:at(last)) { @is_over_budget_at(last + 1) }
-
   due
 }
 
 spec fn Watchdog.is_over_budget_at(self, second: Int) -> Bool {
   @holdover?.projection is some(current) and not current.is_modeled_within(second * 1_000_000_000)
+}
+
+// These two go by the model alone. A second that's over budget has the deadline somewhere before
+// it, and if even the first one is, there never was any time.
+spec fn Watchdog.is_deadline_within(self, notice: Notice, now: Moment) -> Bool {
+  @is_over_budget_at(0) or any second: Second {
+    @is_over_budget_at(second) and Moment.from_seconds(second - 1) - now <= notice
+  }
+}
+
+spec fn Watchdog.has_deadline_passed(self, now: Moment) -> Bool {
+  @is_over_budget_at(0) or any second: Second {
+    @is_over_budget_at(second) and Moment.from_seconds(second - 1) < now
+  }
 }

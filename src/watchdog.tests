@@ -86,6 +86,17 @@ test "each alert is raised once, and only a lock clears it" {
   expect watchdog.check_at(106) is none and watchdog.check_at(176) == :near
 }
 
+test "the deadline has passed from the first moment after it, with or without a near alert" {
+  var watchdog = new_watchdog()
+  _ = watchdog.see(0, :locked)
+  _ = watchdog.see(0, :holdover, 1)
+  if each(true, false) {
+    expect watchdog.check_at(100) == :near and watchdog.check_at(100) is none
+  }
+
+  expect watchdog.escalate(Moment.from_seconds(100) + 1us, 30s) == :passed
+}
+
 test "an alert stays up when the deadline moves away" {
   var watchdog = new_watchdog()
   _ = watchdog.see(0, :locked)
