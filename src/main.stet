@@ -4,6 +4,7 @@ import logging
 import ./alert { Notice }
 import ./monitor
 import ./projection { Aging, Budget, Model }
+import ./watchdog { Watchdog }
 
 // Follows a servo daemon's logs, and warns before a holdover exceeds its time error budget.
 data Options {
@@ -21,6 +22,19 @@ Options is cli.Cli {
   notice as "--notice DURATION"
   silence as "--silence DURATION"
 }
+
+// Every check goes by the budget, aging and notice of the command line.
+claim before Watchdog.escalate(checked, _, notice) {
+  any cli.read<Options>(_, _, _, _, _) returned options {
+    checked.model.budget_ns == options.budget
+      and checked.model.aging_per_day == options.aging
+      and notice == options.notice
+  }
+}
+
+// Samples and checks each have one way in, so the claims of these two cover them all.
+claim never uses Watchdog.observe except [monitor.Monitor.take_in]
+claim never uses Watchdog.escalate except [monitor.Monitor.review]
 
 fn main() -> u8 {
   options = cli.read<Options>("lock-loss-watchdog") catch e { return cli.report(e) }

@@ -30,9 +30,11 @@ fn rename(from: Str, to: Str) {
 // This is enough for the fake disk's calls, and too short for the watchdog to have looked unasked.
 fn settle() { wait(100ms) }
 
-fn with_log(log: Str, scene: fn(HostProcess)) {
+fn with_log(log: Str, scene: fn(HostProcess)) { with_command(arguments, log, scene) }
+
+fn with_command(command: Str, log: Str, scene: fn(HostProcess)) {
   scenarios.run(main, autostart: false, files: [("logs/servo.log", log)], () => {
-    process = start_command(arguments)
+    process = start_command(command)
     settle()
     scene(process)
     process.signal(:term)
@@ -95,6 +97,30 @@ test "the alerts come on time even if the daemon stops logging" with scenarios {
     expect times_said(process, "alert") == 1
     wait(3s)
     expect times_said(process, "the deadline has passed") == 1 and times_said(process, "alert") == 2
+  })
+}
+
+test "the notice and the silence are the ones that were given" with scenarios {
+  log = line(0, "locked") + line(1, "holdover")
+  with_command("{arguments} --notice 800s --silence 30s", log, process => {
+    wait(29s)
+    expect said(process).size == 2
+    wait(33s)
+    expect said(process)[2..] == ["warn no samples are arriving seconds=30"]
+    wait(2s)
+    expect times_said(process, "the deadline is near") == 1
+  })
+}
+
+test "the alerts come on time if the servo's clock is behind the host's" with scenarios {
+  with_log("", process => {
+    // By the host's clock, which keeps running, the holdover is 200 s old.
+    start = Clock.now().seconds() - 200
+    append("{start}000000000 locked 0 0\n{start + 1}000000000 holdover 0 0\n")
+    wait(62s)
+    expect times_said(process, "alert") == 0
+    wait(3s)
+    expect times_said(process, "the deadline is near") == 1
   })
 }
 
@@ -204,6 +230,12 @@ test "a clock that's stepped back is reported, and its samples still count" with
       "warn the timestamps went back from=2100-01-01T00:00:50.000Z to=2100-01-01T00:00:20.000Z",
       "warn holdover started start=2100-01-01T00:00:20Z",
     ]
+  })
+}
+
+test "a step back of one nanosecond is reported, and a repeated timestamp isn't" with scenarios {
+  with_log("7 locked 0 0\n7 locked 0 0\n6 locked 0 0\n", process => {
+    expect said(process).size == 1 and times_said(process, "the timestamps went back") == 1
   })
 }
 

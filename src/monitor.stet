@@ -25,11 +25,27 @@ type Monitor {
   is_silent: Bool = false,
   read_failure: io.Error? = none,  // This is kept so that a lasting one is logged only once.
 }
+  claim @watchdog.model == @settings.model
+  claim @latest?.time == @watchdog.seen.last()?.time
 
 // A sample's timestamp, and when it was read.
-type Reading { stamped: Moment, read_at: MonotonicTime }
+type Reading { time: Instant, read_at: MonotonicTime }
 
 pub fn run(settings: Settings) {
+  claim before Watchdog.escalate(checked, _, notice) {
+    checked.model == settings.model and notice == settings.notice
+  }
+
+  // There's a read and then a check before every wait, even if the read fails.
+  claim before Monitor.review {
+    Monitor.read_from.calls.size == Monitor.review.calls.size + 1
+  }
+
+  claim before wait_for_change { Monitor.review.calls.size == wait_for_change.calls.size + 1 }
+
+  // One watchdog sees the whole run.
+  claim Watchdog.new.calls.size <= 1
+
   // The watch begins before the first read, so that no write can fall between the two.
   var watch: TreeWatch? = watch_folder(settings.folder)
   var logs = Follower.new(settings.folder)
@@ -84,17 +100,43 @@ fn Monitor.read_from(edit self, edit logs: Follower) {
 }
 
 fn Monitor.take_in(edit self, sample: Sample) {
-  stamped = moment_of(sample.time)
-  if @latest is some(previous) and stamped < previous.stamped {
-    logging.warn("the timestamps went back", [("from", "{previous.stamped}"), ("to", "{stamped}")])
+  claim @watchdog.seen == old @watchdog.seen + [sample]
+  claim any Clock.monotonic returned reading { @latest?.read_at == reading }
+  claim after Watchdog.observe returned found {
+    if found is some(event) { report.log_event(event) called }
+  }
+
+  claim (report.log_step_back called)
+    == (old @watchdog.seen.last() is some(previous) and sample.time < previous.time)
+
+  if @latest is some(previous) and sample.time < previous.time {
+    report.log_step_back(moment_of(previous.time), moment_of(sample.time))
   }
 
   if replace(edit @is_silent, false) { logging.info("samples are arriving again") }
-  @latest = Reading { stamped, read_at: Clock.monotonic() }
-  if @watchdog.observe(sample) is some(event) { report.log_event(event) }
+  event = @watchdog.observe(sample)
+  @latest = Reading { time: sample.time, read_at: Clock.monotonic() }
+  if event is some(found) { report.log_event(found) }
 }
 
 fn Monitor.review(edit self) {
+  // There's one check, and it goes by the time that was just read.
+  claim Watchdog.escalate.calls.size == 1
+  claim before Watchdog.escalate(_, now, _) { last Monitor.now returned time and now == time }
+
+  // No alert or new deadline goes unreported, and no other alert is reported.
+  claim after Watchdog.refresh returned found {
+    if found is some(deadline) { report.log_projection(deadline) called }
+  }
+
+  claim after Watchdog.escalate returned found {
+    if found is some(raised) { report.log_alert(raised) called }
+  }
+
+  claim before report.log_alert(raised, _, _) {
+    last Watchdog.escalate returned found and found == raised
+  }
+
   now = @now()
   if @watchdog.refresh() is some(deadline) { report.log_projection(deadline, now) }
   if @watchdog.escalate(now, @settings.notice) is some(raised) {
@@ -114,9 +156,28 @@ fn Monitor.check_for_silence(edit self) {
 // alert, so this goes by whichever is later. A step back doesn't undo the time that a holdover has
 // already lasted.
 fn Monitor.now(self) -> Moment {
+  // It's never behind the host's clock, the servo's, or the holdover's highest timestamp.
+  claim any Clock.now returned host { result >= host }
+  claim if @latest is some(latest) {
+    any Clock.monotonic returned reading { result.micros() >= latest.servo_micros(reading) }
+  }
+
+  claim if @watchdog.furthest() is some(furthest) { result.micros() >= furthest / 1000 }
+
+  // Nor is it ahead of all three.
+  claim (any Clock.now returned host { result == host })
+    or (@latest is some(latest)
+      and any Clock.monotonic returned reading { result.micros() == latest.servo_micros(reading) })
+    or (@watchdog.furthest() is some(furthest) and result.micros() == furthest / 1000)
+
   latest = @latest else return Clock.now()
-  now = max(Clock.now(), latest.stamped + (Clock.monotonic() - latest.read_at))
+  now = max(Clock.now(), moment_of(latest.time) + (Clock.monotonic() - latest.read_at))
   if @watchdog.furthest() is some(furthest) { max(now, moment_of(furthest)) } else { now }
+}
+
+// What the servo's clock has come to since. A Moment stops at 2^59 microseconds.
+spec fn Reading.servo_micros(self, now: MonotonicTime) -> Int {
+  min(@time / 1000 + (now - @read_at).micros(), 1 << 59)
 }
 
 fn moment_of(instant: Instant) -> Moment { Moment.epoch() + (instant / 1000) * 1us }

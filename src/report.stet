@@ -29,6 +29,10 @@ fn log_ending(ending: Ending) {
   if ending.cleared is not none { logging.info("alert cleared") }
 }
 
+pub fn log_step_back(from: Moment, to: Moment) {
+  logging.warn("the timestamps went back", [("from", "{from}"), ("to", "{to}")])
+}
+
 pub fn log_alert(raised: Alert, deadline: Deadline?, now: Moment) {
   message: LogLine = match raised {
     :near => "alert: the deadline is near"

@@ -22,10 +22,10 @@ type Holdover {
 fn Holdover.start(self) -> Instant? { @projection?.locked.time }
 
 pub type Watchdog {
-  model: Model,
+  pub readonly model: Model,
   last_locked: Sample? = none,
   holdover: Holdover? = none,
-  seen: ProofOnly<List<Sample>> = proof_only([]),
+  pub readonly seen: ProofOnly<List<Sample>> = proof_only([]),
 }
   claim @last_locked == last_locked_in(@seen)
   claim (@holdover is not none) == (@seen.last() is some(latest) and latest.state != :locked)
