@@ -264,3 +264,89 @@ test "a budget that's already spent, or never will be, is said to be so" with sc
     for process in [spent, ample] { process.signal(:term) }
   })
 }
+
+// A slow, plain version of all that's said about holdovers, for a budget of 20 ns, no aging and a
+// notice of 5 s. It counts half seconds, and samples come at odd ones, so that no check falls on
+// the edge of a deadline.
+type PlainWatchdog {
+  said: List<Text> = [],
+  start: Int = 1201,
+  locked_correction: Int = 0,
+  errors: List<Int> = [0],  // The error at each half second from the start to the highest timestamp
+  growth: Int? = none,      // What each further one adds. It's none while the servo is locked.
+  announced: Text = "",
+  alerts: List<Text> = [],
+}
+
+fn clock(half: Int) -> Text {
+  fraction = if half % 2 == 1 { ".5" } else { "" }
+  "2100-01-01T00:{(half / 120).zero_pad(2)}:{(half / 2 % 60).zero_pad(2)}{fraction}Z"
+}
+
+fn PlainWatchdog.see(edit self, half: Int, is_locked: Bool, correction: Int) {
+  while @start + @errors.size <= half { @errors.push(@errors[@errors.size - 1] + (@growth else 0)) }
+  if not is_locked {
+    if @growth is none { @said.push("warn holdover started start={clock(@start)}") }
+    @growth = (correction - @locked_correction).abs() / 2
+    return @check()
+  }
+
+  if @growth is not none {
+    budget = if @errors.all(error => error <= 20) { "kept" } else { "exceeded" }
+    @said.push("info holdover ended start={clock(@start)} end={clock(half)} budget={budget}")
+    if not @alerts.is_empty() { @said.push("info alert cleared") }
+  }
+
+  self = PlainWatchdog { said: @said, start: half, locked_correction: correction }
+}
+
+fn PlainWatchdog.check(edit self) {
+  now = @start + @errors.size - 1
+  ahead = List.filled_by(21, index => @errors[@errors.size - 1] + (index + 1) * (@growth else 0))
+  over = (@errors + ahead).find_where(error => error > 20) else {
+    if replace(edit @announced, "none") != "none" {
+      @said.push("info deadline projected deadline=none")
+    }
+
+    return
+  }
+
+  deadline = (@start + over - 1) / 2 * 2
+  details = "deadline={clock(deadline)} seconds_left={(deadline - now).floor_div(2)}"
+  if replace(edit @announced, clock(deadline)) != clock(deadline) {
+    @said.push("info deadline projected {details}")
+  }
+
+  alert = if now > deadline { "has passed" } else { "is near" }
+  if deadline - now <= 10 and not @alerts.has(alert) and not @alerts.has("has passed") {
+    @alerts.push(alert)
+    @said.push("error alert: the deadline {alert} {details}")
+  }
+}
+
+type ServoState = holdover | unlocked | locked
+type Seconds = Int where -6 <= it <= 12
+type HalfCorrection = Int where -2 <= it <= 2
+data Logged { seconds_later: Seconds, state: ServoState, half: HalfCorrection, rotates: Bool }
+type History = List<Logged> where it.size <= 24
+
+test "what's said of holdovers agrees with a plain version" (history: History) with scenarios {
+  command = "logs --budget 20 --aging 0 --notice 5s"
+  with_command(command, "{midnight + 600}500000000 locked 0 0\n", process => {
+    var plain = PlainWatchdog {}, second = 600, rotations = 0
+    for logged in history {
+      second += logged.seconds_later
+      if logged.rotates {
+        rotations += 1
+        rename("logs/servo.log", "logs/servo-{rotations}.log")
+      }
+
+      append("{midnight + second}500000000 {logged.state.name} 0 {logged.half * 2}\n")
+      settle()
+      plain.see(second * 2 + 1, logged.state == :locked, logged.half * 2)
+      expect said(process).filter(each => not each.contains("went back")) == plain.said
+    }
+
+    expect times_said(process, "went back") == history.count(logged => logged.seconds_later < 0)
+  })
+}
