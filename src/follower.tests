@@ -1,5 +1,5 @@
 import file_details
-import system { FakeDisk, FakeLog }
+import system { At, FakeDisk, FakeLog, FileAccess, OpenFile, OpenMode }
 import tasks
 
 with Fs, Disk, FileInfo, FileControl = FakeDisk.new(), Log = FakeLog.new()
@@ -158,6 +158,150 @@ test "a daemon that rotates while the folder is being read loses no sample" (pau
   )
 
   expect times + follower.new_times() == List.filled_by(12, index => index) and Log.lines.is_empty()
+}
+
+// The daemon gets a turn just before each of the follower's opens and reads, and in the middle of
+// each listing.
+port Daemon {
+  take_turn()
+}
+
+// It rotates, and then writes one sample to the new file, in four steps.
+type RacingDaemon {
+  bursts: Map<Int, Int>,  // How many steps it takes in its nth turn
+  turns: Int = 0,
+  steps: Int = 0,
+}
+
+// Some of the disk's operations mustn't wait, so this only uses calls that don't.
+fn RacingDaemon.step(edit self) {
+  number = 2 + @steps / 4
+  if @steps % 4 == 0 {
+    expect Fs.rename(:path("logs/servo.log"), :path("logs/servo-{number}.log")) is :done
+  } else {
+    :ok(file) =
+      Disk.open(:path("logs/servo.log"), :open_or_create, :default) else panic("it can be opened")
+    :ok(end) = Disk.size(file) else panic("it has a size")
+    pieces: List<Text> = ["", "{number + 1} locked 0 1", "5\n"]
+    expect Disk.write_at(file, end, pieces[@steps % 4 - 1]) is :done
+  }
+
+  @steps += 1
+}
+
+RacingDaemon is Daemon {
+  fn take_turn(edit self) {
+    for _ in 0..(@bursts.get(@turns) else 0) { @step() }
+    @turns += 1
+  }
+}
+
+// A listing misses the nth name that appears during it, if bit n of `misses` is set.
+type BusyDisk { misses: u8, names_missed: Int = 0 }
+
+BusyDisk is Fs {
+  // A real listing only has to have the names that are there from its start to its end.
+  fn list(edit self, at: At) -> Fs.list {
+    :ok(earlier) = Fs.list(at) else panic("the folder is there")
+    Daemon.take_turn()
+    :ok(later) = Fs.list(at) else panic("the folder is there")
+    var missed = List<Text>()
+    for index, name in later.filter(name => not earlier.has(name)) {
+      if ((@misses >> (index % 8)) & 1) == 1 { missed.push(name) }
+    }
+
+    @names_missed += missed.size
+    :ok(later.filter(name => not missed.has(name)))
+  }
+
+  forward begin,
+    read,
+    write,
+    list_with_stat,
+    stat_path,
+    prefetch,
+    mkdir,
+    mkdir_above,
+    rename,
+    remove
+}
+
+BusyDisk is Disk {
+  fn open(edit self, at: At, mode: OpenMode, access: FileAccess) -> Disk.open {
+    Daemon.take_turn()
+    Disk.open(at, mode, access)
+  }
+
+  fn size(edit self, f: OpenFile) -> Disk.size {
+    Daemon.take_turn()
+    Disk.size(f)
+  }
+
+  fn read_at_yielding(edit self, f: OpenFile, at: Int, edit into: [u8]) -> Disk.read_at_yielding {
+    Daemon.take_turn()
+    Disk.read_at_yielding(f, at, edit into)
+  }
+
+  forward open_like,
+    open_to_change,
+    open_above,
+    save_target,
+    draft,
+    draft_in_turn,
+    draft_like,
+    create_to_replace,
+    publish,
+    copy_range,
+    read_at,
+    write_at,
+    sync,
+    sync_yielding,
+    resize,
+    reserve,
+    truncate_and_reopen,
+    stat_file,
+    lock,
+    is_locked,
+    sync_parent,
+    unlink,
+    keep_open,
+    free_space,
+    close,
+    real_path
+}
+
+// Expects each of the daemon's samples once and in order, with no warning. Returns how many names
+// the listings missed.
+fn race(bursts: Map<Int, Int>, misses: u8) -> Int {
+  var follower = under_way(), times = List<Int>()
+  var daemon = RacingDaemon { bursts }, disk = BusyDisk { misses }
+  with Daemon = edit daemon, Fs, Disk = edit disk {
+    for _ in 0..3 { times += follower.new_times() }
+  }
+
+  expect times + follower.new_times() == List.filled_by(daemon.steps / 4, index => index + 3)
+  expect Log.lines.is_empty()
+  disk.names_missed
+}
+
+test "a listing that has a later file and misses an earlier one loses no sample" {
+  // The daemon rotates three times during the first listing, which only has the last of those.
+  expect race(Map.of_pairs([(4, 12)]), 0b011) == 2
+}
+
+test "no sample is lost, wherever two bursts of rotations fall and whatever a listing misses" {
+  first = each(0..8)
+  bursts = Map.of_pairs([(first, each(1, 2, 3, 4, 9)), (first + each(1..12), each(1, 4, 9))])
+  _ = race(bursts, each(0, 0b001, 0b011))
+}
+
+test "no sample is lost, however the daemon's steps fall" (draws: [u8; 40], misses: u8) {
+  var bursts = Map<Int, Int>()
+  for turn, draw in draws {
+    bursts[turn] = if draw % 3 == 0 { draw % 13 } else { 0 }
+  }
+
+  _ = race(bursts, misses)
 }
 
 test "reads that fail lose no sample, and repeat none" {
