@@ -46,9 +46,10 @@
   at the end of a rotated file. Blank lines are ignored. A correction can be at most a billion ppb.
 - Other names, links and subfolders are ignored.
 - A gap in the files' numbers gets a warning when the next numbered file is seen. A file that turns
-  up after a later one is skipped with a warning. The numbers may start over, if the file being
-  read is the one that gets the lower number.
+  up after a later one, which includes the `servo.log` being read, is skipped with a warning. The
+  numbers may start over, if the file being read is the one that gets the lower number.
 - Rotation has to be by renaming. If the file being read is cut short or overwritten, it's read
-  from its start with a warning, and a copy under a log's name is taken for new samples.
+  from its start with a warning. A copy under a log's name is skipped like a late file while
+  `servo.log` is being read, and may otherwise be taken for new samples.
 - A file or folder that can't be read is logged as an error, and tried again each second. Later
   files wait for it, and alerts go on meanwhile.

@@ -42,13 +42,20 @@ pub fn Follower.catch_up(edit self, handle: fn(Sample)) {
       return @read_current(handle)
     }
 
+    // If the current file is still servo.log, then none of those came after it.
+    if @is_reading(folder, live_name) {
+      for log in unread { @deal_with(folder, log, is_behind: true, handle) }
+      continue
+    }
+
     // A listing that overlaps two rotations may have the later file and not the earlier. A second
     // one is complete as far as the first one went.
     newest = unread[unread.size - 1].number
-    for log in @list_unread(folder) {
+    relisted = @list_unread(folder)
+    behind = @count_behind(folder, relisted)
+    for index, log in relisted {
       if log.number > newest { break }
-      if open_log(folder, log.name) is some(file) { @visit(file, log, handle) }
-      @handled.add(log.name)
+      @deal_with(folder, log, is_behind: index < behind, handle)
     }
   }
 }
@@ -59,10 +66,33 @@ fn Follower.list_unread(edit self, folder: io.Folder) -> List<Numbered> {
   logs.filter(log => not @handled.has(log.name)).sorted_by(log => log.number)
 }
 
-fn Follower.visit(edit self, take file: io.File, log: Numbered, handle: fn(Sample)) {
+// How many of these come before the number that the current file has just been given.
+fn Follower.count_behind(self, folder: io.Folder, logs: [Numbered]) -> Size {
+  if @unnumbered == 0 { return 0 }
+  logs.find_where(log => @is_reading(folder, log.name)) else 0
+}
+
+fn Follower.deal_with(
+  edit self,
+  folder: io.Folder,
+  log: Numbered,
+  is_behind: Bool,
+  handle: fn(Sample),
+) {
+  if open_log(folder, log.name) is some(file) { @visit(file, log, is_behind, handle) }
+  @handled.add(log.name)
+}
+
+fn Follower.visit(
+  edit self,
+  take file: io.File,
+  log: Numbered,
+  is_behind: Bool,
+  handle: fn(Sample),
+) {
   var files_read = @unnumbered
   if not @is_current(file) {
-    if @last_number is some(last) and log.number <= last {
+    if is_behind or (@last_number is some(last) and log.number <= last) {
       return logging.warn("file came out of sequence, and is skipped", [("file", "{log.name}")])
     }
 
@@ -82,6 +112,10 @@ fn Follower.visit(edit self, take file: io.File, log: Numbered, handle: fn(Sampl
 // The current file is held open, so no other file can have been given its inode.
 fn Follower.is_current(self, file: io.File) -> Bool {
   @current is some(tail) and tail.is_reading(file)
+}
+
+fn Follower.is_reading(self, folder: io.Folder, name: Str) -> Bool {
+  open_log(folder, name) is some(file) and @is_current(file)
 }
 
 // Now that a later file is open, nothing more will be added to the current one.

@@ -80,6 +80,30 @@ test "missing files are reported, and one that turns up later isn't read out of 
   ]
 }
 
+test "a file that turns up behind servo.log isn't read, and nor is servo.log read again" {
+  // With no numbered file, or a gap in the numbers, the late one's number doesn't give it away.
+  if each(false, true) { log_time("servo-1.log", 1) }
+  log_time("servo.log", 3)
+  var follower = Follower.new("logs")
+  expect follower.new_times().last() == 3
+
+  log_time("servo-2.log", 2)
+  if each(false, true) { rotate_to("servo-3.log") }
+  log_time("servo.log", 4)
+  expect follower.new_times() == [4] and follower.new_times() == []
+  expect Log.lines[0] == `warn: file came out of sequence, and is skipped file="servo-2.log"`
+}
+
+test "a copy of the file that's being read repeats no sample" {
+  var follower = under_way()
+  io.copy_file("logs/servo.log", "logs/servo-9.log")
+  expect follower.new_times() == []
+  rotate_to("servo-2.log")
+  log_time("servo-3.log", 3)
+  expect follower.new_times() == [3]
+  expect Log.lines == [`warn: file came out of sequence, and is skipped file="servo-9.log"`]
+}
+
 test "the numbers may start over" {
   var follower = under_way()
   rotate_to("servo-0.log")
