@@ -4,11 +4,46 @@ import io
 import logging
 import ./sample { Sample }
 
+part proofs/tail
+
 // A sample takes well under 100 bytes, so a line that fills a whole chunk isn't one.
 const chunk_bytes = 1 << 16
 
 // This is enough of a file's first line to hold its timestamp.
 const opening_bytes = 64
+
+// The samples in a file, as README.md and NOTES.md give them. A line counts once it has its
+// newline.
+pub spec fn samples_in(bytes: [u8]) -> [Sample] {
+  last = bytes.last() else return []
+  earlier = bytes[..bytes.size - 1]
+  samples_in(earlier) + if last == '\n' { sample_on(last_line(earlier)) } else { [] }
+}
+
+// What comes after the last newline.
+spec fn last_line(bytes: [u8]) -> [u8] {
+  last = bytes.last() else return []
+  if last == '\n' { [] } else { last_line(bytes[..bytes.size - 1]) + [last] }
+}
+
+spec fn sample_on(line: [u8]) -> [Sample] {
+  if line.size >= 64 * 1024 or line.trim().is_empty() { return [] }
+  if sample.parse(line) returns parsed { [parsed] } else { [] }
+}
+
+// Whether every answer so far fits a file that held `earlier`, and is growing into `later`.
+spec fn only_grows(earlier: [u8], later: [u8]) -> Bool {
+  earlier.is_prefix_of(later)
+    and (every io.File.size(_) returned size { size >= earlier.size })
+    and (every io.File.read_exact(_, at, size) returned got {
+      not (0 <= at <= at + size <= earlier.size)
+        or (got is some(bytes) and bytes == earlier[at..at + size])
+    })
+    and (every io.File.read_at(_, at, into) returned count {
+      appears_at(later, into[..count.clamp(0, into.size)], at)
+        and (count == into.size or at + count >= earlier.size)
+    })
+}
 
 pub type Tail {
   file: io.File,
@@ -18,28 +53,75 @@ pub type Tail {
   lines_read: Size = 0,
   is_in_long_line: Bool = false,
   opening: List<u8> = [],
+  // The bytes before the offset, all the samples that were ever passed on, and those of them that
+  // were from before the file was rewritten.
+  consumed: ProofOnly<List<u8>> = proof_only([]),
+  passed: ProofOnly<List<Sample>> = proof_only([]),
+  superseded: ProofOnly<List<Sample>> = proof_only([]),
 }
+  // Each sample in those bytes has been passed on once and in order, and nothing else has.
+  claim @passed == @superseded + samples_in(@consumed)
+
+  claim @consumed.size == @offset and @opening.is_prefix_of(@consumed)
+  claim if @is_in_long_line {
+    last_line(@consumed).size >= chunk_bytes
+  } else {
+    last_line(@consumed).size == 0
+  }
 
 pub fn Tail.new(take file: io.File, name: Str) -> Tail { Tail { file, name } }
 
 // Passes on each sample that has been added since the last call. After a failure, the next call
 // goes on from the same place.
 pub fn Tail.read_new(edit self, handle: fn(Sample)) {
+  claim never uses files except [files.read, handle]
+
+  // A file that only grows is never started over, even if a read fails. What's passed on is the
+  // start of its samples, and on success that includes all that it had when this call began.
+  claim every earlier: List<u8>, later: List<u8> {
+    if (old @consumed).is_prefix_of(earlier) and only_grows(earlier, later) {
+      @superseded == old @superseded
+        and @consumed.is_prefix_of(later)
+        and samples_in(@consumed).is_prefix_of(samples_in(later))
+        and if succeeds { samples_in(earlier).is_prefix_of(samples_in(@consumed)) }
+    }
+  }
+
+  spec before = @consumed
+  spec superseded = @superseded
   if @was_rewritten() { @start_over() }
 
   var buffer = List.filled(chunk_bytes, u8(0))
   loop {
-    size = @file.read_at(@offset, edit buffer)
-    used = @read_lines(buffer[..size], handle)
-    if @offset == 0 { @opening = buffer[..min(used, opening_bytes)] }
-    @offset += used
-    if size < chunk_bytes { return }
+    invariant buffer.size == chunk_bytes
+    invariant every earlier: List<u8>, later: List<u8> {
+      if before.is_prefix_of(earlier) and only_grows(earlier, later) {
+        @superseded == superseded and @consumed.is_prefix_of(later)
+      }
+    }
+
+    start = @offset
+    size = @file.read_at(start, edit buffer)
+    spec seen = @consumed + buffer[..size]
+    @read_lines(buffer[..size], handle)
+    if start == 0 { @opening = buffer[..min(@offset, opening_bytes)] }
+    if size < chunk_bytes {
+      prove every earlier: List<u8>, later: List<u8> {
+        if before.is_prefix_of(earlier) and only_grows(earlier, later) {
+          earlier.is_prefix_of(seen)
+        }
+      }
+
+      return
+    }
   }
 }
 
 // Reads the rest of a file that won't grow again. Half a line may have lost some digits, so it
 // isn't taken for a sample.
 pub fn Tail.finish(edit self, handle: fn(Sample)) {
+  claim if succeeds { Tail.read_new returned _ }
+
   @read_new(handle)
   if @is_in_long_line or @file.size() > @offset {
     @report_skipped("the file ends partway through it")
@@ -48,24 +130,62 @@ pub fn Tail.finish(edit self, handle: fn(Sample)) {
 
 pub fn Tail.is_reading(self, file: io.File) -> Bool { @file.stat().is_same_file(file.stat()) }
 
-// Returns how many of the chunk's bytes are done with.
-fn Tail.read_lines(edit self, chunk: [u8], handle: fn(Sample)) -> Size {
+// Moves on past the chunk's whole lines, or past all of it if it's part of a line that's too long.
+fn Tail.read_lines(edit self, chunk: [u8], handle: fn(Sample)) {
+  proved require chunk.size <= chunk_bytes
+  claim @superseded == old @superseded
+  claim old @offset <= @offset <= old @offset + chunk.size
+  claim @consumed == old @consumed + chunk[..@offset - old @offset]
+  claim samples_in(@consumed) == samples_in(old @consumed + chunk)
+
+  spec before = @consumed
+  spec superseded = @superseded
   (lines, some(unfinished)) = chunk.cut_last('\n') else {
-    if chunk.size < chunk_bytes { return 0 }
+    proof add_part_of_line(before, chunk)
+    if chunk.size < chunk_bytes { return }
     @is_in_long_line = true
-    return chunk.size
+    @offset += chunk.size
+    @consumed = proof_only(@consumed + chunk)
+    return
   }
 
+  spec var at = 0
   for line in lines.split('\n') {
-    if @parse_next(line) is some(parsed) { handle(parsed) }
-    @lines_read += 1
+    invariant 0 <= at <= lines.size + 1
+      and @consumed == before + chunk[..at]
+      and @superseded == superseded
+    invariant _rest.remaining() == if at <= lines.size { lines[at..].parts('\n') } else { [] }
+
+    prove line == lines[at..at + lines[at..].find_or_end('\n')]
+    prove chunk[..at + line.size + 1] == chunk[..at] + line + ['\n']
+    @read_line(line, handle)
+    spec at += line.size + 1
   }
 
-  chunk.size - unfinished.size
+  prove before + chunk == @consumed + unfinished
+  proof add_part_of_line(@consumed, unfinished)
 }
 
-fn Tail.parse_next(edit self, line: [u8]) -> Sample? {
-  if replace(edit @is_in_long_line, false) {
+fn Tail.read_line(edit self, line: [u8], handle: fn(Sample)) {
+  proved require line.size < chunk_bytes and not line.has('\n')
+  claim @consumed == old @consumed + line + ['\n'] and @superseded == old @superseded
+
+  proof end_line(@consumed, line)
+
+  // A proof can't see a call of `handle`, so this is the only one, and `passed` is its record.
+  if @parse_next(line) is some(parsed) {
+    handle(parsed)
+    @passed = proof_only(@passed + [parsed])
+  }
+
+  @offset += line.size + 1
+  @consumed = proof_only(@consumed + line + ['\n'])
+  @lines_read += 1
+  @is_in_long_line = false
+}
+
+fn Tail.parse_next(self, line: [u8]) -> Sample? {
+  if @is_in_long_line {
     @report_skipped("the line is too long")
     return none
   }
@@ -93,4 +213,6 @@ fn Tail.start_over(edit self) {
   @lines_read = 0
   @is_in_long_line = false
   @opening = []
+  @consumed = proof_only([])
+  @superseded = proof_only(@passed)
 }

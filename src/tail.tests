@@ -54,6 +54,14 @@ test "the end of a very long line isn't taken for a sample" {
   expect Log.lines.size == 1 and Log.lines[0].ends_with("too long line=1")
 }
 
+test "a line of just under 64 KiB is read and one of 64 KiB isn't, wherever it starts" {
+  var tail = new_tail()
+  extra = each(0, 1)
+  append("\n".repeat(each(0, 1, 65_535)))
+  append("1 locked 0 0".pad_end(65_535 + extra) + "\n2 locked 0 0\n")
+  expect tail.new_times() == [1, 2][extra..] and Log.lines.size == extra
+}
+
 test "a file that was emptied is read from its start, even if it has grown back" {
   var tail = new_tail()
   append("1 locked 0 0\n2 locked 0 0\n")
