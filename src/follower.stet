@@ -10,6 +10,7 @@ import ./tail { Tail }
 const live_name = "servo.log"
 
 type Numbered { number: Size, name: Text }
+  claim @name != live_name
 
 pub type Follower {
   folder: Path,
@@ -26,6 +27,25 @@ pub fn Follower.new(folder: Path) -> Follower { Follower { folder } }
 // Passes on each sample that has been logged since the last call, in order. After a failure, the
 // next call goes on from the same place.
 pub fn Follower.catch_up(edit self, handle: fn(Sample)) {
+  // Only `move_to` starts on a file, and never on the one that's being read.
+  claim never uses Tail.new except [Follower.move_to]
+  claim before Follower.move_to { last Follower.is_current returned false }
+
+  // No file that's listed is passed over for a later one, or for servo.log.
+  claim before Follower.deal_with(follower, _, log, _, _) {
+    last Follower.list_unread returned listed and every other in listed {
+      other.number >= log.number or follower.handled.has(other.name)
+    }
+  }
+
+  claim before Follower.move_to(_, _, name, _) {
+    name != live_name or (last Follower.list_unread returned listed and listed.is_empty())
+  }
+
+  claim if succeeds {
+    last Follower.list_unread returned listed and listed.is_empty()
+  }
+
   @read_current(handle)
   folder = io.Folder.open_to_read(@folder)
   loop {
@@ -44,7 +64,12 @@ pub fn Follower.catch_up(edit self, handle: fn(Sample)) {
 
     // If the current file is still servo.log, then none of those came after it.
     if @is_reading(folder, live_name) {
-      for log in unread { @deal_with(folder, log, is_behind: true, handle) }
+      for index, log in unread {
+        invariant every done in unread[..index] { @handled.has(done.name) }
+
+        @deal_with(folder, log, is_behind: true, handle)
+      }
+
       continue
     }
 
@@ -54,6 +79,8 @@ pub fn Follower.catch_up(edit self, handle: fn(Sample)) {
     relisted = @list_unread(folder)
     behind = @count_behind(folder, relisted)
     for index, log in relisted {
+      invariant every done in relisted[..index] { @handled.has(done.name) }
+
       if log.number > newest { break }
       @deal_with(folder, log, is_behind: index < behind, handle)
     }
@@ -61,6 +88,19 @@ pub fn Follower.catch_up(edit self, handle: fn(Sample)) {
 }
 
 fn Follower.list_unread(edit self, folder: io.Folder) -> List<Numbered> {
+  // Of the numbered files in the listing, it has just those that haven't been dealt with, in order.
+  claim if succeeds {
+    any io.Folder.list_names(_, _) returned names {
+      every name in names {
+        if parse_name(name) is some(log) { result.has(log) != (old @handled).has(log.name) }
+      }
+    }
+  }
+
+  claim if succeeds {
+    every i in 0..result.size, j in 0..i { result[j].number <= result[i].number }
+  }
+
   logs = folder.list_names().filter_map(name => parse_name(name))
   @handled = Set.of(logs.map(log => log.name).filter(name => @handled.has(name)))
   logs.filter(log => not @handled.has(log.name)).sorted_by(log => log.number)
@@ -79,6 +119,13 @@ fn Follower.deal_with(
   is_behind: Bool,
   handle: fn(Sample),
 ) {
+  // A file that fails is left to be tried again.
+  claim every name: Text {
+    @handled.has(name) == ((old @handled).has(name) or (succeeds and name == log.name))
+  }
+
+  claim if succeeds { open_log returned none or Follower.visit returned _ }
+
   if open_log(folder, log.name) is some(file) { @visit(file, log, is_behind, handle) }
   @handled.add(log.name)
 }
@@ -90,6 +137,16 @@ fn Follower.visit(
   is_behind: Bool,
   handle: fn(Sample),
 ) {
+  // Another file is started just if it comes after the one that's being read.
+  claim if succeeds {
+    (Follower.move_to called)
+      == (Follower.is_current returned false
+        and not is_behind
+        and log.number > (old @last_number else -1))
+  }
+
+  claim if succeeds and Follower.move_to called { @last_number == log.number }
+
   var files_read = @unnumbered
   if not @is_current(file) {
     if is_behind or (@last_number is some(last) and log.number <= last) {
@@ -120,6 +177,8 @@ fn Follower.is_reading(self, folder: io.Folder, name: Str) -> Bool {
 
 // Now that a later file is open, nothing more will be added to the current one.
 fn Follower.move_to(edit self, take file: io.File, name: Str, handle: fn(Sample)) {
+  claim before Tail.new { old @current is none or Tail.finish returned _ }
+
   if edit @current is some(tail) { tail.finish(handle) }
   @current = Tail.new(file, name)
 }
