@@ -156,13 +156,10 @@ fn Tail.read_lines(edit self, chunk: [u8], handle: fn(Sample)) {
       and @superseded == superseded
     invariant _rest.remaining() == if at <= lines.size { lines[at..].parts('\n') } else { [] }
 
-    prove line == lines[at..at + lines[at..].find_or_end('\n')]
-    prove chunk[..at + line.size + 1] == chunk[..at] + line + ['\n']
     @read_line(line, handle)
     spec at += line.size + 1
   }
 
-  prove before + chunk == @consumed + unfinished
   proof add_part_of_line(@consumed, unfinished)
 }
 

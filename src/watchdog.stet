@@ -3,8 +3,6 @@ import ./alert { Alert, Notice }
 import ./projection { Deadline, Model, Projection, Second }
 import ./sample { Instant, Sample }
 
-part proofs/watchdog
-
 pub type Event =
   | started(start: Instant?)  // There's no start if the logs have no locked sample before it.
   | ended(Ending)
@@ -156,7 +154,6 @@ pub fn Watchdog.escalate(edit self, now: Moment, notice: Notice) -> Alert? {
   claim if result is some(:passed) { @has_deadline_passed(now) }
 
   deadline = @deadline()
-  proof deadline_settles_timing(self, deadline, now, notice)
   edit holdover = @holdover else return none
   due = try alert.due(deadline, now, notice)
   if holdover.alert is some(raised) and raised.rank >= due.rank { return none }

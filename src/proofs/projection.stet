@@ -55,7 +55,6 @@ proof fn coasting_keeps_ramp_true(before: Projection, sample: Sample, ramp: Ramp
   prove coasted[..coasted.size - 1] == before.coasted
   prove furthest_time(locked, coasted) == since
   prove before.ramp.stands_for(model, locked, before.coasted)
-  prove before.ramp.since <= since
   error_never_shrinks(before, before.furthest, since)
 
   // A sample doesn't change the past.
@@ -68,13 +67,8 @@ proof fn coasting_keeps_ramp_true(before: Projection, sample: Sample, ramp: Ramp
   if before.is_ramp_within(since) {
     // The new ramp is exact from here on, and every earlier time was within budget.
     prove so_far == ramp.accrued
-    prove every time: Int {
-      if time >= since { phase_error(locked, coasted, time) == ramp.exact_error(time) }
-    }
-
     prove every time: Int { ramp.agrees_at(model, locked, coasted, time) } by {
       if time <= since {
-        error_never_shrinks(before, time, since)
         less_fits(model, so_far, max(time - locked.time, 0), so_far, elapsed)
       }
     }

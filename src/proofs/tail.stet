@@ -6,10 +6,7 @@ proof fn add_part_of_line(bytes: [u8], more: [u8]) {
   claim samples_in(bytes + more) == samples_in(bytes)
   claim last_line(bytes + more) == last_line(bytes) + more
 
-  if more.size > 0 {
-    add_part_of_line(bytes, more[..more.size - 1])
-    prove (bytes + more)[..bytes.size + more.size - 1] == bytes + more[..more.size - 1]
-  }
+  if more.size > 0 { add_part_of_line(bytes, more[..more.size - 1]) }
 }
 
 proof fn end_line(bytes: [u8], line: [u8]) {
@@ -18,7 +15,6 @@ proof fn end_line(bytes: [u8], line: [u8]) {
   claim last_line(bytes + line + ['\n']).size == 0
 
   add_part_of_line(bytes, line)
-  prove (bytes + line + ['\n'])[..bytes.size + line.size] == bytes + line
 }
 
 proof fn samples_only_grow(earlier: [u8], later: [u8]) {
