@@ -47,7 +47,8 @@
 - Other names, links and subfolders are ignored.
 - A gap in the files' numbers gets a warning when the next numbered file is seen. A file that turns
   up after a later one, which includes the `servo.log` being read, is skipped with a warning. The
-  numbers may start over, if the file being read is the one that gets the lower number.
+  numbers may start over, if the file being read is the one that gets the lower number, even onto
+  names that are still in the folder.
 - Rotation has to be by renaming. If the file being read is cut short or overwritten, it's read
   from its start with a warning. A copy under a log's name is skipped like a late file while
   `servo.log` is being read, and may otherwise be taken for new samples.

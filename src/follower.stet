@@ -4,6 +4,7 @@
 // That can happen between any two calls here, so the order of the calls matters.
 import io
 import logging
+import system { Stat }
 import ./sample { Sample }
 import ./tail { Tail }
 
@@ -18,8 +19,9 @@ pub type Follower {
   last_number: Size? = none,
   // How many files have been opened as servo.log since then. Each will have used up a number.
   unnumbered: Size = 0,
-  // The numbered files that have been dealt with, and are still in the folder.
-  handled: Set<Text> = Set(),
+  // The numbered files that have been dealt with, and are still in the folder. A name has no Stat
+  // if it wasn't a regular file.
+  handled: Map<Text, Stat?> = Map(),
 }
 
 pub fn Follower.new(folder: Path) -> Follower { Follower { folder } }
@@ -51,6 +53,7 @@ pub fn Follower.catch_up(edit self, handle: fn(Sample)) {
   loop {
     // This is opened first, so that every file before it has its number in time for the listing.
     live = open_log(folder, live_name)
+    if not (live is some(opened) and @is_current(opened)) { @forget_replaced(folder) }
     unread = @list_unread(folder)
     if unread.is_empty() {
       // Until the new file has something in it, the daemon may still be writing to the old one.
@@ -76,6 +79,7 @@ pub fn Follower.catch_up(edit self, handle: fn(Sample)) {
     // A listing that overlaps two rotations may have the later file and not the earlier. A second
     // one is complete as far as the first one went.
     newest = unread[unread.size - 1].number
+    @forget_replaced(folder)
     relisted = @list_unread(folder)
     behind = @count_behind(folder, relisted)
     for index, log in relisted {
@@ -102,8 +106,28 @@ fn Follower.list_unread(edit self, folder: io.Folder) -> List<Numbered> {
   }
 
   logs = folder.list_names().filter_map(name => parse_name(name))
-  @handled = Set.of(logs.map(log => log.name).filter(name => @handled.has(name)))
+  listed = Set.of(logs.map(log => log.name))
+  prove every i in 0..logs.size {
+    logs.map(log => log.name)[i] == logs[i].name and listed.has(logs[i].name)
+  }
+
+  spec before = @handled
+  @handled.retain((name, _) => listed.has(name))
+  prove every log in logs { @handled.has(log.name) == before.has(log.name) }
   logs.filter(log => not @handled.has(log.name)).sorted_by(log => log.number)
+}
+
+// If the numbers start over, a rotation can put a new file under a name that has been dealt with.
+// This looks at every numbered file, so it's only for when there may have been a rotation.
+fn Follower.forget_replaced(edit self, folder: io.Folder) {
+  var replaced = Set<Text>()
+  for name, known in @handled {
+    if known is some(stat) and folder.stat(name) is some(found) and not found.is_same_file(stat) {
+      replaced.add(name)
+    }
+  }
+
+  @handled.retain((name, _) => not replaced.has(name))
 }
 
 // How many of these come before the number that the current file has just been given.
@@ -126,8 +150,13 @@ fn Follower.deal_with(
 
   claim if succeeds { open_log returned none or Follower.visit returned _ }
 
-  if open_log(folder, log.name) is some(file) { @visit(file, log, is_behind, handle) }
-  @handled.add(log.name)
+  var stat: Stat? = none
+  if open_log(folder, log.name) is some(file) {
+    stat = file.stat()
+    @visit(file, log, is_behind, handle)
+  }
+
+  @handled[log.name] = stat
 }
 
 fn Follower.visit(

@@ -113,6 +113,21 @@ test "the numbers may start over" {
   expect follower.new_times() == [3] and Log.lines.is_empty()
 }
 
+test "the numbers may start over onto names that are still in the folder" {
+  log_time("servo-2.log", 1)
+  log_time("servo-3.log", 2)
+  log_time("servo.log", 3)
+  var follower = Follower.new("logs")
+  expect follower.new_times() == [1, 2, 3]
+
+  rotate_to("servo-2.log")
+  if each(false, true) { expect follower.new_times() == [] }
+  log_time("servo.log", 4)
+  rotate_to("servo-3.log")
+  log_time("servo.log", 5)
+  expect follower.new_times() == [4, 5] and Log.lines.is_empty()
+}
+
 test "only regular files are logs" {
   log_time("servo-1.log", 1)
   io.make_folders("logs/servo-2.log")
@@ -295,8 +310,12 @@ BusyDisk is Disk {
 }
 
 // Expects each of the daemon's samples once and in order, with no warning. Returns how many names
-// the listings missed.
-fn race(bursts: Map<Int, Int>, misses: u8) -> Int {
+// the listings missed. With `starts_over`, its first three rotations replace older files.
+fn race(bursts: Map<Int, Int>, misses: u8, starts_over: Bool = false) -> Int {
+  if starts_over {
+    for number in 2..=4 { append("servo-{number}.log", "") }
+  }
+
   var follower = under_way(), times = List<Int>()
   var daemon = RacingDaemon { bursts }, disk = BusyDisk { misses }
   with Daemon = edit daemon, Fs, Disk = edit disk {
@@ -319,13 +338,17 @@ test "no sample is lost, wherever two bursts of rotations fall and whatever a li
   _ = race(bursts, each(0, 0b001, 0b011))
 }
 
-test "no sample is lost, however the daemon's steps fall" (draws: [u8; 40], misses: u8) {
+test "no sample is lost, however the daemon's steps fall" (
+  draws: [u8; 40],
+  misses: u8,
+  starts_over: Bool,
+) {
   var bursts = Map<Int, Int>()
   for turn, draw in draws {
     bursts[turn] = if draw % 3 == 0 { draw % 13 } else { 0 }
   }
 
-  _ = race(bursts, misses)
+  _ = race(bursts, misses, starts_over)
 }
 
 test "reads that fail lose no sample, and repeat none" {
