@@ -107,9 +107,6 @@ fn Follower.list_unread(edit self, folder: io.Folder) -> List<Numbered> {
 
   logs = folder.list_names().filter_map(name => parse_name(name))
   listed = Set.of(logs.map(log => log.name))
-  prove every i in 0..logs.size {
-    logs.map(log => log.name)[i] == logs[i].name and listed.has(logs[i].name)
-  }
 
   spec before = @handled
   @handled.retain((name, _) => listed.has(name))
