@@ -80,6 +80,18 @@ test "missing files are reported, and one that turns up later isn't read out of 
   ]
 }
 
+test "a single missing file is reported, and a number that's used twice is read once" {
+  log_time("servo-01.log", 1)
+  log_time("servo-1.log", 2)
+  log_time("servo-3.log", 3)
+  var follower = Follower.new("logs")
+  expect follower.new_times() == [1, 3]
+  expect Log.lines == [
+    `warn: file came out of sequence, and is skipped file="servo-1.log"`,
+    `warn: files are missing before="servo-3.log" count=1`,
+  ]
+}
+
 test "a file that turns up behind servo.log isn't read, and nor is servo.log read again" {
   // With no numbered file, or a gap in the numbers, the late one's number doesn't give it away.
   if each(false, true) { log_time("servo-1.log", 1) }
@@ -330,6 +342,10 @@ fn race(bursts: Map<Int, Int>, misses: u8, starts_over: Bool = false) -> Int {
 test "a listing that has a later file and misses an earlier one loses no sample" {
   // The daemon rotates three times during the first listing, which only has the last of those.
   expect race(Map.of_pairs([(4, 12)]), 0b011) == 2
+}
+
+test "no sample is lost if rotations replace old files and go on to new names, all in one look" {
+  _ = race(Map.of_pairs([(each(0..8), 20)]), each(0, 0b01), starts_over: true)
 }
 
 test "no sample is lost, wherever two bursts of rotations fall and whatever a listing misses" {

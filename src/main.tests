@@ -224,6 +224,21 @@ test "a daemon that goes quiet is reported once, and isn't taken for a holdover"
   })
 }
 
+test "a second silence, or a second failure to read, is reported like the first" with scenarios {
+  with_log(line(0, "locked"), process => {
+    for round in 1..=2 {
+      rename("logs", "away")
+      wait(2m)
+      rename("away", "logs")
+      append(line(round * 200, "locked"))
+      wait(5s)
+      for words in ["no samples", "arriving again", "can't read the logs", "can be read again"] {
+        expect times_said(process, words) == round
+      }
+    }
+  })
+}
+
 test "a clock that's stepped back is reported, and its samples still count" with scenarios {
   with_log(line(50, "locked") + line(20, "locked") + line(21, "holdover"), process => {
     expect said(process)[..2] == [

@@ -54,6 +54,13 @@ test "the end of a very long line isn't taken for a sample" {
   expect Log.lines.size == 1 and Log.lines[0].ends_with("too long line=1")
 }
 
+test "a file that ends in a very long line is reported, though none of it is left unread" {
+  var tail = new_tail()
+  append("x".repeat(chunk_bytes))
+  tail.finish(_ => panic("there's no sample"))
+  expect Log.lines.size == 1 and Log.lines[0].ends_with("partway through it line=1")
+}
+
 test "a line of just under 64 KiB is read and one of 64 KiB isn't, wherever it starts" {
   var tail = new_tail()
   extra = each(0, 1)
@@ -71,6 +78,16 @@ test "a file that was emptied is read from its start, even if it has grown back"
   for time in times { append("{time} locked 0 0\n") }
   expect tail.new_times() == times
   expect Log.lines.size == 1 and Log.lines[0].contains("rewritten")
+}
+
+test "a rewritten file's lines are counted from its start" {
+  var tail = new_tail()
+  append("1 locked 0 0\n" + "x".repeat(chunk_bytes))
+  expect tail.new_times() == [1]
+  io.open_to_write("servo.log").resize(0)
+  append("2 locked 0 0\nbad\n")
+  expect tail.new_times() == [2]
+  expect Log.lines.size == 2 and Log.lines[1].ends_with("line=2")
 }
 
 test "half a line can be taken back" {
