@@ -171,6 +171,7 @@ fn Follower.visit(
         and log.number > (old @last_number else -1))
   }
 
+  claim if succeeds { Follower.is_current returned _ }
   claim if succeeds and Follower.move_to called { @last_number == log.number }
 
   var files_read = @unnumbered

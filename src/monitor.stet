@@ -43,6 +43,9 @@ pub fn run(settings: Settings) {
 
   claim before wait_for_change { Monitor.review.calls.size == wait_for_change.calls.size + 1 }
 
+  // It can only fail before it has begun to read.
+  claim if fails { Monitor.read_from never called }
+
   // One watchdog sees the whole run.
   claim Watchdog.new.calls.size <= 1
 
