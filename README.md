@@ -43,26 +43,57 @@ At a time *t* after the last locked sample, the modeled time error is the sum of
 
 - the size of that sample's phase offset
 - the distance between the servo's correction and that sample's, added up over *t*, where each
-  correction lasts until the next sample
+  correction lasts until the next sample, and one that's dated too early takes effect from the
+  highest timestamp before it
 - aging × *t*² / 2
 
 The deadline is the last whole second of the clock at which that's no more than the budget.
 
 ## What's proved
-For any samples that are read, even if their timestamps go back:
+**Holdovers and alerts.** For any samples that are read, even if their timestamps go back:
 
 - A holdover is dated from the last locked sample before it. Its start and its end are each
   announced once.
 - The deadline is exact: the modeled error is within budget at every whole second up to it, and at
-  none after it.
-- Whenever the watchdog checks, an alert is up if the modeled error is over budget at some whole
-  second before the notice runs out, or if there's no locked sample to project from. The deadline
-  isn't called near any sooner than the notice.
+  none after it. No later sample gives back a budget that was already spent.
+- After any check, an alert is up if the deadline is within the notice, or if there's no locked
+  sample to project from. Once the deadline has passed, the alert says so, even if the near one was
+  up. Neither is raised any sooner.
 - A return to lock ends the holdover and clears its alert. No other sample, and no check, clears it.
+- A holdover ends with its budget kept just if the modeled error was within it at every nanosecond
+  up to the lock, and up to the holdover's highest timestamp.
+
+These stop at the model. Whether it fits your oscillator depends on your aging estimate, and time
+that a stepped clock repeats adds no error to it.
+
+**The main loop.**
+
+- Every check uses the budget, aging and notice that were parsed from the command line.
+- A check's time is the latest of three, to the microsecond: the host's clock, the last sample's
+  timestamp plus the time since it was read, and the holdover's highest timestamp.
+- Before every wait, it tries to read the logs and then checks, even if the read failed.
+- Each start, end, new deadline, alert and step back is passed to the code that words it.
+
+**Reading one file.** If the file only grows, its samples are passed on once and in order, wherever
+the writes and reads split it and whichever reads fail. A read that succeeds gets all the samples
+that the file had when it began. This takes the parser's word for what a line means. It also rests
+on a record that's kept beside the one call that passes a sample on, since a proof can't see that
+call itself.
+
+**Moving between files.** The files in a listing of the folder are dealt with in the order of their
+numbers, and before `servo.log`. A file is read to its end before the next is started, the one
+that's being read isn't taken for a new one, and one that fails is left to be tried again.
 
 ## What's only tested
-- That every sample is read once and in order. The tests have random rotations, a daemon that
-  rotates during a read, failing reads, and thousands of real rotations at full speed.
-- That a check comes after each change and once a second, and what time it goes by.
-- When a near alert becomes a passed one.
-- Parsing the samples, and the wording of the output.
+- That those steps add up to every sample once and in order across rotations, which depends on what
+  the listings show, and on telling the current file and late or replaced ones from new ones. The
+  tests have random rotations, a daemon that acts between the follower's calls, listings that miss a
+  file, failing reads, and thousands of real rotations at full speed.
+- That each sample gets from the follower to the watchdog, and the wording of the output. The whole
+  program is compared with a plain version on random histories.
+- That the loop keeps going, that a wait ends at a change or after a second, and the warning about
+  silence.
+- Parsing the samples, the files' names and the command line.
+- A file that's rewritten, and the warnings about skipped lines and missing files.
+- That it doesn't crash. Indexes and arithmetic that the compiler can't show to be safe are checked
+  at run time.
