@@ -265,6 +265,20 @@ test "a step back neither gives back a spent budget nor hides its alert" with sc
   })
 }
 
+test "the alerts come on time even if the servo's clock is stepped back, or sticks" with scenarios {
+  // A step of 100 s is made up before either alert is due, and one of an hour isn't.
+  (step, rate) = each((100, 1), (3600, 1), (0, 0))
+  with_log(line(0, "locked") + line(0, "holdover"), process => {
+    began = Clock.monotonic()
+    for (second, alerts) in [(1, 0), (150, 0), (262, 0), (266, 1), (862, 1), (866, 2)] {
+      wait(began + second * 1s - Clock.monotonic())
+      append(line(second * rate - step, "holdover"))
+      settle()
+      expect times_said(process, "alert") == alerts
+    }
+  })
+}
+
 test "a budget that's already spent, or never will be, is said to be so" with scenarios {
   log = "{midnight}000000000 locked 500 4000\n" + line(1, "holdover")
   scenarios.run(main, autostart: false, files: [("logs/servo.log", log)], () => {
