@@ -22,11 +22,13 @@ type Monitor {
   watchdog: Watchdog,
   started_at: MonotonicTime,
   latest: Reading? = none,
+  since_lock: ProofOnly<List<Reading>> = proof_only([]),  // The last locked sample's is the first.
   is_silent: Bool = false,
   read_failure: io.Error? = none,  // This is kept so that a lasting one is logged only once.
 }
   claim @watchdog.model == @settings.model
   claim @latest?.time == @watchdog.seen.last()?.time
+  claim @latest == @since_lock.last()
 
 // A sample's timestamp, and when it was read.
 type Reading { time: Instant, read_at: MonotonicTime }
@@ -104,7 +106,13 @@ fn Monitor.read_from(edit self, edit logs: Follower) {
 
 fn Monitor.take_in(edit self, sample: Sample) {
   claim @watchdog.seen == old @watchdog.seen + [sample]
-  claim any Clock.monotonic returned reading { @latest?.read_at == reading }
+  claim any Clock.monotonic returned read_at {
+    reading = Reading { time: sample.time, read_at }
+    @latest == reading
+      and @since_lock
+        == if sample.state == :locked { [reading] } else { old @since_lock + [reading] }
+  }
+
   claim after Watchdog.observe returned found {
     if found is some(event) { report.log_event(event) called }
   }
@@ -118,7 +126,10 @@ fn Monitor.take_in(edit self, sample: Sample) {
 
   if replace(edit @is_silent, false) { logging.info("samples are arriving again") }
   event = @watchdog.observe(sample)
-  @latest = Reading { time: sample.time, read_at: Clock.monotonic() }
+  reading = Reading { time: sample.time, read_at: Clock.monotonic() }
+  @latest = reading
+  if sample.state == :locked { @since_lock = proof_only([]) }
+  @since_lock = proof_only(@since_lock + [reading])
   if event is some(found) { report.log_event(found) }
 }
 
@@ -163,6 +174,11 @@ fn Monitor.now(self) -> Moment {
   claim any Clock.now returned host { result >= host }
   claim if @latest is some(latest) {
     any Clock.monotonic returned reading { result.micros() >= latest.servo_micros(reading) }
+  }
+
+  // Whatever comes after a sample, short of a lock, the time since it was read still counts.
+  claim every reading in @since_lock {
+    any Clock.monotonic returned now { result.micros() >= reading.servo_micros(now) }
   }
 
   claim if @watchdog.furthest() is some(furthest) { result.micros() >= furthest / 1000 }
