@@ -33,9 +33,9 @@
   timestamps run out in 2262, and `over budget from the start` if the last locked offset was.
 - A holdover has at most two alerts: that the deadline is near, and that it has passed. An alert
   stays up even if the deadline moves away.
-- Alerts go by the later of the host's clock, and the latest timestamp plus the time since it was
-  read. They never go by less than the holdover's highest timestamp. They may come up to a second
-  late.
+- Alerts go by the host's clock, or by a sample's timestamp plus the time since it was read if
+  that's later. Every sample from the last locked one on counts, so a clock that's stepped back or
+  stuck doesn't hold them up. They may come up to a second late.
 - A timestamp that goes back gets a warning, and its sample still counts. In a holdover, its
   correction takes effect from the latest time before the step, and the time that the clock repeats
   adds no error.

@@ -69,8 +69,8 @@ that a stepped clock repeats adds no error to it.
 **The main loop.**
 
 - Every check uses the budget, aging and notice that were parsed from the command line.
-- A check's time is the latest of three, to the microsecond: the host's clock, the last sample's
-  timestamp plus the time since it was read, and the holdover's highest timestamp.
+- A check's time is the latest of these, to the microsecond: the host's clock, and for each sample
+  from the last locked one on, its timestamp plus the time since it was read.
 - Before every wait, it tries to read the logs and then checks, even if the read failed.
 - Each start, end, new deadline, alert and step back is passed to the code that words it.
 

@@ -77,7 +77,7 @@ test "a holdover, from its start to the next lock" with scenarios {
     settle()
     expect said(process) == [
       "warn holdover started start=2100-01-01T00:00:00Z",
-      "info deadline projected deadline=2100-01-01T00:14:24Z seconds_left=844",
+      "info deadline projected deadline=2100-01-01T00:14:24Z seconds_left=843",
       "info deadline projected deadline=2100-01-01T00:06:13Z seconds_left=351",
       "error alert: the deadline is near deadline=2100-01-01T00:06:13Z seconds_left=351",
       "error alert: the deadline has passed deadline=2100-01-01T00:06:13Z seconds_left=-27",
@@ -360,6 +360,8 @@ data Logged { seconds_later: Seconds, state: ServoState, half: HalfCorrection, r
 type History = List<Logged> where it.size <= 24
 
 test "what's said of holdovers agrees with a plain version" (history: History) with scenarios {
+  // The plain version has no clock, so the whole history has to take less than half a second.
+  sim.set_max_delay(0ms)
   command = "logs --budget 20 --aging 0 --notice 5s"
   with_command(command, "{midnight + 600}500000000 locked 0 0\n", process => {
     var plain = PlainWatchdog {}, second = 600, rotations = 0
@@ -371,7 +373,7 @@ test "what's said of holdovers agrees with a plain version" (history: History) w
       }
 
       append("{midnight + second}500000000 {logged.state.name} 0 {logged.half * 2}\n")
-      settle()
+      wait(10ms)
       plain.see(second * 2 + 1, logged.state == :locked, logged.half * 2)
       expect said(process).filter(each => not each.contains("went back")) == plain.said
     }

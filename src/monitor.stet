@@ -22,16 +22,28 @@ type Monitor {
   watchdog: Watchdog,
   started_at: MonotonicTime,
   latest: Reading? = none,
-  since_lock: ProofOnly<List<Reading>> = proof_only([]),  // The last locked sample's is the first.
+  // The readings from the last locked sample on, and the one that puts the time furthest ahead.
+  since_lock: ProofOnly<List<Reading>> = proof_only([]),
+  leading: Reading? = none,
   is_silent: Bool = false,
   read_failure: io.Error? = none,  // This is kept so that a lasting one is logged only once.
 }
   claim @watchdog.model == @settings.model
   claim @latest?.time == @watchdog.seen.last()?.time
   claim @latest == @since_lock.last()
+  claim if @leading is some(leading) {
+    @since_lock.has(leading) and every reading in @since_lock { not reading.is_ahead_of(leading) }
+  } else {
+    @since_lock.is_empty()
+  }
 
 // A sample's timestamp, and when it was read.
 type Reading { time: Instant, read_at: MonotonicTime }
+
+// Whether its timestamp has gained on the other's by more than the time between the two reads.
+fn Reading.is_ahead_of(self, other: Reading) -> Bool {
+  moment_of(@time) - moment_of(other.time) > @read_at - other.read_at
+}
 
 pub fn run(settings: Settings) {
   claim before Watchdog.escalate(checked, _, notice) {
@@ -128,8 +140,13 @@ fn Monitor.take_in(edit self, sample: Sample) {
   event = @watchdog.observe(sample)
   reading = Reading { time: sample.time, read_at: Clock.monotonic() }
   @latest = reading
-  if sample.state == :locked { @since_lock = proof_only([]) }
+  if sample.state == :locked {
+    @since_lock = proof_only([])
+    @leading = none
+  }
+
   @since_lock = proof_only(@since_lock + [reading])
+  if @leading is not some(leading) or reading.is_ahead_of(leading) { @leading = reading }
   if event is some(found) { report.log_event(found) }
 }
 
@@ -167,31 +184,23 @@ fn Monitor.check_for_silence(edit self) {
 }
 
 // The host's clock may be behind the servo's, and the logs may be stale. Either would delay an
-// alert, so this goes by whichever is later. A step back doesn't undo the time that a holdover has
-// already lasted.
+// alert, so this goes by whichever is later. So would a servo's clock that's stepped back or stuck,
+// so the latest sample isn't the only one that counts.
 fn Monitor.now(self) -> Moment {
-  // It's never behind the host's clock, the servo's, or the holdover's highest timestamp.
   claim any Clock.now returned host { result >= host }
-  claim if @latest is some(latest) {
-    any Clock.monotonic returned reading { result.micros() >= latest.servo_micros(reading) }
-  }
 
   // Whatever comes after a sample, short of a lock, the time since it was read still counts.
   claim every reading in @since_lock {
     any Clock.monotonic returned now { result.micros() >= reading.servo_micros(now) }
   }
 
-  claim if @watchdog.furthest() is some(furthest) { result.micros() >= furthest / 1000 }
+  // Nor is it ahead of all of those.
+  claim (any Clock.now returned host { result == host }) or any reading in @since_lock {
+    any Clock.monotonic returned now { result.micros() == reading.servo_micros(now) }
+  }
 
-  // Nor is it ahead of all three.
-  claim (any Clock.now returned host { result == host })
-    or (@latest is some(latest)
-      and any Clock.monotonic returned reading { result.micros() == latest.servo_micros(reading) })
-    or (@watchdog.furthest() is some(furthest) and result.micros() == furthest / 1000)
-
-  latest = @latest else return Clock.now()
-  now = max(Clock.now(), moment_of(latest.time) + (Clock.monotonic() - latest.read_at))
-  if @watchdog.furthest() is some(furthest) { max(now, moment_of(furthest)) } else { now }
+  leading = @leading else return Clock.now()
+  max(Clock.now(), moment_of(leading.time) + (Clock.monotonic() - leading.read_at))
 }
 
 // What the servo's clock has come to since. A Moment stops at 2^59 microseconds.

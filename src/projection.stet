@@ -76,7 +76,7 @@ pub type Projection {
   pub readonly model: Model,
   pub readonly locked: Sample,
   pub readonly coasted: ProofOnly<List<Sample>> = proof_only([]),
-  pub readonly furthest: Instant,
+  furthest: Instant,
   ramp: Ramp,
 }
   claim @furthest == furthest_time(@locked, @coasted)

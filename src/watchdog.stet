@@ -100,17 +100,6 @@ pub fn Watchdog.observe(edit self, sample: Sample) -> Event? {
 
 pub fn Watchdog.alert(self) -> Alert? { @holdover?.alert }
 
-// The highest timestamp of the holdover that's being projected.
-pub fn Watchdog.furthest(self) -> Instant? {
-  claim if @holdover is not none and last_locked_in(@seen) is some(locked) {
-    result is some(time) and time == projection.furthest_time(locked, since_lock_in(@seen))
-  } else {
-    result is none
-  }
-
-  @holdover?.projection?.furthest
-}
-
 // Returns none if there's no holdover, or nothing to project it from.
 pub fn Watchdog.deadline(self) -> Deadline? {
   claim result == @holdover?.projection.map(current => current.deadline())
