@@ -140,6 +140,39 @@ test "the numbers may start over onto names that are still in the folder" {
   expect follower.new_times() == [4, 5] and Log.lines.is_empty()
 }
 
+// Removes a file and starts servo.log. A real disk often gives it the inode that was just freed.
+fn reuse_inode_of(name: Str) {
+  io.rename("logs/{name}", "logs/servo.log")
+  _ = tasks.sleep(1s)
+  io.open_to_write("logs/servo.log").resize(0)
+}
+
+test "a new file is read even if it has the name and the inode of one that was removed" {
+  log_time("servo-2.log", 1)
+  log_time("servo.log", 2)
+  var follower = Follower.new("logs")
+  expect follower.new_times() == [1, 2]
+
+  rotate_to("servo-1.log")
+  reuse_inode_of("servo-2.log")
+  log_time("servo.log", 3)
+  rotate_to("servo-2.log")
+  log_time("servo.log", 4)
+  expect follower.new_times() == [3, 4] and Log.lines.is_empty()
+}
+
+test "a file that's rotated onto the name of a link is read" {
+  var follower = under_way()
+  file_details.make_symlink("servo-1.log", "logs/servo-3.log")
+  expect follower.new_times() == []
+
+  rotate_to("servo-2.log")
+  log_time("servo.log", 3)
+  rotate_to("servo-3.log")
+  log_time("servo.log", 4)
+  expect follower.new_times() == [3, 4] and Log.lines.is_empty()
+}
+
 test "only regular files are logs" {
   log_time("servo-1.log", 1)
   io.make_folders("logs/servo-2.log")
