@@ -173,6 +173,50 @@ test "a file that's rotated onto the name of a link is read" {
   expect follower.new_times() == [3, 4] and Log.lines.is_empty()
 }
 
+type Occupant = nothing | log | empty_log | link | pipe
+
+// What a name holds before the daemon comes round to it, and what happens when it does.
+data Slot { occupant: Occupant, reuses_inode: Bool, touches_the_rest: Bool, looks: Bool }
+type Slots = List<Slot> where it.size <= 8
+
+test "a rotated file is read whatever its name held, and no old one is read again" (slots: Slots) {
+  io.make_folders("logs")
+  for index, slot in slots {
+    name = "servo-{index + 2}.log"
+    match slot.occupant {
+      :nothing => {}
+      :log => log_time(name, 100 + index)
+      :empty_log => append(name, "")
+      :link => file_details.make_symlink("elsewhere", "logs/{name}")
+      :pipe => file_details.make_pipe("logs/{name}", 0o644)
+    }
+  }
+
+  log_time("servo.log", 200)
+  var follower = Follower.new("logs"), times = List<Int>()
+  expect follower.new_times().last() == 200
+  warnings = Log.lines.size
+
+  rotate_to("servo-1.log")
+  for index, slot in slots {
+    name = "servo-{index + 2}.log"
+    if slot.reuses_inode and slot.occupant is :log | :empty_log { reuse_inode_of(name) }
+    log_time("servo.log", index)
+    rotate_to(name)
+    for later in index + 1..slots.size {
+      if slot.touches_the_rest and slots[later].occupant is :log | :empty_log {
+        touched = system.FileTime.from_seconds(index)
+        file_details.set_times("logs/servo-{later + 2}.log", touched, touched)
+      }
+    }
+
+    if slot.looks { times += follower.new_times() }
+  }
+
+  expect times + follower.new_times() == List.filled_by(slots.size, index => index)
+  expect Log.lines.size == warnings
+}
+
 test "only regular files are logs" {
   log_time("servo-1.log", 1)
   io.make_folders("logs/servo-2.log")
