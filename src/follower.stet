@@ -13,15 +13,20 @@ const live_name = "servo.log"
 type Numbered { number: Size, name: Text }
   claim @name != live_name
 
+// What a name stood for when it was dealt with.
+type Handled {
+  stat: Stat?,                   // This is none if it had gone since the listing.
+  first_line: List<u8>? = none,  // Only a file that was read has one.
+}
+
 pub type Follower {
   folder: Path,
   current: Tail? = none,
   last_number: Size? = none,
   // How many files have been opened as servo.log since then. Each will have used up a number.
   unnumbered: Size = 0,
-  // The numbered files that have been dealt with, and are still in the folder. A name has no Stat
-  // if it wasn't a regular file.
-  handled: Map<Text, Stat?> = Map(),
+  // The numbered files that have been dealt with, and are still in the folder.
+  handled: Map<Text, Handled> = Map(),
 }
 
 pub fn Follower.new(folder: Path) -> Follower { Follower { folder } }
@@ -119,12 +124,21 @@ fn Follower.list_unread(edit self, folder: io.Folder) -> List<Numbered> {
 fn Follower.forget_replaced(edit self, folder: io.Folder) {
   var replaced = Set<Text>()
   for name, known in @handled {
-    if known is some(stat) and folder.stat(name) is some(found) and not found.is_same_file(stat) {
-      replaced.add(name)
-    }
+    if known.is_replaced(folder, name) { replaced.add(name) }
   }
 
   @handled.retain((name, _) => not replaced.has(name))
+}
+
+fn Handled.is_replaced(self, folder: io.Folder, name: Str) -> Bool {
+  found = folder.stat(name) else return false
+  stat = @stat else return true
+  if found.kind != stat.kind or not found.is_same_file(stat) { return true }
+
+  // A new file is often given the inode of one that was just removed. But this may also be the old
+  // one, which has grown or been touched. One that was skipped may have been half written.
+  if found == stat or @first_line is none { return false }
+  open_log(folder, name) is some(file) and first_line_of(file) != @first_line
 }
 
 // How many of these come before the number that the current file has just been given.
@@ -147,13 +161,9 @@ fn Follower.deal_with(
 
   claim if succeeds { open_log returned none or Follower.visit returned _ }
 
-  var stat: Stat? = none
-  if open_log(folder, log.name) is some(file) {
-    stat = file.stat()
-    @visit(file, log, is_behind, handle)
-  }
-
-  @handled[log.name] = stat
+  var handled = Handled { stat: folder.stat(log.name) }
+  if open_log(folder, log.name) is some(file) { handled = @visit(file, log, is_behind, handle) }
+  @handled[log.name] = handled
 }
 
 fn Follower.visit(
@@ -162,7 +172,7 @@ fn Follower.visit(
   log: Numbered,
   is_behind: Bool,
   handle: fn(Sample),
-) {
+) -> Handled {
   // Another file is started just if it comes after the one that's being read.
   claim if succeeds {
     (Follower.move_to called)
@@ -174,10 +184,12 @@ fn Follower.visit(
   claim if succeeds { Follower.is_current returned _ }
   claim if succeeds and Follower.move_to called { @last_number == log.number }
 
+  handled = Handled { stat: file.stat(), first_line: first_line_of(file) }
   var files_read = @unnumbered
   if not @is_current(file) {
     if is_behind or (@last_number is some(last) and log.number <= last) {
-      return logging.warn("file came out of sequence, and is skipped", [("file", "{log.name}")])
+      logging.warn("file came out of sequence, and is skipped", [("file", "{log.name}")])
+      return Handled { stat: handled.stat }
     }
 
     @move_to(file, log.name, handle)
@@ -191,6 +203,7 @@ fn Follower.visit(
 
   @last_number = log.number
   @unnumbered = 0
+  handled
 }
 
 // The current file is held open, so no other file can have been given its inode.
@@ -219,6 +232,13 @@ fn open_log(folder: io.Folder, name: Str) -> io.File? {
   folder.open(name) catch io.Error { reason: :missing | :is_folder | :not_file | :link, .. } {
     none
   }
+}
+
+// It's cut short if it's long, but has the timestamp that tells one log from another.
+fn first_line_of(file: io.File) -> List<u8> {
+  var buffer = List.filled(tail.opening_bytes, u8(0))
+  size = file.read_at(0, edit buffer)
+  buffer[..size].cut('\n').0
 }
 
 fn parse_name(name: Str) -> Numbered? {

@@ -10,7 +10,7 @@ part proofs/tail
 const chunk_bytes = 1 << 16
 
 // This is enough of a file's first line to hold its timestamp.
-const opening_bytes = 64
+pub const opening_bytes = 64
 
 // The samples in a file, as README.md and NOTES.md give them. A line counts once it has its
 // newline.
