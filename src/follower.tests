@@ -116,6 +116,18 @@ test "a copy of the file that's being read repeats no sample" {
   expect Log.lines == [`warn: file came out of sequence, and is skipped file="servo-9.log"`]
 }
 
+test "a copy that's replaced by another repeats no sample at the next rotation" {
+  var follower = under_way()
+  for _ in 0..2 {
+    io.copy_file("logs/servo.log", "logs/servo-9.log")
+    expect follower.new_times() == []
+  }
+
+  rotate_to("servo-2.log")
+  log_time("servo.log", 3)
+  expect follower.new_times() == [3]
+}
+
 test "the numbers may start over" {
   var follower = under_way()
   rotate_to("servo-0.log")
