@@ -128,6 +128,26 @@ test "a copy that's replaced by another repeats no sample at the next rotation" 
   expect follower.new_times() == [3]
 }
 
+type LogNumber = Int where 0 <= it <= 5
+type Meddling = put(LogNumber) | overwrite(LogNumber) | remove(LogNumber) | rotate(LogNumber)
+type Meddlings = List<Meddling> where it.size <= 16
+
+test "nothing that's put in the folder behind servo.log is ever read" (steps: Meddlings) {
+  var follower = under_way()
+  for index, step in steps {
+    stray = "{100 + index} locked 0 0\n"
+    match step {
+      :put(number) => io.save("logs/servo-{number}.log", stray)
+      :overwrite(number) => io.open_to_write("logs/servo-{number}.log").write_at(0, stray)
+      :remove(number) => io.remove("logs/servo-{number}.log")
+      :rotate(number) => rotate_to("servo-{number}.log")
+    }
+
+    log_time("servo.log", index + 3)
+    expect follower.new_times() == [index + 3]
+  }
+}
+
 test "the numbers may start over" {
   var follower = under_way()
   rotate_to("servo-0.log")
