@@ -58,7 +58,7 @@ pub fn Follower.catch_up(edit self, handle: fn(Sample)) {
   loop {
     // This is opened first, so that every file before it has its number in time for the listing.
     live = open_log(folder, live_name)
-    if not (live is some(opened) and @is_current(opened)) { @forget_replaced(folder) }
+    @forget_replaced(folder)
     unread = @list_unread(folder)
     if unread.is_empty() {
       // Until the new file has something in it, the daemon may still be writing to the old one.
@@ -120,7 +120,7 @@ fn Follower.list_unread(edit self, folder: io.Folder) -> List<Numbered> {
 }
 
 // If the numbers start over, a rotation can put a new file under a name that has been dealt with.
-// This looks at every numbered file, so it's only for when there may have been a rotation.
+// So can a copy, which has to be noticed before the next rotation makes it look like a new log.
 fn Follower.forget_replaced(edit self, folder: io.Folder) {
   var replaced = Set<Text>()
   for name, known in @handled {
