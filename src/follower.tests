@@ -259,6 +259,34 @@ test "only regular files are logs" {
   expect follower.new_times() == [1, 2]
 }
 
+fn forbid(name: Str) { file_details.chmod("logs/{name}", 0) }
+
+// The samples of a look that fails for lack of permission.
+fn Follower.times_until_denied(edit self) -> List<Int> {
+  var times = List<Int>()
+  expect @catch_up(sample => times.push(sample.time)) fails io.Error { reason: :denied, .. }
+  times
+}
+
+test "a late file that can't be opened doesn't hold up the rotations" {
+  var follower = under_way()
+  log_time("servo-0.log", 0)
+  forbid("servo-0.log")
+  rotate_to("servo-2.log")
+  log_time("servo.log", 3)
+  expect follower.new_times() == [3]
+  expect Log.lines == [`warn: file came out of sequence, and is skipped file="servo-0.log"`]
+}
+
+test "the files before one that can't be opened are read" {
+  for number in 1..=3 { log_time("servo-{number}.log", number) }
+  log_time("servo.log", 4)
+  (name, before) = each(("servo.log", 3), ("servo-3.log", 2))
+  forbid(name)
+  var follower = Follower.new("logs")
+  expect follower.times_until_denied() == [1, 2, 3][..before]
+}
+
 type Step = write | write_half | rotate | create | remove_read_files | look
 
 test "every sample is read once and in order, however the files rotate" (steps: List<Step>) {
