@@ -13,6 +13,11 @@ fn log_time(name: Str, time: Int) { append(name, "{time} locked 0 0\n") }
 
 fn rotate_to(name: Str) { io.rename("logs/servo.log", "logs/{name}") }
 
+fn touch(name: Str, second: Int) {
+  time = system.FileTime.from_seconds(second)
+  file_details.set_times("logs/{name}", time, time)
+}
+
 fn Follower.new_times(edit self) -> List<Int> {
   var times = List<Int>()
   @catch_up(sample => times.push(sample.time))
@@ -237,8 +242,7 @@ test "a rotated file is read whatever its name held, and no old one is read agai
     rotate_to(name)
     for later in index + 1..slots.size {
       if slot.touches_the_rest and slots[later].occupant is :log | :empty_log {
-        touched = system.FileTime.from_seconds(index)
-        file_details.set_times("logs/servo-{later + 2}.log", touched, touched)
+        touch("servo-{later + 2}.log", index)
       }
     }
 
@@ -285,6 +289,49 @@ test "the files before one that can't be opened are read" {
   forbid(name)
   var follower = Follower.new("logs")
   expect follower.times_until_denied() == [1, 2, 3][..before]
+}
+
+type Access = rotate | forbid(u8) | touch(u8) | add_late_file | allow_all | look
+type Accesses = List<Access> where it.size <= 24
+
+test "a look reads up to the first unread file that it can't open, and fails just there" (
+  steps: Accesses,
+) {
+  // The nth name's file has the sample n, and the last is servo.log.
+  var follower = under_way(), names: List<Text> = ["servo-0.log", "servo-1.log", "servo.log"]
+  var forbidden = Set<Int>(), next = 3
+  for step in steps + [:look] {
+    match step {
+      :rotate => {
+        names.insert(names.size - 1, "servo-{names.size - 1}.log")
+        rotate_to(names[names.size - 2])
+        log_time("servo.log", names.size - 1)
+      }
+      :forbid(draw) => {
+        number = 1 + Int(draw) % (names.size - 1)
+        forbid(names[number])
+        forbidden.add(number)
+      }
+      :touch(draw) => touch(names[1 + Int(draw) % (names.size - 1)], draw)
+      :add_late_file => if not io.exists("logs/servo-0.log") {
+        log_time("servo-0.log", 0)
+        forbid("servo-0.log")
+      }
+      :allow_all => for number in replace(edit forbidden, Set()) {
+        file_details.chmod("logs/{names[number]}", 0o644)
+      }
+      :look => {
+        var expected = List<Int>()
+        while next < names.size and not forbidden.has(next) {
+          expected.push(next)
+          next += 1
+        }
+
+        times = if next < names.size { follower.times_until_denied() } else { follower.new_times() }
+        expect times == expected
+      }
+    }
+  }
 }
 
 type Step = write | write_half | rotate | create | remove_read_files | look
