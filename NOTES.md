@@ -53,4 +53,5 @@
   from its start with a warning. A copy under a log's name is skipped like a late file while
   `servo.log` is being read, and may otherwise be taken for new samples.
 - A file or folder that can't be read is logged as an error, and tried again each second. Later
-  files wait for it, and alerts go on meanwhile.
+  files wait for it, unless it would only have been skipped. Alerts go on meanwhile, from the samples
+  before it, so they may be for a holdover that a later file ends.

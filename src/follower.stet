@@ -57,12 +57,20 @@ pub fn Follower.catch_up(edit self, handle: fn(Sample)) {
   folder = io.Folder.open_to_read(@folder)
   loop {
     // This is opened first, so that every file before it has its number in time for the listing.
-    live = open_log(folder, live_name)
+    // If it can't be, those files are still read.
+    var failure: io.Error? = none
+    live = open_log(folder, live_name) catch e {
+      failure = e
+      none
+    }
+
     @forget_replaced(folder)
     unread = @list_unread(folder)
     if unread.is_empty() {
+      if failure is some(e) and not @is_reading(folder, live_name) { fail e }
+
       // Until the new file has something in it, the daemon may still be writing to the old one.
-      if take live is some(file) and file.size() > 0 and not @is_current(file) {
+      if take live is some(file) and file.size() > 0 and not @is_current(file.stat()) {
         @move_to(file, live_name, handle)
         @unnumbered += 1
       }
@@ -138,7 +146,8 @@ fn Handled.is_replaced(self, folder: io.Folder, name: Str) -> Bool {
   // A new file is often given the inode of one that was just removed. But this may also be the old
   // one, which has grown or been touched. One that was skipped may have been half written.
   if found == stat or @first_line is none { return false }
-  open_log(folder, name) is some(file) and first_line_of(file) != @first_line
+  opened = open_log(folder, name) catch io.Error { reason: :denied, .. } { return true }
+  opened is some(file) and tail.first_line_of(file) != @first_line
 }
 
 // How many of these come before the number that the current file has just been given.
@@ -159,39 +168,47 @@ fn Follower.deal_with(
     @handled.has(name) == ((old @handled).has(name) or (succeeds and name == log.name))
   }
 
-  claim if succeeds { open_log returned none or Follower.visit returned _ }
+  claim if succeeds {
+    Follower.visit returned _ or any io.Folder.stat(_, _) returned found { found?.kind != :file }
+  }
 
-  var handled = Handled { stat: folder.stat(log.name) }
-  if open_log(folder, log.name) is some(file) { handled = @visit(file, log, is_behind, handle) }
-  @handled[log.name] = handled
+  // A file is only opened if it's to be read, so no other can hold things up by its permissions.
+  stat = folder.stat(log.name)
+  is_read =
+    stat is some(found) and found.kind == :file and @visit(folder, log, found, is_behind, handle)
+  first_line = if is_read and @current is some(tail) { tail.first_line() } else { none }
+  @handled[log.name] = Handled { stat, first_line }
 }
 
+// Reads the file and returns true, unless it's out of sequence or has gone.
 fn Follower.visit(
   edit self,
-  take file: io.File,
+  folder: io.Folder,
   log: Numbered,
+  stat: Stat,
   is_behind: Bool,
   handle: fn(Sample),
-) -> Handled {
+) -> Bool {
   // Another file is started just if it comes after the one that's being read.
   claim if succeeds {
     (Follower.move_to called)
       == (Follower.is_current returned false
         and not is_behind
-        and log.number > (old @last_number else -1))
+        and log.number > (old @last_number else -1)
+        and not open_log returned none)
   }
 
   claim if succeeds { Follower.is_current returned _ }
   claim if succeeds and Follower.move_to called { @last_number == log.number }
 
-  handled = Handled { stat: file.stat(), first_line: first_line_of(file) }
   var files_read = @unnumbered
-  if not @is_current(file) {
+  if not @is_current(stat) {
     if is_behind or (@last_number is some(last) and log.number <= last) {
       logging.warn("file came out of sequence, and is skipped", [("file", "{log.name}")])
-      return Handled { stat: handled.stat }
+      return false
     }
 
+    file = open_log(folder, log.name) else return false
     @move_to(file, log.name, handle)
     files_read += 1
   }
@@ -203,16 +220,17 @@ fn Follower.visit(
 
   @last_number = log.number
   @unnumbered = 0
-  handled
+  @read_current(handle)
+  true
 }
 
 // The current file is held open, so no other file can have been given its inode.
-fn Follower.is_current(self, file: io.File) -> Bool {
-  @current is some(tail) and tail.is_reading(file)
+fn Follower.is_current(self, stat: Stat) -> Bool {
+  @current is some(tail) and tail.is_reading(stat)
 }
 
 fn Follower.is_reading(self, folder: io.Folder, name: Str) -> Bool {
-  open_log(folder, name) is some(file) and @is_current(file)
+  folder.stat(name) is some(stat) and @is_current(stat)
 }
 
 // Now that a later file is open, nothing more will be added to the current one.
@@ -232,13 +250,6 @@ fn open_log(folder: io.Folder, name: Str) -> io.File? {
   folder.open(name) catch io.Error { reason: :missing | :is_folder | :not_file | :link, .. } {
     none
   }
-}
-
-// It's cut short if it's long, but has the timestamp that tells one log from another.
-fn first_line_of(file: io.File) -> List<u8> {
-  var buffer = List.filled(tail.opening_bytes, u8(0))
-  size = file.read_at(0, edit buffer)
-  buffer[..size].cut('\n').0
 }
 
 fn parse_name(name: Str) -> Numbered? {

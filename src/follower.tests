@@ -395,8 +395,8 @@ test "a daemon that rotates while the folder is being read loses no sample" (pau
   expect times + follower.new_times() == List.filled_by(12, index => index) and Log.lines.is_empty()
 }
 
-// The daemon gets a turn just before each of the follower's opens and reads, and in the middle of
-// each listing.
+// The daemon gets a turn just before each of the follower's opens, stats and reads, and in the
+// middle of each listing.
 port Daemon {
   take_turn()
 }
@@ -449,16 +449,12 @@ BusyDisk is Fs {
     :ok(later.filter(name => not missed.has(name)))
   }
 
-  forward begin,
-    read,
-    write,
-    list_with_stat,
-    stat_path,
-    prefetch,
-    mkdir,
-    mkdir_above,
-    rename,
-    remove
+  fn stat_path(edit self, at: At) -> Fs.stat_path {
+    Daemon.take_turn()
+    Fs.stat_path(at)
+  }
+
+  forward begin, read, write, list_with_stat, prefetch, mkdir, mkdir_above, rename, remove
 }
 
 BusyDisk is Disk {
@@ -525,21 +521,21 @@ fn race(bursts: Map<Int, Int>, misses: u8, starts_over: Bool = false) -> Int {
 
 test "a listing that has a later file and misses an earlier one loses no sample" {
   // The daemon rotates three times during the first listing, which only has the last of those.
-  expect race(Map.of_pairs([(4, 12)]), 0b011) == 2
+  expect race(Map.of_pairs([(5, 12)]), 0b011) == 2
 }
 
 test "no sample is lost if rotations replace old files and go on to new names, all in one look" {
-  _ = race(Map.of_pairs([(each(0..8), 20)]), each(0, 0b01), starts_over: true)
+  _ = race(Map.of_pairs([(each(0..13), 20)]), each(0, 0b01), starts_over: true)
 }
 
 test "no sample is lost, wherever two bursts of rotations fall and whatever a listing misses" {
-  first = each(0..8)
-  bursts = Map.of_pairs([(first, each(1, 2, 3, 4, 9)), (first + each(1..12), each(1, 4, 9))])
+  first = each(0..10)
+  bursts = Map.of_pairs([(first, each(1, 2, 3, 4, 9)), (first + each(1..18), each(1, 4, 9))])
   _ = race(bursts, each(0, 0b001, 0b011))
 }
 
 test "no sample is lost, however the daemon's steps fall" (
-  draws: [u8; 40],
+  draws: [u8; 64],
   misses: u8,
   starts_over: Bool,
 ) {

@@ -2,6 +2,7 @@
 // end even after it has been renamed or removed.
 import io
 import logging
+import system { Stat }
 import ./sample { Sample }
 
 part proofs/tail
@@ -10,7 +11,7 @@ part proofs/tail
 const chunk_bytes = 1 << 16
 
 // This is enough of a file's first line to hold its timestamp.
-pub const opening_bytes = 64
+const opening_bytes = 64
 
 // The samples in a file, as README.md and NOTES.md give them. A line counts once it has its
 // newline.
@@ -128,7 +129,16 @@ pub fn Tail.finish(edit self, handle: fn(Sample)) {
   }
 }
 
-pub fn Tail.is_reading(self, file: io.File) -> Bool { @file.stat().is_same_file(file.stat()) }
+pub fn Tail.is_reading(self, stat: Stat) -> Bool { @file.stat().is_same_file(stat) }
+
+pub fn Tail.first_line(self) -> List<u8> { first_line_of(@file) }
+
+// It's cut short if it's long, but has the timestamp that tells one log from another.
+pub fn first_line_of(file: io.File) -> List<u8> {
+  var buffer = List.filled(opening_bytes, u8(0))
+  size = file.read_at(0, edit buffer)
+  buffer[..size].cut('\n').0
+}
 
 // Moves on past the chunk's whole lines, or past all of it if it's part of a line that's too long.
 fn Tail.read_lines(edit self, chunk: [u8], handle: fn(Sample)) {
