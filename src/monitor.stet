@@ -60,8 +60,8 @@ pub fn run(settings: Settings) {
   // It can only fail before it has begun to read.
   claim if fails { Monitor.read_from never called }
 
-  // One watchdog sees the whole run.
-  claim Watchdog.new.calls.size <= 1
+  // One watchdog and one follower see the whole run.
+  claim Watchdog.new.calls.size <= 1 and Follower.new.calls.size <= 1
 
   // The watch begins before the first read, so that no write can fall between the two.
   var watch: TreeWatch? = watch_folder(settings.folder)
@@ -107,6 +107,8 @@ fn is_subfolder(_name: [u8], is_folder: Bool) -> Bool { is_folder }
 // A failure doesn't stop the program, since a holdover may be under way and its alert still to
 // come.
 fn Monitor.read_from(edit self, edit logs: Follower) {
+  claim Follower.catch_up called
+
   logs.catch_up(sample => @take_in(sample)) catch e {
     if @read_failure != e { logging.error("can't read the logs", [("reason", "{e}")]) }
     @read_failure = e
@@ -128,6 +130,9 @@ fn Monitor.take_in(edit self, sample: Sample) {
   claim after Watchdog.observe returned found {
     if found is some(event) { report.log_event(event) called }
   }
+
+  claim report.log_event.calls.size <= 1
+  claim before report.log_event(event) { last Watchdog.observe returned found and found == event }
 
   claim (report.log_step_back called)
     == (old @watchdog.seen.last() is some(previous) and sample.time < previous.time)
@@ -152,7 +157,7 @@ fn Monitor.take_in(edit self, sample: Sample) {
 
 fn Monitor.review(edit self) {
   // There's one check, and it goes by the time that was just read.
-  claim Watchdog.escalate.calls.size == 1
+  claim Watchdog.refresh.calls.size == 1 and Watchdog.escalate.calls.size == 1
   claim before Watchdog.escalate(_, now, _) { last Monitor.now returned time and now == time }
 
   // No alert or new deadline goes unreported, and no other alert is reported.
@@ -164,8 +169,9 @@ fn Monitor.review(edit self) {
     if found is some(raised) { report.log_alert(raised) called }
   }
 
-  claim before report.log_alert(raised, _, _) {
-    last Watchdog.escalate returned found and found == raised
+  claim before report.log_alert(raised, deadline, _) {
+    (last Watchdog.escalate returned found and found == raised)
+      and (last Watchdog.deadline returned current and current == deadline)
   }
 
   now = @now()
