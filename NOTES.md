@@ -14,6 +14,21 @@
 - **Is a timestamp that jumps ahead in a holdover to be believed, if the next one comes back?** It
   can't be told from a clock that was stepped back, so it's believed. One wild timestamp can
   therefore spend the budget and raise an alert. Ignoring it could call a spent budget kept.
+- **Should time that a stepped-back clock repeats add error?** It adds none. The alerts go by the
+  time that has really passed, but the deadline stays on the clock from before the step, and a
+  holdover can end as `kept` after a `passed` alert. A restart forgets the time since the step. The
+  alternative is to add each step back to the holdover's length, which out-of-order samples would
+  inflate.
+- **Should samples that are logged a second time be recognized?** They aren't, if `servo.log` is cut
+  short or replaced by a copy, or a copy with a high number is there at the start or turns up while
+  `servo.log` is empty or missing. An old lock among them ends the holdover and clears its alert,
+  against rules 2 and 5. The alternative is to skip a file whose contents have been read before,
+  which could drop real samples from a daemon whose clock restarts.
+- **What's the order at a restart, once the numbers have started over?** It's still by number, so
+  older files that are left are read after newer ones, and a holdover can be misdated or missed. The
+  alternative is to order them by their first timestamps, which a stepped clock would upset.
+- **Should the near alert come again, if the deadline moves away and comes back?** It doesn't, so
+  after one stray correction the next alert is that the deadline has passed.
 
 ## Rules that must always hold
 1. A holdover is dated from the last locked sample before it, never from when a file changed or was
@@ -49,9 +64,9 @@
   up after a later one, which includes the `servo.log` being read, is skipped with a warning. The
   numbers may start over, if the file being read is the one that gets the lower number, even onto
   names that are still in the folder.
-- Rotation has to be by renaming. If the file being read is cut short or overwritten, it's read
-  from its start with a warning. A copy under a log's name is skipped like a late file while
-  `servo.log` is being read, and may otherwise be taken for new samples.
+- Rotation has to be by renaming. If the file being read is cut short or overwritten in place, it's
+  read from its start with a warning. A copy under a numbered name is skipped like a late file while
+  `servo.log` is being read.
 - A file or folder that can't be read is logged as an error, and tried again each second. Later
-  files wait for it, unless it would only have been skipped. Alerts go on meanwhile, from the samples
-  before it, so they may be for a holdover that a later file ends.
+  files wait for it, unless it would only have been skipped. Alerts go on meanwhile, from the
+  samples before it, so they may be for a holdover that a later file ends.

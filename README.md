@@ -38,6 +38,9 @@ spaces between them:
 3. The phase offset, in whole nanoseconds.
 4. The frequency correction, in ppb, with up to six decimals.
 
+Keep backups out of the folder, and don't edit or replace `servo.log`. Samples that turn up a second
+time may be read again, and an old lock among them clears the alert.
+
 ## The model
 At a time *t* after the last locked sample, the modeled time error is the sum of:
 
@@ -72,7 +75,8 @@ that a stepped clock repeats adds no error to it.
 - A check's time is the latest of these, to the microsecond: the host's clock, and for each sample
   from the last locked one on, its timestamp plus the time since it was read.
 - Before every wait, it tries to read the logs and then checks, even if the read failed.
-- Each start, end, new deadline, alert and step back is passed to the code that words it.
+- Every check refreshes the deadline. Each start, end, new deadline, alert and step back is passed
+  to the code that words it.
 
 **Reading one file.** If the file only grows, its samples are passed on once and in order, wherever
 the writes and reads split it and whichever reads fail. A read that succeeds gets all the samples
@@ -80,15 +84,17 @@ that the file had when it began. This takes the parser's word for what a line me
 on a record that's kept beside the one call that passes a sample on, since a proof can't see that
 call itself.
 
-**Moving between files.** The files in a listing of the folder are dealt with in the order of their
-numbers, and before `servo.log`. A file is read to its end before the next is started, the one
-that's being read isn't taken for a new one, and one that fails is left to be tried again.
+**Moving between files.** The files in a listing of the folder are read, or skipped as late, in the
+order of their numbers and before `servo.log`. A file is read to its end before the next is started,
+and one that fails is left to be tried again. A file that's recognized as the one being read isn't
+started again. Recognizing it is only tested.
 
 ## What's only tested
 - That those steps add up to every sample once and in order across rotations, which depends on what
   the listings show, and on telling the current file and late or replaced ones from new ones. The
   tests have random rotations, a daemon that acts between the follower's calls, listings that miss a
-  file, failing reads, and thousands of real rotations at full speed.
+  file, failing reads, files that can't be opened, stray files, names and inodes that are used
+  again, and thousands of real rotations at full speed.
 - That each sample gets from the follower to the watchdog, and the wording of the output. The whole
   program is compared with a plain version on random histories.
 - That the loop keeps going, that a wait ends at a change or after a second, and the warning about
