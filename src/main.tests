@@ -381,3 +381,112 @@ test "what's said of holdovers agrees with a plain version" (history: History) w
     expect times_said(process, "went back") == history.count(logged => logged.seconds_later < 0)
   })
 }
+
+// Starts the watchdog on these files when the host's clock is at midnight, so that it agrees with
+// the servo's.
+fn at_midnight(options: Str, files: [(Text, Text)], scene: fn(HostProcess)) {
+  sim.set_max_delay(0ms)
+  scenarios.run(main, autostart: false, () => {
+    wait_until(0)
+    for (name, log) in files { main_host().write_file("logs/{name}", log) }
+    process = start_command("logs --aging 0 {options}")
+    settle()
+    scene(process)
+    process.signal(:term)
+  })
+}
+
+fn wait_until(second: Int) { wait(Moment.from_seconds(midnight + second) - Clock.now()) }
+
+fn cut_to(size: Size) {
+  main_host().run_function(() => {
+    io.open_to_write("logs/servo.log").resize(size) catch e { panic("can't cut it: {e}") }
+  })
+}
+
+fn replace_by(log: Str, name: Str = "servo.log") {
+  main_host().write_file("incoming", log)
+  rename("incoming", "logs/{name}")
+}
+
+test "a servo.log that's cut short doesn't end the holdover" with scenarios {
+  log = line(-101, "locked") + line(-100, "locked") + line(-99, "holdover", 4005)
+  at_midnight("--budget 1500", [("servo.log", log)], process => {
+    cut_to(line(-101, "locked").size)
+    if each(true, false) { settle() }
+    append(line(0, "holdover", 4010))
+    settle()
+    expect said(process) == [
+      "warn holdover started start=2099-12-31T23:58:20Z",
+      "info deadline projected deadline=2100-01-01T00:03:21Z seconds_left=201",
+      "error alert: the deadline is near deadline=2100-01-01T00:03:21Z seconds_left=201",
+      "warn file was rewritten, so it's read from its start file=servo.log",
+      "warn file is a copy, so its old samples are skipped file=servo.log",
+      "info deadline projected deadline=2100-01-01T00:01:40Z seconds_left=99",
+    ]
+  })
+}
+
+test "a copy that replaces servo.log ends the holdover only by a new lock" with scenarios {
+  log = line(-100, "locked") + line(-99, "holdover", 4005)
+  at_midnight("--budget 1500", [("servo.log", log)], process => {
+    replace_by(log + line(0, "locked"))
+    settle()
+    expect times_said(process, "holdover started start=2099-12-31T23:58:20Z") == 1
+    expect said(process)[3..] == [
+      "warn file is a copy, so its old samples are skipped file=servo.log",
+      "info holdover ended start=2099-12-31T23:58:20Z end=2100-01-01T00:00:00Z budget=kept",
+      "info alert cleared",
+    ]
+  })
+}
+
+test "a high-numbered copy that's there at the start doesn't end the holdover" with scenarios {
+  oldest = line(-200, "locked") + line(-199, "locked")
+  files: List<(Text, Text)> = [
+    ("servo-1.log", oldest),
+    ("servo-2.log", line(-100, "locked") + line(-99, "holdover", 4005)),
+    ("servo-99.log", oldest),
+    ("servo.log", line(-98, "holdover", 4005)),
+  ]
+  at_midnight("--budget 1500", files, process => {
+    rename("logs/servo.log", "logs/servo-3.log")
+    append(line(0, "locked"))
+    settle()
+    expect said(process) == [
+      "warn holdover started start=2099-12-31T23:58:20Z",
+      "warn files are missing before=servo-99.log count=96",
+      "warn file is a copy, so its old samples are skipped file=servo-99.log",
+      "info deadline projected deadline=2100-01-01T00:03:21Z seconds_left=201",
+      "error alert: the deadline is near deadline=2100-01-01T00:03:21Z seconds_left=201",
+      "info holdover ended start=2099-12-31T23:58:20Z end=2100-01-01T00:00:00Z budget=kept",
+      "info alert cleared",
+    ]
+  })
+}
+
+test "a copy doesn't end the holdover even if the clock has stepped back past its lock"
+    with scenarios {
+  log = line(-100, "locked") + line(-99, "holdover", 4005) + line(-3600, "holdover", 4005)
+  at_midnight("--budget 1500", [("servo.log", log)], process => {
+    if each(true, false) { replace_by(log) } else { cut_to(line(-100, "locked").size) }
+    settle()
+    expect times_said(process, "is a copy") == 1 and times_said(process, "holdover ended") == 0
+
+    append(line(-3599, "locked"))
+    settle()
+    expect times_said(process, "ended start=2099-12-31T23:58:20Z end=2099-12-31T23:00:01Z") == 1
+  })
+}
+
+test "a copy doesn't end a silence" with scenarios {
+  with_log(line(0, "locked"), process => {
+    wait(2m)
+    replace_by(line(0, "locked"))
+    wait(2m)
+    expect said(process) == [
+      "warn no samples are arriving seconds=60",
+      "warn file is a copy, so its old samples are skipped file=servo.log",
+    ]
+  })
+}
