@@ -317,7 +317,7 @@ fn PlainWatchdog.see(edit self, half: Int, is_locked: Bool, correction: Int) {
   if not is_locked {
     if @growth is none { @said.push("warn holdover started start={clock(@start)}") }
     @growth = (correction - @locked_correction).abs() / 2
-    return @check()
+    return
   }
 
   if @growth is not none {
@@ -330,6 +330,7 @@ fn PlainWatchdog.see(edit self, half: Int, is_locked: Bool, correction: Int) {
 }
 
 fn PlainWatchdog.check(edit self) {
+  if @growth is none { return }
   now = @start + @errors.size - 1
   ahead = List.filled_by(21, index => @errors[@errors.size - 1] + (index + 1) * (@growth else 0))
   over = (@errors + ahead).find_where(error => error > 20) else {
@@ -359,27 +360,113 @@ type HalfCorrection = Int where -2 <= it <= 2
 data Logged { seconds_later: Seconds, state: ServoState, half: HalfCorrection, rotates: Bool }
 type History = List<Logged> where it.size <= 24
 
-test "what's said of holdovers agrees with a plain version" (history: History) with scenarios {
+data Line { second: Int, state: ServoState, correction: Int }
+
+fn text_of(lines: [Line]) -> Text {
+  lines
+    .map(each => "{midnight + each.second}500000000 {each.state.name} 0 {each.correction}\n")
+    .join("")
+}
+
+// A slow, plain version of which samples are read. It remembers every line that was ever logged.
+type PlainReader {
+  watchdog: PlainWatchdog = PlainWatchdog {},
+  first_lines: List<Line>,
+  lines: List<Line>,
+  last_second: Int,
+  is_skipping: Bool = false,
+  refuses_repeats: Bool = false,
+  steps_back: Int = 0,
+}
+
+fn PlainReader.read_file(edit self, lines: [Line]) {
+  first = lines.first() else return
+  @is_skipping = @first_lines.has(first)
+  @refuses_repeats = @is_skipping and (@watchdog.growth is not none or @first_lines.last() == first)
+  @first_lines.push(first)
+  for next in lines { @read_line(next) }
+}
+
+fn PlainReader.read_line(edit self, next: Line) {
+  is_refused = @refuses_repeats and @lines.has(next)
+  @lines.push(next)
+  if @is_skipping and (next.second <= @last_second or is_refused) { return }
+  if is_refused and next.state == :locked { return }
+  @is_skipping = false
+  if next.second < replace(edit @last_second, next.second) { @steps_back += 1 }
+  @watchdog.see(next.second * 2 + 1, next.state == :locked, next.correction)
+}
+
+// Each of the last three makes a copy. The number picks a length, or something that servo.log held.
+type Happening = log(Logged) | cut(u8) | restore(u8) | back_up(u8)
+type Happenings = List<Happening> where it.size <= 20
+
+fn compare_with_plain_version(happenings: [Happening]) {
   // The plain version has no clock, so the whole history has to take less than half a second.
   sim.set_max_delay(0ms)
-  command = "logs --budget 20 --aging 0 --notice 5s"
-  with_command(command, "{midnight + 600}500000000 locked 0 0\n", process => {
-    var plain = PlainWatchdog {}, second = 600, rotations = 0
-    for logged in history {
-      second += logged.seconds_later
-      if logged.rotates {
-        rotations += 1
-        rename("logs/servo.log", "logs/servo-{rotations}.log")
+  opening: List<Line> = [Line { second: 600, state: :locked, correction: 0 }]
+  with_command("logs --budget 20 --aging 0 --notice 5s", text_of(opening), process => {
+    var plain = PlainReader { first_lines: opening, lines: opening, last_second: 600 }
+    var live = copy opening, versions: List<List<Line>> = [opening], second = 600, number = 0
+    for happening in happenings {
+      if happening is :log(Logged { rotates: true, .. }) | :back_up(_) {
+        number += 1
+        rename("logs/servo.log", "logs/servo-{number}.log")
+        append("")
+        live = []
       }
 
-      append("{midnight + second}500000000 {logged.state.name} 0 {logged.half * 2}\n")
+      earlier = copy plain.watchdog
+      match happening {
+        :log(logged) => {
+          second += logged.seconds_later
+          next = Line { second, state: logged.state, correction: logged.half * 2 }
+          append(text_of([next]))
+          if live.is_empty() { plain.read_file([next]) } else { plain.read_line(next) }
+          live.push(next)
+          versions.push(live)
+        }
+        :cut(draw) => if not live.is_empty() {
+          live.truncate(Int(draw) % live.size)
+          cut_to(text_of(live).size)
+          plain.read_file(live)
+        }
+        :restore(draw) => {
+          live = versions[Int(draw) % versions.size]
+          replace_by(text_of(live))
+          plain.read_file(live)
+        }
+        :back_up(draw) => {
+          number += 1
+          backup = versions[Int(draw) % versions.size]
+          replace_by(text_of(backup), "servo-{number}.log")
+          plain.read_file(backup)
+        }
+      }
+
       wait(10ms)
-      plain.see(second * 2 + 1, logged.state == :locked, logged.half * 2)
-      expect said(process).filter(each => not each.contains("went back")) == plain.said
+      plain.watchdog.check()
+      heard = said(process).filter(each => not each.contains("went back") and not is_of_copy(each))
+      expect heard == plain.watchdog.said
+
+      // Whatever the rule, a copy with nothing new in it has no say in a holdover that's on.
+      if happening is not :log(_) and earlier.growth is not none { expect heard == earlier.said }
     }
 
-    expect times_said(process, "went back") == history.count(logged => logged.seconds_later < 0)
+    expect times_said(process, "went back") == plain.steps_back
   })
+}
+
+fn is_of_copy(words: Str) -> Bool { words.contains("is a copy") or words.contains("rewritten") }
+
+test "what's said of holdovers agrees with a plain version" (history: History) with scenarios {
+  compare_with_plain_version(history.map(logged => Happening.log(logged)))
+}
+
+test "no copy changes what's said of a holdover that's on, whatever the clock does" (
+  happenings: Happenings,
+) with scenarios {
+  compare_with_plain_version(happenings)
 }
 
 // Starts the watchdog on these files when the host's clock is at midnight, so that it agrees with
