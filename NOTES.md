@@ -1,6 +1,11 @@
 # Notes
 
 ## Open questions
+- **Is it right to skip more of a copy than its dates call for?** After a step back, a copy's old lock
+  is dated later than the last sample read, so dates alone would end the holdover, against rules 2, 5
+  and 6. The rules win, and repeats are skipped too, as README.md says. But dates alone do decide for
+  a copy of an older file while the servo is locked. That can't be told from a log whose backup was
+  read out of turn, and skipping that log could hide a holdover.
 - **What do the logs look like?** The daemon is invented, so the line format and the file names are
   ours (README.md has them). A sample has no sequence number, so "sequence order" is taken to mean
   the order of the files' numbers, and then of their lines. Timestamps don't decide it, because a
@@ -19,11 +24,6 @@
   holdover can end as `kept` after a `passed` alert. A restart forgets the time since the step. The
   alternative is to add each step back to the holdover's length, which out-of-order samples would
   inflate.
-- **Should samples that are logged a second time be recognized?** They aren't, if `servo.log` is cut
-  short or replaced by a copy, or a copy with a high number is there at the start or turns up while
-  `servo.log` is empty or missing. An old lock among them ends the holdover and clears its alert,
-  against rules 2 and 5. The alternative is to skip a file whose contents have been read before,
-  which could drop real samples from a daemon whose clock restarts.
 - **What's the order at a restart, once the numbers have started over?** It's still by number, so
   older files that are left are read after newer ones, and a holdover can be misdated or missed. The
   alternative is to order them by their first timestamps, which a stepped clock would upset.
@@ -37,6 +37,8 @@
 3. The deadline is the last whole second at which the modeled time error is within budget.
 4. I'm alerted when the deadline is near, even if the daemon has stopped logging.
 5. A return to lock ends the holdover and clears its alert, and nothing else does.
+6. A copy that's recognized never ends a holdover, redates it or clears its alert by the samples
+   that it repeats.
 
 ## Other rules
 - `unlocked` counts as holdover, since the time error grows until there's a lock. Only a locked
@@ -56,7 +58,7 @@
   adds no error.
 - A holdover ends with its budget `kept` if the modeled error was within it at the lock, and at the
   holdover's highest timestamp. Otherwise it's `exceeded`, or `unknown` if the start is.
-- Silence gets a warning, but isn't a holdover.
+- Silence gets a warning, but isn't a holdover. A copy's skipped samples don't end it.
 - A line that isn't a sample is skipped with a warning. So is one of 64 KiB or more, and half a line
   at the end of a rotated file. Blank lines are ignored. A correction can be at most a billion ppb.
 - Other names, links and subfolders are ignored.
@@ -65,8 +67,8 @@
   numbers may start over, if the file being read is the one that gets the lower number, even onto
   names that are still in the folder.
 - Rotation has to be by renaming. If the file being read is cut short or overwritten in place, it's
-  read from its start with a warning. A copy under a numbered name is skipped like a late file while
-  `servo.log` is being read.
+  read from its start with a warning, and may then be a copy. A copy under a numbered name is skipped
+  like a late file while `servo.log` is being read. At other times its number counts like any other.
 - A file or folder that can't be read is logged as an error, and tried again each second. Later
   files wait for it, unless it would only have been skipped. Alerts go on meanwhile, from the
   samples before it, so they may be for a holdover that a later file ends.

@@ -38,8 +38,32 @@ spaces between them:
 3. The phase offset, in whole nanoseconds.
 4. The frequency correction, in ppb, with up to six decimals.
 
-Keep backups out of the folder, and don't edit or replace `servo.log`. Samples that turn up a second
-time may be read again, and an old lock among them clears the alert.
+### Copies
+A file, or a rewritten `servo.log`, is a copy if its first sample equals, in all four fields, the
+first sample of a file already read in this run. It gets one warning, and its samples are skipped
+until one is dated later than the last sample that was read. The rest are read as usual.
+
+After a step back, an old sample can be dated later than that. So if a holdover is on, or the copy is
+of the file just before it, the skipping also goes on over samples that have turned up before, and a
+lock that has turned up before isn't read anywhere in it.
+
+The logs can't always tell a copy from a clock that started over, so it's still best to keep backups
+out of the folder, and to leave `servo.log` alone.
+
+- **What it misses.** A copy that has lost its first sample, or whose original wasn't read in this
+  run, is read like any other file. An old lock in it ends the holdover and clears the alert. While
+  the servo is locked, a copy of an older file is read again if the clock has since stepped back
+  behind it. A copy with a lower number than its original is taken for the original.
+- **What real samples it could skip.** If the daemon starts over with the very same first sample, or
+  its clock sticks or steps back just as a copy turns up, its samples are skipped until the clock
+  passes the last one read, or the file rotates. A lock or a holdover among them goes unseen, and so
+  does the step back, but the silence warning still comes. A timestamp that jumped ahead has the same
+  effect, if it's the last one read. A real sample that equals an earlier one in all four fields can
+  be taken for a repeat.
+- **What it remembers.** Each file's first sample and highest timestamp, and at least the last 65,536
+  samples. An older one is only known by its date. So if the clock steps back behind those, a copy's
+  new samples can be skipped until it has caught up. And such an old lock can be read again if it
+  comes after a new sample, or from another file that was joined on to the copy.
 
 ## The model
 At a time *t* after the last locked sample, the modeled time error is the sum of:
@@ -89,7 +113,16 @@ order of their numbers and before `servo.log`. A file is read to its end before 
 and one that fails is left to be tried again. A file that's recognized as the one being read isn't
 started again. Recognizing it is only tested.
 
+**Copies.** A file is taken for a copy, with a warning, just if an earlier one began with the same
+sample. Every sample of any other file is read. A copy is skipped for as long as its samples are no
+later than the last one read, and at most until one is later than all before it. If a holdover is on
+when it starts, it's also skipped for as long as it repeats any file that began the same way,
+whatever the clock has done. A skipped sample changes nothing about the holdover, its alert or a
+silence. Marking which sample is a file's first is only tested.
+
 ## What's only tested
+- That after a step back a copy's new samples are read, and that a lock which it repeats after a new
+  sample isn't.
 - That those steps add up to every sample once and in order across rotations, which depends on what
   the listings show, and on telling the current file and late or replaced ones from new ones. The
   tests have random rotations, a daemon that acts between the follower's calls, listings that miss a

@@ -5,8 +5,7 @@
 import io
 import logging
 import system { Stat }
-import ./sample { Sample }
-import ./tail { Tail }
+import ./tail { Found, Tail }
 
 const live_name = "servo.log"
 
@@ -33,7 +32,7 @@ pub fn Follower.new(folder: Path) -> Follower { Follower { folder } }
 
 // Passes on each sample that has been logged since the last call, in order. After a failure, the
 // next call goes on from the same place.
-pub fn Follower.catch_up(edit self, handle: fn(Sample)) {
+pub fn Follower.catch_up(edit self, handle: fn(Found)) {
   // Only `move_to` starts on a file, and never on the one that's being read.
   claim never uses Tail.new except [Follower.move_to]
   claim before Follower.move_to { last Follower.is_current returned false }
@@ -161,7 +160,7 @@ fn Follower.deal_with(
   folder: io.Folder,
   log: Numbered,
   is_behind: Bool,
-  handle: fn(Sample),
+  handle: fn(Found),
 ) {
   // A file that fails is left to be tried again.
   claim every name: Text {
@@ -187,7 +186,7 @@ fn Follower.visit(
   log: Numbered,
   stat: Stat,
   is_behind: Bool,
-  handle: fn(Sample),
+  handle: fn(Found),
 ) -> Bool {
   // Another file is started just if it comes after the one that's being read.
   claim if succeeds {
@@ -234,14 +233,14 @@ fn Follower.is_reading(self, folder: io.Folder, name: Str) -> Bool {
 }
 
 // Now that a later file is open, nothing more will be added to the current one.
-fn Follower.move_to(edit self, take file: io.File, name: Str, handle: fn(Sample)) {
+fn Follower.move_to(edit self, take file: io.File, name: Str, handle: fn(Found)) {
   claim before Tail.new { old @current is none or Tail.finish returned _ }
 
   if edit @current is some(tail) { tail.finish(handle) }
   @current = Tail.new(file, name)
 }
 
-fn Follower.read_current(edit self, handle: fn(Sample)) {
+fn Follower.read_current(edit self, handle: fn(Found)) {
   if edit @current is some(tail) { tail.read_new(handle) }
 }
 

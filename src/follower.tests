@@ -20,7 +20,7 @@ fn touch(name: Str, second: Int) {
 
 fn Follower.new_times(edit self) -> List<Int> {
   var times = List<Int>()
-  @catch_up(sample => times.push(sample.time))
+  @catch_up(found => times.push(found.sample.time))
   times
 }
 
@@ -268,7 +268,7 @@ fn forbid(name: Str) { file_details.chmod("logs/{name}", 0) }
 // The samples of a look that fails for lack of permission.
 fn Follower.times_until_denied(edit self) -> List<Int> {
   var times = List<Int>()
-  expect @catch_up(sample => times.push(sample.time)) fails io.Error { reason: :denied, .. }
+  expect @catch_up(found => times.push(found.sample.time)) fails io.Error { reason: :denied, .. }
   times
 }
 
@@ -377,7 +377,7 @@ test "a daemon that rotates while the folder is being read loses no sample" (pau
       () => {
         while not tasks.is_canceled() {
           follower.catch_up(
-            sample => times.push(sample.time)
+            found => times.push(found.sample.time)
           ) catch io.Error { reason: :canceled, .. } {}
           _ = tasks.sleep(1ms)
         }
@@ -557,7 +557,7 @@ test "reads that fail lose no sample, and repeat none" {
   log_time("servo.log", 6)
   simulate(() => {
     for _ in 0..2 {
-      follower.catch_up(sample => times.push(sample.time)) catch _ {}
+      follower.catch_up(found => times.push(found.sample.time)) catch _ {}
     }
   })
 

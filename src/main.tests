@@ -566,6 +566,22 @@ test "a copy doesn't end the holdover even if the clock has stepped back past it
   })
 }
 
+test "a backup that's read out of turn doesn't hide the holdover in servo.log" with scenarios {
+  log = line(-100, "locked") + line(-99, "holdover", 4005)
+  files: List<(Text, Text)> = [
+    ("servo-0.log", log),
+    ("servo-1.log", line(-200, "locked")),
+    ("servo.log", log),
+  ]
+  at_midnight("--budget 1500", files, process => {
+    expect said(process).last_items(3) == [
+      "warn holdover started start=2099-12-31T23:58:20Z",
+      "info deadline projected deadline=2100-01-01T00:03:21Z seconds_left=201",
+      "error alert: the deadline is near deadline=2100-01-01T00:03:21Z seconds_left=201",
+    ]
+  })
+}
+
 test "a copy doesn't end a silence" with scenarios {
   with_log(line(0, "locked"), process => {
     wait(2m)

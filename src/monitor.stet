@@ -4,10 +4,12 @@ import io
 import logging
 import tasks
 import ./alert { Notice }
+import ./copies { Copies }
 import ./follower { Follower }
 import ./projection { Model }
 import ./report
 import ./sample { Instant, Sample }
+import ./tail { Found }
 import ./watchdog { Watchdog }
 
 // A deadline nears even when nothing is written, so no wait is longer than this.
@@ -19,6 +21,7 @@ pub data Settings { folder: Path, model: Model, notice: Notice, silence: Silence
 
 type Monitor {
   settings: Settings,
+  copies: Copies,
   watchdog: Watchdog,
   started_at: MonotonicTime,
   latest: Reading? = none,
@@ -46,6 +49,7 @@ fn Reading.is_ahead_of(self, other: Reading) -> Bool {
 }
 
 pub fn run(settings: Settings) {
+  claim never uses Monitor.take_in except [Monitor.take_in_unless_copied]
   claim before Watchdog.escalate(checked, _, notice) {
     checked.model == settings.model and notice == settings.notice
   }
@@ -60,14 +64,15 @@ pub fn run(settings: Settings) {
   // It can only fail before it has begun to read.
   claim if fails { Monitor.read_from never called }
 
-  // One watchdog and one follower see the whole run.
-  claim Watchdog.new.calls.size <= 1 and Follower.new.calls.size <= 1
+  // One watchdog, one follower and one record of copies see the whole run.
+  claim Watchdog.new.calls.size <= 1 and Follower.new.calls.size <= 1 and Copies.new.calls.size <= 1
 
   // The watch begins before the first read, so that no write can fall between the two.
   var watch: TreeWatch? = watch_folder(settings.folder)
   var logs = Follower.new(settings.folder)
   var monitor = Monitor {
     settings,
+    copies: Copies.new(),
     watchdog: Watchdog.new(settings.model),
     started_at: Clock.monotonic(),
   }
@@ -109,13 +114,42 @@ fn is_subfolder(_name: [u8], is_folder: Bool) -> Bool { is_folder }
 fn Monitor.read_from(edit self, edit logs: Follower) {
   claim Follower.catch_up called
 
-  logs.catch_up(sample => @take_in(sample)) catch e {
+  logs.catch_up(found => @take_in_unless_copied(found)) catch e {
     if @read_failure != e { logging.error("can't read the logs", [("reason", "{e}")]) }
     @read_failure = e
     return
   }
 
   if @read_failure.take() is not none { logging.info("the logs can be read again") }
+}
+
+fn Monitor.take_in_unless_copied(edit self, found: Found) {
+  // A sample is taken in just if it's admitted, by the timestamp of the last one that was.
+  claim Copies.admit.calls.size == 1
+  claim before Copies.start_file(_, first, is_in_holdover) {
+    first == found.sample
+      and is_in_holdover
+        == ((old @watchdog.seen).last() is some(latest) and latest.state != :locked)
+  }
+
+  claim before Copies.admit(_, sample, last_read) {
+    sample == found.sample
+      and last_read == (old @watchdog.seen).last()?.time
+      and (Copies.start_file called) == found.is_first
+  }
+
+  claim @watchdog.seen
+    == old @watchdog.seen + if Copies.admit returned true { [found.sample] } else { [] }
+
+  // One that's skipped changes nothing else, and a copy gets a warning as it starts.
+  claim if Copies.admit returned false { identical(self, Monitor { ..old self, copies: @copies }) }
+  claim (report.log_copy called) == (Copies.start_file returned true)
+
+  if found.is_first and @copies.start_file(found.sample, @watchdog.is_in_holdover()) {
+    report.log_copy(found.file)
+  }
+
+  if @copies.admit(found.sample, @latest?.time) { @take_in(found.sample) }
 }
 
 fn Monitor.take_in(edit self, sample: Sample) {

@@ -29,6 +29,10 @@ fn log_ending(ending: Ending) {
   if ending.cleared is not none { logging.info("alert cleared") }
 }
 
+pub fn log_copy(file: Str) {
+  logging.warn("file is a copy, so its old samples are skipped", [("file", "{file}")])
+}
+
 pub fn log_step_back(from: Moment, to: Moment) {
   logging.warn("the timestamps went back", [("from", "{from}"), ("to", "{to}")])
 }

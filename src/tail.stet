@@ -46,12 +46,16 @@ spec fn only_grows(earlier: [u8], later: [u8]) -> Bool {
     })
 }
 
+// A file that's rewritten has a first sample again.
+pub data Found { sample: Sample, file: Str, is_first: Bool }
+
 pub type Tail {
   file: io.File,
   name: Text,
   // Half a line is left unread until the rest of it has been written.
   offset: Size = 0,
   lines_read: Size = 0,
+  has_sample: Bool = false,
   is_in_long_line: Bool = false,
   opening: List<u8> = [],
   // The bytes before the offset, all the samples that were ever passed on, and those of them that
@@ -74,7 +78,7 @@ pub fn Tail.new(take file: io.File, name: Str) -> Tail { Tail { file, name } }
 
 // Passes on each sample that has been added since the last call. After a failure, the next call
 // goes on from the same place.
-pub fn Tail.read_new(edit self, handle: fn(Sample)) {
+pub fn Tail.read_new(edit self, handle: fn(Found)) {
   claim never uses files except [files.read, handle]
 
   // A file that only grows is never started over, even if a read fails. What's passed on is the
@@ -120,7 +124,7 @@ pub fn Tail.read_new(edit self, handle: fn(Sample)) {
 
 // Reads the rest of a file that won't grow again. Half a line may have lost some digits, so it
 // isn't taken for a sample.
-pub fn Tail.finish(edit self, handle: fn(Sample)) {
+pub fn Tail.finish(edit self, handle: fn(Found)) {
   claim if succeeds { Tail.read_new returned _ }
 
   @read_new(handle)
@@ -141,7 +145,7 @@ pub fn first_line_of(file: io.File) -> List<u8> {
 }
 
 // Moves on past the chunk's whole lines, or past all of it if it's part of a line that's too long.
-fn Tail.read_lines(edit self, chunk: [u8], handle: fn(Sample)) {
+fn Tail.read_lines(edit self, chunk: [u8], handle: fn(Found)) {
   proved require chunk.size <= chunk_bytes
   claim @superseded == old @superseded
   claim old @offset <= @offset <= old @offset + chunk.size
@@ -173,7 +177,7 @@ fn Tail.read_lines(edit self, chunk: [u8], handle: fn(Sample)) {
   proof add_part_of_line(@consumed, unfinished)
 }
 
-fn Tail.read_line(edit self, line: [u8], handle: fn(Sample)) {
+fn Tail.read_line(edit self, line: [u8], handle: fn(Found)) {
   proved require line.size < chunk_bytes and not line.has('\n')
   claim @consumed == old @consumed + line + ['\n'] and @superseded == old @superseded
 
@@ -181,7 +185,8 @@ fn Tail.read_line(edit self, line: [u8], handle: fn(Sample)) {
 
   // A proof can't see a call of `handle`, so this is the only one, and `passed` is its record.
   if @parse_next(line) is some(parsed) {
-    handle(parsed)
+    handle(Found { sample: parsed, file: @name, is_first: not @has_sample })
+    @has_sample = true
     @passed = proof_only(@passed + [parsed])
   }
 
@@ -218,6 +223,7 @@ fn Tail.start_over(edit self) {
   logging.warn("file was rewritten, so it's read from its start", [("file", "{@name}")])
   @offset = 0
   @lines_read = 0
+  @has_sample = false
   @is_in_long_line = false
   @opening = []
   @consumed = proof_only([])

@@ -12,7 +12,7 @@ fn new_tail() -> Tail {
 
 fn Tail.new_times(edit self) -> List<Int> {
   var times = List<Int>()
-  @read_new(parsed => times.push(parsed.time))
+  @read_new(found => times.push(found.sample.time))
   times
 }
 
@@ -97,4 +97,14 @@ test "half a line can be taken back" {
   io.open_to_write("servo.log").resize(13)
   append("3 locked 0 0\n")
   expect tail.new_times() == [3] and Log.lines.is_empty()
+}
+
+test "a file's first sample is marked, even after other lines, and again once it's rewritten" {
+  var tail = new_tail(), firsts = List<Int>()
+  for text in ["\nbad\n1 locked 0 0\n2 locked 0 0\n", "3 locked 0 0\n", "", "4 locked 0 0\n"] {
+    if text == "" { io.open_to_write("servo.log").resize(0) } else { append(text) }
+    tail.read_new(found => if found.is_first { firsts.push(found.sample.time) })
+  }
+
+  expect firsts == [1, 4]
 }

@@ -98,6 +98,8 @@ pub fn Watchdog.observe(edit self, sample: Sample) -> Event? {
   if is_new { :started(start) } else { none }
 }
 
+pub fn Watchdog.is_in_holdover(self) -> Bool { @holdover is not none }
+
 pub fn Watchdog.alert(self) -> Alert? { @holdover?.alert }
 
 // Returns none if there's no holdover, or nothing to project it from.

@@ -4,6 +4,7 @@ import contextlib
 import datetime
 import json
 import os
+import shutil
 import subprocess
 import time
 
@@ -69,13 +70,17 @@ def fast_rotation(holdovers=20_000, samples_per_file=7):
 
 
 def long_holdover(hours=30 * 24):
-    """A month of holdover, at a sample a second, is in the folder before the watchdog starts."""
+    """A month of holdover, at a sample a second, is in the folder before the watchdog starts.
+
+    So is a copy of the first hour, whose lock is too far back for it to be remembered.
+    """
     os.mkdir("long")
     for hour in range(hours):
         with open(f"long/servo-{hour}.log", "w") as log:
             for second in range(hour * 3600, (hour + 1) * 3600):
                 state = "holdover" if second else "locked"
                 log.write(sample(second, state, "4000.1" if second % 2 else "4000"))
+    shutil.copy("long/servo-0.log", f"long/servo-{hours}.log")
 
     with watchdog("long") as read_until:
         lines = read_until(lambda line: line["msg"] == "deadline projected")
@@ -88,8 +93,9 @@ def long_holdover(hours=30 * 24):
     deadline = hours * 3600
     while is_within_budget(deadline + 1):
         deadline += 1
-    assert [line.get("start") or line.get("deadline") for line in lines[1:]] == [
+    assert [line.get("start") or line.get("file") or line.get("deadline") for line in lines[1:]] == [
         stamp(0),
+        f"servo-{hours}.log",
         stamp(deadline),
     ], lines
 
