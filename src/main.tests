@@ -483,7 +483,10 @@ fn at_midnight(options: Str, files: [(Text, Text)], scene: fn(HostProcess)) {
   })
 }
 
-fn wait_until(second: Int) { wait(Moment.from_seconds(midnight + second) - Clock.now()) }
+// A wait is rounded down to a millisecond, which would end it in the second before.
+fn wait_until(second: Int) {
+  wait(Moment.from_seconds(midnight + second) - Clock.now() + 1ms)
+}
 
 fn cut_to(size: Size) {
   main_host().run_function(() => {
@@ -505,8 +508,8 @@ test "a servo.log that's cut short doesn't end the holdover" with scenarios {
     settle()
     expect said(process) == [
       "warn holdover started start=2099-12-31T23:58:20Z",
-      "info deadline projected deadline=2100-01-01T00:03:21Z seconds_left=201",
-      "error alert: the deadline is near deadline=2100-01-01T00:03:21Z seconds_left=201",
+      "info deadline projected deadline=2100-01-01T00:03:21Z seconds_left=200",
+      "error alert: the deadline is near deadline=2100-01-01T00:03:21Z seconds_left=200",
       "warn file was rewritten, so it's read from its start file=servo.log",
       "warn file is a copy, so its old samples are skipped file=servo.log",
       "info deadline projected deadline=2100-01-01T00:01:40Z seconds_left=99",
@@ -544,8 +547,8 @@ test "a high-numbered copy that's there at the start doesn't end the holdover" w
       "warn holdover started start=2099-12-31T23:58:20Z",
       "warn files are missing before=servo-99.log count=96",
       "warn file is a copy, so its old samples are skipped file=servo-99.log",
-      "info deadline projected deadline=2100-01-01T00:03:21Z seconds_left=201",
-      "error alert: the deadline is near deadline=2100-01-01T00:03:21Z seconds_left=201",
+      "info deadline projected deadline=2100-01-01T00:03:21Z seconds_left=200",
+      "error alert: the deadline is near deadline=2100-01-01T00:03:21Z seconds_left=200",
       "info holdover ended start=2099-12-31T23:58:20Z end=2100-01-01T00:00:00Z budget=kept",
       "info alert cleared",
     ]
@@ -576,8 +579,8 @@ test "a backup that's read out of turn doesn't hide the holdover in servo.log" w
   at_midnight("--budget 1500", files, process => {
     expect said(process).last_items(3) == [
       "warn holdover started start=2099-12-31T23:58:20Z",
-      "info deadline projected deadline=2100-01-01T00:03:21Z seconds_left=201",
-      "error alert: the deadline is near deadline=2100-01-01T00:03:21Z seconds_left=201",
+      "info deadline projected deadline=2100-01-01T00:03:21Z seconds_left=200",
+      "error alert: the deadline is near deadline=2100-01-01T00:03:21Z seconds_left=200",
     ]
   })
 }
@@ -591,5 +594,47 @@ test "a copy doesn't end a silence" with scenarios {
       "warn no samples are arriving seconds=60",
       "warn file is a copy, so its old samples are skipped file=servo.log",
     ]
+  })
+}
+
+// A stray correction raises the near alert at once, for a deadline at 2 s.
+fn after_stray_correction(scene: fn(HostProcess)) {
+  log = line(-1, "locked") + line(0, "holdover", 4400)
+  at_midnight("--budget 1000 --notice 3s", [("servo.log", log)], process => {
+    expect times_said(process, "is near deadline=2100-01-01T00:00:02Z") == 1
+    wait_until(1)
+    scene(process)
+  })
+}
+
+test "the near alert comes again for a deadline that moved away" with scenarios {
+  after_stray_correction(process => {
+    append(line(1, "holdover", 4060))
+    for (second, near, passed) in [(7, 1, 0), (9, 2, 0), (10, 2, 0), (13, 2, 1), (60, 2, 1)] {
+      wait_until(second)
+      expect times_said(process, "is near") == near and times_said(process, "has passed") == passed
+    }
+
+    expect times_said(process, "is near deadline=2100-01-01T00:00:11Z") == 1
+    expect times_said(process, "cleared") == 0
+    append(line(60, "locked"))
+    settle()
+    expect times_said(process, "alert cleared") == 1
+  })
+}
+
+test "a deadline that comes back within a notice doesn't repeat the near alert" with scenarios {
+  after_stray_correction(process => {
+    append(line(1, "holdover", 4000))
+    wait_until(2)
+    append(line(2, "holdover", 4300))
+    wait_until(3)
+    expect said(process)[3..] == [
+      "info deadline projected deadline=none",
+      "info deadline projected deadline=2100-01-01T00:00:04Z seconds_left=1",
+    ]
+    wait_until(20)
+    expect said(process)[5..]
+      == ["error alert: the deadline has passed deadline=2100-01-01T00:00:04Z seconds_left=-1"]
   })
 }
