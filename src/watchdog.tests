@@ -1,4 +1,4 @@
-import ./sample { Correction, State }
+import ./sample { Correction, Ppb, State }
 
 fn at(second: Int) -> Instant { second * 1_000_000_000 }
 
@@ -111,4 +111,39 @@ test "a holdover that can't be projected raises an alert at once" {
   var watchdog = new_watchdog()
   _ = watchdog.see(0, :holdover)
   expect watchdog.check_at(0) == :no_deadline and watchdog.check_at(1) is none
+}
+
+type Straying = Int where 0 <= it <= 3
+type Pause = Int where 0 <= it <= 20
+
+// A sample, and then a check. The host's clock may be a minute ahead for it, and then be put right.
+data Round { seconds_later: Pause, straying: Straying, is_host_ahead: Bool }
+
+test "alerts start afresh just when the deadline is far off, a notice or more after the last one" (
+  rounds: List<Round>,
+) {
+  var watchdog = new_watchdog(), second = 0, alerts = List<Alert>()
+  _ = watchdog.see(0, :locked)
+
+  // The alerts since the last fresh start, and the checks from the last alert on.
+  var used = List<Alert>(), checks = List<Int>()
+  for round in rounds {
+    second += round.seconds_later
+    _ = watchdog.see(second, :holdover, Ppb(round.straying.pow(2)))
+    now = second + if round.is_host_ahead { 60 } else { 0 }
+    left = if watchdog.deadline() is some(:at(deadline)) { deadline - now } else { 1000 }
+    if left > 30 and checks.any(earlier => now - earlier >= 30) { used.clear() }
+
+    due: Alert = if left < 0 { :passed } else { :near }
+    is_raised = left <= 30 and not used.has(due) and not used.has(:passed)
+    expect watchdog.check_at(now) == if is_raised { due } else { none }
+    if is_raised {
+      alerts.push(due)
+      used.push(due)
+      checks.clear()
+    }
+
+    checks.push(now)
+    expect watchdog.alert() == alerts.last()
+  }
 }
