@@ -27,8 +27,6 @@
 - **What's the order at a restart, once the numbers have started over?** It's still by number, so
   older files that are left are read after newer ones, and a holdover can be misdated or missed. The
   alternative is to order them by their first timestamps, which a stepped clock would upset.
-- **Should the near alert come again, if the deadline moves away and comes back?** It doesn't, so
-  after one stray correction the next alert is that the deadline has passed.
 
 ## Rules that must always hold
 1. A holdover is dated from the last locked sample before it, never from when a file changed or was
@@ -39,6 +37,8 @@
 5. A return to lock ends the holdover and clears its alert, and nothing else does.
 6. A copy that's recognized never ends a holdover, redates it or clears its alert by the samples
    that it repeats.
+7. An early alert doesn't cost me the alert for a deadline that moved away for a whole notice and
+   then came near.
 
 ## Other rules
 - `unlocked` counts as holdover, since the time error grows until there's a lock. Only a locked
@@ -48,8 +48,11 @@
 - If no locked sample comes before a holdover, its start is `unknown`, and an alert is raised at once.
 - The deadline is logged at first, and whenever it moves. It's `none` if the budget lasts until
   timestamps run out in 2262, and `over budget from the start` if the last locked offset was.
-- A holdover has at most two alerts: that the deadline is near, and that it has passed. An alert
-  stays up even if the deadline moves away.
+- A holdover has two alerts: that the deadline is near, and that it has passed. Neither is repeated
+  until they start afresh, which they do at any check that finds the deadline `none` or further off
+  than the notice, a whole notice or more after the last alert. That logs nothing, and the alert
+  stays up. If the checks' time goes back behind that alert, the notice is counted from there.
+  Checks are up to a second apart, and what the deadline does between two of them isn't seen.
 - Alerts go by the host's clock, or by a sample's timestamp plus the time since it was read if
   that's later. Every sample from the last locked one on counts, so a clock that's stepped back or
   stuck doesn't hold them up. They may come up to a second late.

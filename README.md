@@ -12,6 +12,9 @@ deadline nears. Build it with `stet build`, which writes tmp/main.
 | `--notice` | How long before the deadline to raise the alert |
 | `--silence` | How long to go without a sample before warning of it |
 
+If the deadline moves away, and is still further off than the notice a whole notice after the last
+alert, the alerts come again when it nears. Only a lock clears an alert.
+
 It runs until it's stopped, and writes JSON lines to standard error. An alert has the level `error`
 and a `msg` that begins with `alert:`. It exits with 1 if it can't watch the folder at the start,
 and with 2 for a wrong command line.
@@ -86,6 +89,9 @@ The deadline is the last whole second of the clock at which that's no more than 
 - After any check, an alert is up if the deadline is within the notice, or if there's no locked
   sample to project from. Once the deadline has passed, the alert says so, even if the near one was
   up. Neither is raised any sooner.
+- No alert is repeated until the alerts start afresh, and then the next that's due is raised. They do
+  so just when a check finds the deadline further off than the notice, a whole notice or more after
+  the last alert. So they have always done so once the checks have found it far off for that long.
 - A return to lock ends the holdover and clears its alert. No other sample, and no check, clears it.
 - A holdover ends with its budget kept just if the modeled error was within it at every nanosecond
   up to the lock, and up to the holdover's highest timestamp.

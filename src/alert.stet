@@ -1,7 +1,7 @@
 // Decides which alert a deadline calls for.
 import ./projection { Deadline }
 
-// An alert only gives way to one of a higher rank.
+// Until the alerts start afresh, one only gives way to another of a higher rank.
 pub table Alert | rank: Int {
   near          | 1
   passed        | 2

@@ -295,8 +295,8 @@ test "a budget that's already spent, or never will be, is said to be so" with sc
 }
 
 // A slow, plain version of all that's said about holdovers, for a budget of 20 ns, no aging and a
-// notice of 5 s. It counts half seconds, and samples come at odd ones, so that no check falls on
-// the edge of a deadline.
+// notice of 4.75 s. It counts half seconds, and samples come at odd ones, so that no check falls on
+// the edge of a deadline or a notice.
 type PlainWatchdog {
   said: List<Text> = [],
   start: Int = 1201,
@@ -304,7 +304,8 @@ type PlainWatchdog {
   errors: List<Int> = [0],  // The error at each half second from the start to the highest timestamp
   growth: Int? = none,      // What each further one adds. It's none while the servo is locked.
   announced: Text = "",
-  alerts: List<Text> = [],
+  alerts: List<Text> = [],  // These are the ones since they last started afresh.
+  alerted_at: Int? = none,
 }
 
 fn clock(half: Int) -> Text {
@@ -323,7 +324,7 @@ fn PlainWatchdog.see(edit self, half: Int, is_locked: Bool, correction: Int) {
   if @growth is not none {
     budget = if @errors.all(error => error <= 20) { "kept" } else { "exceeded" }
     @said.push("info holdover ended start={clock(@start)} end={clock(half)} budget={budget}")
-    if not @alerts.is_empty() { @said.push("info alert cleared") }
+    if @alerted_at is not none { @said.push("info alert cleared") }
   }
 
   self = PlainWatchdog { said: @said, start: half, locked_correction: correction }
@@ -333,7 +334,9 @@ fn PlainWatchdog.check(edit self) {
   if @growth is none { return }
   now = @start + @errors.size - 1
   ahead = List.filled_by(21, index => @errors[@errors.size - 1] + (index + 1) * (@growth else 0))
+  is_long_after_alert = now - (@alerted_at else now) >= 10
   over = (@errors + ahead).find_where(error => error > 20) else {
+    if is_long_after_alert { @alerts.clear() }
     if replace(edit @announced, "none") != "none" {
       @said.push("info deadline projected deadline=none")
     }
@@ -347,9 +350,11 @@ fn PlainWatchdog.check(edit self) {
     @said.push("info deadline projected {details}")
   }
 
+  if deadline - now > 10 and is_long_after_alert { @alerts.clear() }
   alert = if now > deadline { "has passed" } else { "is near" }
   if deadline - now <= 10 and not @alerts.has(alert) and not @alerts.has("has passed") {
     @alerts.push(alert)
+    @alerted_at = now
     @said.push("error alert: the deadline {alert} {details}")
   }
 }
@@ -402,10 +407,10 @@ type Happening = log(Logged) | cut(u8) | restore(u8) | back_up(u8)
 type Happenings = List<Happening> where it.size <= 20
 
 fn compare_with_plain_version(happenings: [Happening]) {
-  // The plain version has no clock, so the whole history has to take less than half a second.
+  // The plain version has no clock, so the whole history has to take under a quarter of a second.
   sim.set_max_delay(0ms)
   opening: List<Line> = [Line { second: 600, state: :locked, correction: 0 }]
-  with_command("logs --budget 20 --aging 0 --notice 5s", text_of(opening), process => {
+  with_command("logs --budget 20 --aging 0 --notice 4750ms", text_of(opening), process => {
     var plain = PlainReader { first_lines: opening, lines: opening, last_second: 600 }
     var live = copy opening, versions: List<List<Line>> = [opening], second = 600, number = 0
     for happening in happenings {
@@ -444,7 +449,7 @@ fn compare_with_plain_version(happenings: [Happening]) {
         }
       }
 
-      wait(10ms)
+      wait(5ms)
       plain.watchdog.check()
       heard = said(process).filter(each => not each.contains("went back") and not is_of_copy(each))
       expect heard == plain.watchdog.said

@@ -12,12 +12,24 @@ pub data Ending { start: Instant?, end: Instant, kept_budget: Bool?, cleared: Al
 type Holdover {
   projection: Projection?,  // This is none if there's no locked sample to project from.
   announced: Deadline? = none,
-  alert: Alert? = none,
+  alert: Alert? = none,        // The last one that was raised. It stays up until a lock.
+  alerted_at: Moment? = none,  // This is none again once the alerts have started afresh.
+  // When the checks began to find the deadline far off, if the last one did.
+  away_since: ProofOnly<Moment?> = proof_only(none),
 }
+  claim if @alerted_at is some(time) {
+    @alert is not none and if @away_since is some(since) { time <= since }
+  }
+
   claim if @projection is none { @announced is none }
   claim if @alert is some(raised) { (raised == :no_deadline) == (@projection is none) }
 
 fn Holdover.start(self) -> Instant? { @projection?.locked.time }
+
+// Only an alert of a higher rank than this can be raised.
+fn Holdover.rank_reached(self) -> Int {
+  if @alerted_at is not none and @alert is some(raised) { raised.rank } else { 0 }
+}
 
 pub type Watchdog {
   pub readonly model: Model,
@@ -79,6 +91,7 @@ pub fn Watchdog.observe(edit self, sample: Sample) -> Event? {
   // A lock clears the alert and says so, and no other sample touches it.
   claim @alert() == if sample.state == :locked { none } else { old @alert() }
   claim if result is some(:ended(ending)) { ending.cleared == old @alert() }
+  claim if sample.state != :locked { @holdover?.alerted_at == old @holdover?.alerted_at }
 
   @seen = proof_only(@seen + [sample])
   if sample.state == :locked {
@@ -112,6 +125,7 @@ pub fn Watchdog.deadline(self) -> Deadline? {
 // Returns the deadline, unless it's the one that was last returned for this holdover.
 pub fn Watchdog.refresh(edit self) -> Deadline? {
   claim @seen == old @seen and @alert() == old @alert()
+  claim @holdover?.alerted_at == old @holdover?.alerted_at
 
   // The deadline that was last announced is always the current one.
   claim @holdover?.announced == (result else old @holdover?.announced)
@@ -124,13 +138,39 @@ pub fn Watchdog.refresh(edit self) -> Deadline? {
   deadline
 }
 
-// Raises the alert that's due at `now`, and returns it unless it has been raised already.
+// Raises the alert that's due at `now`, and returns it unless it has been raised since the alerts
+// last started afresh.
 pub fn Watchdog.escalate(edit self, now: Moment, notice: Notice) -> Alert? {
   claim @seen == old @seen
 
-  // An alert is never lowered here, and any change is returned.
+  // An alert is never cleared here, and any change is returned.
   claim @alert() == (result else old @alert())
-  claim if result is some(raised) { raised.rank > (old @alert()?.rank else 0) }
+
+  // None is repeated until the alerts start afresh, and after that the one that's due is raised.
+  spec reached = old @holdover.map(holdover => holdover.rank_reached()) else 0
+  claim if result is some(raised) { raised.rank > reached and @holdover?.alerted_at == now }
+  claim if reached == 0 and @is_deadline_within(notice, now) { result is not none }
+
+  // They do so just if the deadline is far off, a whole notice or more after the last alert.
+  spec is_far_off =
+    (old @holdover)?.projection is not none and not (old self).is_deadline_within(notice, now)
+  claim if result is none {
+    @holdover?.alerted_at == match old @holdover?.alerted_at {
+      some(time) if not (is_far_off and now - min(time, now) >= notice) => some(min(time, now))
+      else => none
+    }
+  }
+
+  // So an early alert doesn't cost the one for a deadline that has been away for a whole notice.
+  claim if @holdover is some(holdover) {
+    if is_far_off {
+      holdover.away_since is some(since)
+        and since == ((old @holdover)?.away_since else now)
+        and if now - since >= notice { holdover.rank_reached() == 0 }
+    } else {
+      holdover.away_since is none
+    }
+  }
 
   // Nobody runs out of budget unwarned: if the model has it exceeded at any second up to the end
   // of the notice, or there's no telling, then an alert is up.
@@ -154,9 +194,19 @@ pub fn Watchdog.escalate(edit self, now: Moment, notice: Notice) -> Alert? {
 
   deadline = @deadline()
   edit holdover = @holdover else return none
-  due = try alert.due(deadline, now, notice)
-  if holdover.alert is some(raised) and raised.rank >= due.rank { return none }
+
+  // A clock that's set back mustn't put off a fresh start until it has caught up.
+  holdover.alerted_at = holdover.alerted_at.map(time => min(time, now))
+  due = alert.due(deadline, now, notice) else {
+    holdover.away_since = proof_only(some(holdover.away_since else now))
+    if holdover.alerted_at is some(time) and now - time >= notice { holdover.alerted_at = none }
+    return none
+  }
+
+  holdover.away_since = proof_only(none)
+  if due.rank <= holdover.rank_reached() { return none }
   holdover.alert = due
+  holdover.alerted_at = now
   due
 }
 

@@ -107,6 +107,27 @@ test "an alert stays up when the deadline moves away" {
   expect watchdog.check_at(81) is none and watchdog.alert() == :near
 }
 
+test "the alerts start afresh after either one, from a whole notice on, any number of times" {
+  var watchdog = new_watchdog()
+  _ = watchdog.see(0, :locked)
+  for round in 0..3 {
+    // The logs lag behind the checks, so even a deadline that has passed can move away.
+    _ = watchdog.see(0, :holdover, 1)
+    expect watchdog.check_at(70) == :near
+    last = if round == 1 { 101 } else { 70 }
+    if round == 1 { expect watchdog.check_at(last) == :passed }
+
+    _ = watchdog.see(0, :holdover, 0)
+    expect watchdog.escalate(Moment.from_seconds(last + 30) - 1us, 30s) is none
+    var too_soon = copy watchdog
+    _ = too_soon.see(0, :holdover, 1)
+    expect too_soon.check_at(70) is none
+    expect watchdog.check_at(last + 30) is none and watchdog.alert() is not none
+  }
+
+  expect watchdog.see(1, :locked) is some(:ended(Ending { cleared: some(:near), .. }))
+}
+
 test "a holdover that can't be projected raises an alert at once" {
   var watchdog = new_watchdog()
   _ = watchdog.see(0, :holdover)
