@@ -643,3 +643,38 @@ test "a deadline that comes back within a notice doesn't repeat the near alert" 
       == ["error alert: the deadline has passed deadline=2100-01-01T00:00:04Z seconds_left=-1"]
   })
 }
+
+test "a budget isn't called kept after the clock stepped back" with scenarios {
+  after_stray_correction(process => {
+    append(line(-3599, "holdover", 4400))
+    wait_until(5)
+    append(line(-3595, "locked"))
+    settle()
+    expect said(process)[3..] == [
+      "warn the timestamps went back from=2100-01-01T00:00:00.000Z to=2099-12-31T23:00:01.000Z",
+      "error alert: the deadline has passed deadline=2100-01-01T00:00:02Z seconds_left=-1",
+      "info holdover ended start=2099-12-31T23:59:59Z end=2099-12-31T23:00:05Z budget=unknown",
+      "info alert cleared",
+    ]
+  })
+}
+
+test "a file whose clock started over is no copy, and its lock ends the holdover" with scenarios {
+  files: List<(Text, Text)> = [
+    ("servo-1.log", line(-100, "locked") + line(-99, "holdover", 4005)),
+    ("servo.log", line(-500, "locked")),
+  ]
+  at_midnight("--budget 1500", files, process => {
+    expect said(process)[2..]
+      == ["info holdover ended start=2099-12-31T23:58:20Z end=2099-12-31T23:51:40Z budget=unknown"]
+  })
+}
+
+test "a budget that was exceeded is still said to be so after a step back" with scenarios {
+  coasted = line(-9, "holdover", 4400) + line(-1, "holdover", 4400)
+  log = line(-10, "locked") + coasted + line(-3600, "locked")
+  at_midnight("--budget 1000 --notice 3s", [("servo.log", log)], process => {
+    expect said(process)[2..]
+      == ["info holdover ended start=2099-12-31T23:59:50Z end=2099-12-31T23:00:00Z budget=exceeded"]
+  })
+}
