@@ -56,6 +56,11 @@ spec fn since_lock_in(samples: [Sample]) -> [Sample] {
   if latest.state == :locked { [] } else { since_lock_in(samples[..samples.size - 1]) + [latest] }
 }
 
+// Whether any of these is dated before the one just before it.
+spec fn goes_back(samples: [Sample]) -> Bool {
+  any index in 1..samples.size { samples[index].time < samples[index - 1].time }
+}
+
 pub fn Watchdog.new(model: Model) -> Watchdog { Watchdog { model } }
 
 pub fn Watchdog.observe(edit self, sample: Sample) -> Event? {
@@ -86,6 +91,11 @@ pub fn Watchdog.observe(edit self, sample: Sample) -> Event? {
     every coasted in since_lock_in(old @seen) {
       if not ended.is_modeled_within(coasted.time) { ending.kept_budget == false }
     }
+  }
+
+  // Time that a clock repeats adds no error, so nobody is told that such a holdover was safe.
+  claim if result is some(:ended(ending)) and last_locked_in(old @seen) is some(locked) {
+    if goes_back([locked] + since_lock_in(old @seen) + [sample]) { ending.kept_budget != true }
   }
 
   // A lock clears the alert and says so, and no other sample touches it.
