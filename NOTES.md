@@ -19,11 +19,6 @@
 - **Is a timestamp that jumps ahead in a holdover to be believed, if the next one comes back?** It
   can't be told from a clock that was stepped back, so it's believed. One wild timestamp can
   therefore spend the budget and raise an alert. Ignoring it could call a spent budget kept.
-- **Should time that a stepped-back clock repeats add error?** It adds none. The alerts go by the
-  time that has really passed, but the deadline stays on the clock from before the step, and a
-  holdover can end as `kept` after a `passed` alert. A restart forgets the time since the step. The
-  alternative is to add each step back to the holdover's length, which out-of-order samples would
-  inflate.
 - **What's the order at a restart, once the numbers have started over?** It's still by number, so
   older files that are left are read after newer ones, and a holdover can be misdated or missed. The
   alternative is to order them by their first timestamps, which a stepped clock would upset.
@@ -39,6 +34,7 @@
    that it repeats.
 7. An early alert doesn't cost me the alert for a deadline that moved away for a whole notice and
    then came near.
+8. A holdover in which the timestamps went back never ends as `kept`.
 
 ## Other rules
 - `unlocked` counts as holdover, since the time error grows until there's a lock. Only a locked
@@ -58,9 +54,11 @@
   stuck doesn't hold them up. They may come up to a second late.
 - A timestamp that goes back gets a warning, and its sample still counts. In a holdover, its
   correction takes effect from the latest time before the step, and the time that the clock repeats
-  adds no error.
-- A holdover ends with its budget `kept` if the modeled error was within it at the lock, and at the
-  holdover's highest timestamp. Otherwise it's `exceeded`, or `unknown` if the start is.
+  adds no error. The deadline stays on the clock from before the step, and a restart forgets the
+  time since the step.
+- A holdover ends with its budget `exceeded` if the modeled error was over it at the lock, or at the
+  holdover's highest timestamp. Otherwise it's `kept`, or `unknown` if the start is, or if one of its
+  samples or the lock that ends it is dated before the sample read just before.
 - Silence gets a warning, but isn't a holdover. A copy's skipped samples don't end it.
 - A line that isn't a sample is skipped with a warning. So is one of 64 KiB or more, and half a line
   at the end of a rotated file. Blank lines are ignored. A correction can be at most a billion ppb.

@@ -93,8 +93,9 @@ The deadline is the last whole second of the clock at which that's no more than 
   so just when a check finds the deadline further off than the notice, a whole notice or more after
   the last alert. So they have always done so once the checks have found it far off for that long.
 - A return to lock ends the holdover and clears its alert. No other sample, and no check, clears it.
-- A holdover ends with its budget kept just if the modeled error was within it at every nanosecond
-  up to the lock, and up to the holdover's highest timestamp.
+- A holdover ends as `exceeded` just if the modeled error was over budget at some nanosecond up to
+  the lock, or up to its highest timestamp. Otherwise it's `kept`, unless it has no start or its
+  timestamps went back, and then it's `unknown`.
 
 These stop at the model. Whether it fits your oscillator depends on your aging estimate, and time
 that a stepped clock repeats adds no error to it.

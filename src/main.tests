@@ -303,6 +303,7 @@ type PlainWatchdog {
   locked_correction: Int = 0,
   errors: List<Int> = [0],  // The error at each half second from the start to the highest timestamp
   growth: Int? = none,      // What each further one adds. It's none while the servo is locked.
+  went_back: Bool = false,
   announced: Text = "",
   alerts: List<Text> = [],  // These are the ones since they last started afresh.
   alerted_at: Int? = none,
@@ -314,6 +315,7 @@ fn clock(half: Int) -> Text {
 }
 
 fn PlainWatchdog.see(edit self, half: Int, is_locked: Bool, correction: Int) {
+  if half < @start + @errors.size - 1 { @went_back = true }
   while @start + @errors.size <= half { @errors.push(@errors[@errors.size - 1] + (@growth else 0)) }
   if not is_locked {
     if @growth is none { @said.push("warn holdover started start={clock(@start)}") }
@@ -322,7 +324,8 @@ fn PlainWatchdog.see(edit self, half: Int, is_locked: Bool, correction: Int) {
   }
 
   if @growth is not none {
-    budget = if @errors.all(error => error <= 20) { "kept" } else { "exceeded" }
+    within = if @went_back { "unknown" } else { "kept" }
+    budget = if @errors.all(error => error <= 20) { within } else { "exceeded" }
     @said.push("info holdover ended start={clock(@start)} end={clock(half)} budget={budget}")
     if @alerted_at is not none { @said.push("info alert cleared") }
   }

@@ -33,6 +33,11 @@ pub spec fn furthest_time(locked: Sample, coasted: [Sample]) -> Int {
   max(furthest_time(locked, coasted[..coasted.size - 1]), last.time)
 }
 
+// Whether any of these is dated before the one just before it.
+pub spec fn goes_back(samples: [Sample]) -> Bool {
+  any index in 1..samples.size { samples[index].time < samples[index - 1].time }
+}
+
 // The model, as README.md gives it. This is the error at `time` apart from aging. Each correction
 // lasts until the next sample, and one that's dated too early takes effect from the highest
 // timestamp before it.
@@ -77,9 +82,12 @@ pub type Projection {
   pub readonly locked: Sample,
   pub readonly coasted: ProofOnly<List<Sample>> = proof_only([]),
   furthest: Instant,
+  has_gone_back: Bool = false,
   ramp: Ramp,
 }
   claim @furthest == furthest_time(@locked, @coasted)
+  claim @has_gone_back == goes_back([@locked] + @coasted)
+  claim if not @has_gone_back { @furthest == (@coasted.last() else @locked).time }
   claim @ramp.stands_for(@model, @locked, @coasted)
 
 pub fn Projection.new(model: Model, locked: Sample) -> Projection {
@@ -111,6 +119,7 @@ pub fn Projection.coast(edit self, sample: Sample) {
   }
 
   @coasted = proof_only(@coasted + [sample])
+  if sample.time < @furthest { @has_gone_back = true }
   @furthest = time
   proof coasting_keeps_ramp_true(before, sample, @ramp)
 }
@@ -125,9 +134,15 @@ fn Projection.is_within_budget(self, time: Instant) -> Bool {
   aged.compare(big.Integer.from_i128(spare).mul_int(2 * ns_per_day)) <= 0
 }
 
-// Whether a holdover that ends at `end` kept its budget. A servo may step its clock back as it
-// locks, so `end` needn't be the highest timestamp.
-pub fn Projection.is_kept_until(self, end: Instant) -> Bool {
+// Whether the holdover that this lock ends kept its budget. Time that a clock repeats adds no
+// error, so after a step back the model can only say that it didn't, and otherwise this is none.
+pub fn Projection.verdict(self, lock: Sample) -> Bool? {
+  if not @is_kept_until(lock.time) { return false }
+  if @has_gone_back or lock.time < @furthest { none } else { true }
+}
+
+// A servo may step its clock back as it locks, so `end` needn't be the highest timestamp.
+fn Projection.is_kept_until(self, end: Instant) -> Bool {
   claim result == @is_modeled_within_until(end)
 
   last = max(end, @furthest)

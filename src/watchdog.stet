@@ -1,6 +1,6 @@
 // Follows the servo in and out of holdover. It knows nothing of files, and reads no clock.
 import ./alert { Alert, Notice }
-import ./projection { Deadline, Model, Projection, Second }
+import ./projection { Deadline, Model, Projection, Second, goes_back }
 import ./sample { Instant, Sample }
 
 pub type Event =
@@ -56,11 +56,6 @@ spec fn since_lock_in(samples: [Sample]) -> [Sample] {
   if latest.state == :locked { [] } else { since_lock_in(samples[..samples.size - 1]) + [latest] }
 }
 
-// Whether any of these is dated before the one just before it.
-spec fn goes_back(samples: [Sample]) -> Bool {
-  any index in 1..samples.size { samples[index].time < samples[index - 1].time }
-}
-
 pub fn Watchdog.new(model: Model) -> Watchdog { Watchdog { model } }
 
 pub fn Watchdog.observe(edit self, sample: Sample) -> Event? {
@@ -76,11 +71,14 @@ pub fn Watchdog.observe(edit self, sample: Sample) -> Event? {
     ending.start == last_locked_in(old @seen)?.time and ending.end == sample.time
   }
 
-  // The budget is called kept just if the modeled error was within it all along, and its fate is
-  // unknown just if there was no locked sample to project from.
+  // The budget is called exceeded just if the modeled error ever was over it. Otherwise it's kept,
+  // unless the timestamps went back, or there was no locked sample to project from.
   claim if result is some(:ended(ending)) {
     if old @holdover?.projection is some(ended) {
-      ending.kept_budget == ended.is_modeled_within_until(sample.time)
+      (ending.kept_budget == false) == (not ended.is_modeled_within_until(sample.time))
+        and if not goes_back([ended.locked] + ended.coasted + [sample]) {
+          ending.kept_budget is not none
+        }
     } else {
       ending.kept_budget is none
     }
@@ -107,7 +105,7 @@ pub fn Watchdog.observe(edit self, sample: Sample) -> Event? {
   if sample.state == :locked {
     @last_locked = sample
     holdover = try @holdover.take()
-    kept_budget = holdover.projection.map(projection => projection.is_kept_until(sample.time))
+    kept_budget = holdover.projection?.verdict(sample)
     cleared = holdover.alert
     return :ended(Ending { start: holdover.start(), end: sample.time, kept_budget, cleared })
   }

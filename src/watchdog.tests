@@ -49,12 +49,15 @@ test "the deadline is announced at first, and again whenever a sample moves it" 
 }
 
 test "the budget is kept to its last nanosecond, and a lock that steps back can't restore it" {
-  for (coasted_to, locked_at, kept) in [
+  cases: List<(Instant, Instant, Bool?)> = [
     (at(1), at(100), true),
     (at(1), at(100) + 1, false),
-    (at(100), at(50), true),
+    (at(100), at(100), true),
+    (at(100), at(100) - 1, none),
+    (at(100), at(50), none),
     (at(100) + 1, at(50), false),
-  ] {
+  ]
+  for (coasted_to, locked_at, kept) in cases {
     var watchdog = new_watchdog()
     _ = watchdog.see(0, :locked)
     _ = watchdog.see(0, :holdover, 1)
@@ -62,6 +65,19 @@ test "the budget is kept to its last nanosecond, and a lock that steps back can'
     expect watchdog.observe(Sample { time: locked_at, state: :locked, offset_ns: 0, correction: 0 })
       == :ended(Ending { start: 0, end: locked_at, kept_budget: kept, cleared: none })
   }
+}
+
+test "a step back makes the budget unknown even if it's made up, but only in that holdover" {
+  var watchdog = new_watchdog()
+  _ = watchdog.see(10, :locked)
+  if each(false, true) { _ = watchdog.see(11, :holdover) }
+  _ = watchdog.see(9, :holdover)
+  _ = watchdog.see(12, :holdover)
+  expect watchdog.see(13, :locked) is some(:ended(Ending { kept_budget: none, .. }))
+
+  _ = watchdog.see(5, :locked)
+  _ = watchdog.see(6, :holdover)
+  expect watchdog.see(7, :locked) is some(:ended(Ending { kept_budget: some(true), .. }))
 }
 
 fn Watchdog.check_at(edit self, second: Int) -> Alert? {
