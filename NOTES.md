@@ -1,11 +1,11 @@
 # Notes
 
 ## Open questions
-- **Is it right to skip more of a copy than its dates call for?** After a step back, a copy's old lock
-  is dated later than the last sample read, so dates alone would end the holdover, against rules 2, 5
-  and 6. The rules win, and repeats are skipped too, as README.md says. But dates alone do decide for
-  a copy of an older file while the servo is locked. That can't be told from a log whose backup was
-  read out of turn, and skipping that log could hide a holdover.
+- **Is it right to skip more of a copy than its dates call for?** After a step back, a copy's old
+  lock is dated later than the last sample read, so dates alone would end the holdover, against
+  rules 2, 5 and 6. The rules win, and repeats are skipped too, as README.md says. But dates alone
+  do decide for a copy of an older file while the servo is locked. That can't be told from a log
+  whose backup was read out of turn, and skipping that log could hide a holdover.
 - **What do the logs look like?** The daemon is invented, so the line format and the file names are
   ours (README.md has them). A sample has no sequence number, so "sequence order" is taken to mean
   the order of the files' numbers, and then of their lines. Timestamps don't decide it, because a
@@ -16,12 +16,6 @@
   oscillator needed, so error grows by how far the servo strays from it, and not by its size. The
   starting offset, that straying and the aging are added as if all pushed the same way.
 - **Which whole seconds?** Those of the timestamps' clock, and not seconds counted from the start.
-- **Is a timestamp that jumps ahead in a holdover to be believed, if the next one comes back?** It
-  can't be told from a clock that was stepped back, so it's believed. One wild timestamp can
-  therefore spend the budget and raise an alert. Ignoring it could call a spent budget kept.
-- **What's the order at a restart, once the numbers have started over?** It's still by number, so
-  older files that are left are read after newer ones, and a holdover can be misdated or missed. The
-  alternative is to order them by their first timestamps, which a stepped clock would upset.
 
 ## Rules that must always hold
 1. A holdover is dated from the last locked sample before it, never from when a file changed or was
@@ -57,8 +51,8 @@
   adds no error. The deadline stays on the clock from before the step, and a restart forgets the
   time since the step.
 - A holdover ends with its budget `exceeded` if the modeled error was over it at the lock, or at the
-  holdover's highest timestamp. Otherwise it's `kept`, or `unknown` if the start is, or if one of its
-  samples or the lock that ends it is dated before the sample read just before.
+  holdover's highest timestamp. Otherwise it's `kept`, or `unknown` if the start is, or if one of
+  its samples or the lock that ends it is dated before the sample read just before.
 - Silence gets a warning, but isn't a holdover. A copy's skipped samples don't end it.
 - A line that isn't a sample is skipped with a warning. So is one of 64 KiB or more, and half a line
   at the end of a rotated file. Blank lines are ignored. A correction can be at most a billion ppb.
@@ -68,8 +62,9 @@
   numbers may start over, if the file being read is the one that gets the lower number, even onto
   names that are still in the folder.
 - Rotation has to be by renaming. If the file being read is cut short or overwritten in place, it's
-  read from its start with a warning, and may then be a copy. A copy under a numbered name is skipped
-  like a late file while `servo.log` is being read. At other times its number counts like any other.
+  read from its start with a warning, and may then be a copy. A copy under a numbered name is
+  skipped like a late file while `servo.log` is being read. At other times its number counts like
+  any other.
 - A file or folder that can't be read is logged as an error, and tried again each second. Later
   files wait for it, unless it would only have been skipped. Alerts go on meanwhile, from the
   samples before it, so they may be for a holdover that a later file ends.

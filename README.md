@@ -41,14 +41,26 @@ spaces between them:
 3. The phase offset, in whole nanoseconds.
 4. The frequency correction, in ppb, with up to six decimals.
 
+### Clocks that jump, and numbers that start over
+- **A timestamp that jumps ahead is believed,** since it can't be told from a clock that was then
+  stepped back. So one wild timestamp can spend the budget, raise the alert that the deadline has
+  passed, and end the holdover as `exceeded`. If you know that it's wrong, stop the watchdog, take
+  that line out of the log, and start it again. Nothing is saved, so it works everything out anew.
+- **A clock that steps back** repeats time that adds no error to the model. So a holdover in which
+  that happened ends as `unknown`, unless its budget was exceeded anyway.
+- **At a restart, files are read by their numbers,** even if those have started over. Older files
+  with higher numbers are then read last, which can misdate a holdover, end it or hide it. Before
+  you restart the watchdog, move those files out of the folder, or renumber them in the order that
+  they were written.
+
 ### Copies
 A file, or a rewritten `servo.log`, is a copy if its first sample equals, in all four fields, the
 first sample of a file already read in this run. It gets one warning, and its samples are skipped
 until one is dated later than the last sample that was read. The rest are read as usual.
 
-After a step back, an old sample can be dated later than that. So if a holdover is on, or the copy is
-of the file just before it, the skipping also goes on over samples that have turned up before, and a
-lock that has turned up before isn't read anywhere in it.
+After a step back, an old sample can be dated later than that. So if a holdover is on, or the copy
+is of the file just before it, the skipping also goes on over samples that have turned up before,
+and a lock that has turned up before isn't read anywhere in it.
 
 The logs can't always tell a copy from a clock that started over, so it's still best to keep backups
 out of the folder, and to leave `servo.log` alone.
@@ -60,13 +72,13 @@ out of the folder, and to leave `servo.log` alone.
 - **What real samples it could skip.** If the daemon starts over with the very same first sample, or
   its clock sticks or steps back just as a copy turns up, its samples are skipped until the clock
   passes the last one read, or the file rotates. A lock or a holdover among them goes unseen, and so
-  does the step back, but the silence warning still comes. A timestamp that jumped ahead has the same
-  effect, if it's the last one read. A real sample that equals an earlier one in all four fields can
-  be taken for a repeat.
-- **What it remembers.** Each file's first sample and highest timestamp, and at least the last 65,536
-  samples. An older one is only known by its date. So if the clock steps back behind those, a copy's
-  new samples can be skipped until it has caught up. And such an old lock can be read again if it
-  comes after a new sample, or from another file that was joined on to the copy.
+  does the step back, but the silence warning still comes. A timestamp that jumped ahead has the
+  same effect, if it's the last one read. A real sample that equals an earlier one in all four
+  fields can be taken for a repeat.
+- **What it remembers.** Each file's first sample and highest timestamp, and at least the last
+  65,536 samples. An older one is only known by its date. So if the clock steps back behind those, a
+  copy's new samples can be skipped until it has caught up. And such an old lock can be read again
+  if it comes after a new sample, or from another file that was joined on to the copy.
 
 ## The model
 At a time *t* after the last locked sample, the modeled time error is the sum of:
@@ -89,9 +101,10 @@ The deadline is the last whole second of the clock at which that's no more than 
 - After any check, an alert is up if the deadline is within the notice, or if there's no locked
   sample to project from. Once the deadline has passed, the alert says so, even if the near one was
   up. Neither is raised any sooner.
-- No alert is repeated until the alerts start afresh, and then the next that's due is raised. They do
-  so just when a check finds the deadline further off than the notice, a whole notice or more after
-  the last alert. So they have always done so once the checks have found it far off for that long.
+- No alert is repeated until the alerts start afresh, and then the next that's due is raised. They
+  do so just when a check finds the deadline further off than the notice, a whole notice or more
+  after the last alert. So they have always done so once the checks have found it far off for that
+  long.
 - A return to lock ends the holdover and clears its alert. No other sample, and no check, clears it.
 - A holdover ends as `exceeded` just if the modeled error was over budget at some nanosecond up to
   the lock, or up to its highest timestamp. Otherwise it's `kept`, unless it has no start or its
@@ -109,6 +122,13 @@ that a stepped clock repeats adds no error to it.
 - Every check refreshes the deadline. Each start, end, new deadline, alert and step back is passed
   to the code that words it.
 
+**Copies.** A file is taken for a copy, with a warning, just if an earlier one began with the same
+sample. Every sample of any other file is read. A copy is skipped for as long as its samples are no
+later than the last one read, and at most until one is later than all before it. If a holdover is on
+when it starts, it's also skipped for as long as it repeats any file that began the same way,
+whatever the clock has done. A skipped sample changes nothing about the holdover, its alert or a
+silence. Marking which sample is a file's first is only tested.
+
 **Reading one file.** If the file only grows, its samples are passed on once and in order, wherever
 the writes and reads split it and whichever reads fail. A read that succeeds gets all the samples
 that the file had when it began. This takes the parser's word for what a line means. It also rests
@@ -120,16 +140,7 @@ order of their numbers and before `servo.log`. A file is read to its end before 
 and one that fails is left to be tried again. A file that's recognized as the one being read isn't
 started again. Recognizing it is only tested.
 
-**Copies.** A file is taken for a copy, with a warning, just if an earlier one began with the same
-sample. Every sample of any other file is read. A copy is skipped for as long as its samples are no
-later than the last one read, and at most until one is later than all before it. If a holdover is on
-when it starts, it's also skipped for as long as it repeats any file that began the same way,
-whatever the clock has done. A skipped sample changes nothing about the holdover, its alert or a
-silence. Marking which sample is a file's first is only tested.
-
 ## What's only tested
-- That after a step back a copy's new samples are read, and that a lock which it repeats after a new
-  sample isn't.
 - That those steps add up to every sample once and in order across rotations, which depends on what
   the listings show, and on telling the current file and late or replaced ones from new ones. The
   tests have random rotations, a daemon that acts between the follower's calls, listings that miss a
@@ -137,6 +148,8 @@ silence. Marking which sample is a file's first is only tested.
   again, and thousands of real rotations at full speed.
 - That each sample gets from the follower to the watchdog, and the wording of the output. The whole
   program is compared with a plain version on random histories.
+- That after a step back a copy's new samples are read, and that a lock which it repeats after a new
+  sample isn't.
 - That the loop keeps going, that a wait ends at a change or after a second, and the warning about
   silence.
 - Parsing the samples, the files' names and the command line.
