@@ -155,7 +155,7 @@ pub fn Watchdog.escalate(edit self, now: Moment, notice: Notice) -> Alert? {
   claim @alert() == (result else old @alert())
 
   // None is repeated until the alerts start afresh, and after that the one that's due is raised.
-  spec reached = old @holdover.map(holdover => holdover.rank_reached()) else 0
+  spec reached = if old @holdover?.alerted_at is none { 0 } else { old @alert()?.rank else 0 }
   claim if result is some(raised) { raised.rank > reached and @holdover?.alerted_at == now }
   claim if reached == 0 and @is_deadline_within(notice, now) { result is not none }
 
@@ -174,7 +174,7 @@ pub fn Watchdog.escalate(edit self, now: Moment, notice: Notice) -> Alert? {
     if is_far_off {
       holdover.away_since is some(since)
         and since == ((old @holdover)?.away_since else now)
-        and if now - since >= notice { holdover.rank_reached() == 0 }
+        and if now - since >= notice { holdover.alerted_at is none }
     } else {
       holdover.away_since is none
     }
