@@ -4,11 +4,23 @@ import ./sample { Instant, Sample }
 // At a sample a second, this is 18 hours.
 const default_capacity = 1 << 16
 
+// Hashing every sample would slow a backlog by half, so that waits until a copy needs it.
+type Batch { indexed: Set<Sample> = Set(), unindexed: List<Sample> = [] }
+
+fn Batch.has(self, sample: Sample) -> Bool { @indexed.has(sample) or @unindexed.has(sample) }
+
+fn Batch.index(edit self) {
+  claim every sample: Sample { @has(sample) == (old self).has(sample) }
+
+  @indexed.extend(@unindexed)
+  @unindexed.clear()
+}
+
 // The latest samples. A run may last for years, so of the rest only the highest timestamp is kept.
 type Recent {
   capacity: Size,
-  newer: Set<Sample> = Set(),
-  older: Set<Sample> = Set(),
+  newer: Batch = Batch {},
+  older: Batch = Batch {},
   forgotten_until: Int = -1,
 }
 
@@ -31,13 +43,13 @@ fn Recent.add(edit self, sample: Sample) {
   claim @forgotten_until == old @forgotten_until
     or any other: Sample { (old self).has(other) and other.time == @forgotten_until }
 
-  if @newer.size >= @capacity {
-    for forgotten in @older { @forgotten_until = max(@forgotten_until, forgotten.time) }
-    swap(edit @older, edit @newer)
-    @newer.clear()
+  if @newer.indexed.size + @newer.unindexed.size >= @capacity {
+    for forgotten in @older.indexed { @forgotten_until = max(@forgotten_until, forgotten.time) }
+    for forgotten in @older.unindexed { @forgotten_until = max(@forgotten_until, forgotten.time) }
+    @older = replace(edit @newer, Batch {})
   }
 
-  @newer.add(sample)
+  @newer.unindexed.push(sample)
 }
 
 type CurrentFile {
@@ -144,6 +156,11 @@ pub fn Copies.admit(edit self, sample: Sample, last_read: Instant?) -> Bool {
   }
 
   edit file = @current else panic("a file is started before its samples come")
+  if file.refuses_repeats {
+    @recent.older.index()
+    @recent.newer.index()
+  }
+
   is_refused = file.refuses_repeats
     and if file.is_skipping {
       @recent.has(sample) or sample.time <= min(file.highest, @recent.forgotten_until)
