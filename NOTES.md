@@ -1,20 +1,14 @@
 # Notes
 
 ## Open questions
-- **Is it right to skip more of a copy than its dates call for?** After a step back, a copy's old
-  lock is dated later than the last sample read, so dates alone would end the holdover, against
-  rules 2, 5 and 6. The rules win, and repeats are skipped too, as README.md says. But dates alone
-  do decide for a copy of an older file while the servo is locked. That can't be told from a log
-  whose backup was read out of turn, and skipping that log could hide a holdover.
 - **What do the logs look like?** The daemon is invented, so the line format and the file names are
   ours (README.md has them). A sample has no sequence number, so "sequence order" is taken to mean
   the order of the files' numbers, and then of their lines. Timestamps don't decide it, because a
   timing daemon may step its clock.
-- **Where does the aging estimate come from?** The logs don't carry one, so the operator gives it.
-  It isn't fitted to the locked samples, where a few hours of temperature drift would swamp it.
 - **How does the last locked frequency enter the model?** It's taken as the correction that the
-  oscillator needed, so error grows by how far the servo strays from it, and not by its size. The
-  starting offset, that straying and the aging are added as if all pushed the same way.
+  oscillator needed, so error grows by how far the servo strays from it, and not by its size. With
+  `--average`, the baseline takes its place. The starting offset, that straying and the aging are
+  added as if all pushed the same way.
 - **Which whole seconds?** Those of the timestamps' clock, and not seconds counted from the start.
 
 ## Rules that must always hold
@@ -29,8 +23,22 @@
 7. An early alert doesn't cost me the alert for a deadline that moved away for a whole notice and
    then came near.
 8. A holdover in which the timestamps went back never ends as `kept`.
+9. A holdover's baseline comes from just the locked samples in its window, each once, and no later
+   sample changes it or its aging.
+10. Learning the aging never gives me a later deadline than my own estimate would.
+11. With `--average` and `--learn-aging`, the deadline is still the last whole second within budget,
+    and the alerts and the verdict go by that same model.
+12. Memory may grow with how far back the windows reach, but not with the length of the logs. Long
+    windows don't make a backlog, or a servo that flaps, much slower.
 
 ## Other rules
+- A copy's repeats are skipped beyond their dates, as README.md says, since after a step back its
+  old lock is dated later than the last sample read. Dates alone decide for a copy of an older file
+  while the servo is locked, which can't be told from a log whose backup was read out of turn.
+- A window goes by the samples that were read. A skipped one isn't in it, and isn't a step back.
+  Locks that share a timestamp each count, and a repeated timestamp isn't a step back either.
+- A step back in a holdover, even at its first sample, leaves that holdover's windows alone. It only
+  cuts short those of later holdovers.
 - `unlocked` counts as holdover, since the time error grows until there's a lock. Only a locked
   sample's phase offset is used.
 - Nothing is saved. Each run reads all the logs in the folder, so it logs their past holdovers
