@@ -20,6 +20,17 @@ pub type Second = Int where 0 <= it <= final_second
 
 pub data Model { budget_ns: Budget, aging_per_day: Aging }
 
+// The correction that the oscillator needed, `lag_ns` before the last lock.
+pub data Baseline { frequency: Correction, lag_ns: Lag }
+
+// A baseline is a mean over 12 hours at most.
+pub type Lag = Int where 0 <= it <= ns_per_day / 2
+
+// Without a mean, the last locked sample is its own baseline.
+pub fn Baseline.of(locked: Sample) -> Baseline {
+  Baseline { frequency: locked.correction, lag_ns: 0 }
+}
+
 pub type Deadline =
   | at(Second)
   | at_start  // The last locked sample's own offset was over the budget.
@@ -39,27 +50,32 @@ pub spec fn goes_back(samples: [Sample]) -> Bool {
 }
 
 // The model, as README.md gives it. This is the error at `time` apart from aging. Each correction
-// lasts until the next sample, and one that's dated too early takes effect from the highest
-// timestamp before it.
-pub spec fn phase_error(locked: Sample, coasted: [Sample], time: Int) -> Int {
-  last = coasted.last() else return locked.offset_ns.abs() * 1_000_000_000_000_000
-  earlier = coasted[..coasted.size - 1]
+// lasts until the next sample, even the locked one, and one that's dated too early takes effect
+// from the highest timestamp before it.
+pub spec fn phase_error(baseline: Baseline, locked: Sample, coasted: [Sample], time: Int) -> Int {
   since = furthest_time(locked, coasted)
-  if time <= since { return phase_error(locked, earlier, time) }
-  straying = (last.correction.units - locked.correction.units).abs()
-  phase_error(locked, earlier, since) + straying * (time - since)
+  straying = ((coasted.last() else locked).correction.units - baseline.frequency.units).abs()
+  if coasted.is_empty() {
+    return locked.offset_ns.abs() * 1_000_000_000_000_000 + straying * max(time - since, 0)
+  }
+
+  earlier = coasted[..coasted.size - 1]
+  if time <= since { return phase_error(baseline, locked, earlier, time) }
+  phase_error(baseline, locked, earlier, since) + straying * (time - since)
 }
 
-// Whether error + aging * days * elapsed / 2 <= budget, multiplied out so that nothing rounds.
-pub spec fn fits(model: Model, error: Int, elapsed: Int) -> Bool {
+// Whether error + aging * (elapsed² / 2 + lag * elapsed) <= budget, multiplied out so that nothing
+// rounds.
+pub spec fn fits(model: Model, baseline: Baseline, error: Int, elapsed: Int) -> Bool {
   opaque
   two_days = 2 * 24 * 60 * 60 * 1_000_000_000
-  error * two_days + model.aging_per_day.units * (elapsed * elapsed)
+  error * two_days + model.aging_per_day.units * (elapsed * elapsed + 2 * baseline.lag_ns * elapsed)
     <= model.budget_ns * 1_000_000_000_000_000 * two_days
 }
 
 pub spec fn Projection.is_modeled_within(self, time: Int) -> Bool {
-  fits(@model, phase_error(@locked, @coasted, time), max(time - @locked.time, 0))
+  error = phase_error(@baseline, @locked, @coasted, time)
+  fits(@model, @baseline, error, max(time - @locked.time, 0))
 }
 
 // Whether that's so at every nanosecond up to `end`, and up to every timestamp so far.
@@ -74,11 +90,16 @@ type Ramp { since: Instant, accrued: Accrued, drift: Drift }
 type Accrued = i128 where 0 <= it <= 10_000_000_000_000_000_000_000_000_000_000_000
 type Drift = Int where 0 <= it <= 2 * units_per_ns
 
+fn Baseline.straying(self, sample: Sample) -> Drift {
+  (sample.correction.units - @frequency.units).abs()
+}
+
 fn Ramp.error_at(self, time: Instant) -> i128 { @accrued + i128(@drift) * max(time - @since, 0) }
 
 // A holdover may last for weeks, so one Ramp stands in for all of its samples.
 pub type Projection {
   pub readonly model: Model,
+  pub readonly baseline: Baseline,
   pub readonly locked: Sample,
   pub readonly coasted: ProofOnly<List<Sample>> = proof_only([]),
   furthest: Instant,
@@ -88,19 +109,21 @@ pub type Projection {
   claim @furthest == furthest_time(@locked, @coasted)
   claim @has_gone_back == goes_back([@locked] + @coasted)
   claim if not @has_gone_back { @furthest == (@coasted.last() else @locked).time }
-  claim @ramp.stands_for(@model, @locked, @coasted)
+  claim @ramp.stands_for(@model, @baseline, @locked, @coasted)
 
-pub fn Projection.new(model: Model, locked: Sample) -> Projection {
-  claim result.model == model and result.locked == locked and result.coasted.size == 0
+pub fn Projection.new(model: Model, baseline: Baseline, locked: Sample) -> Projection {
+  claim result.model == model and result.baseline == baseline
+  claim result.locked == locked and result.coasted.size == 0
 
   accrued = i128(locked.offset_ns).abs() * units_per_ns
-  ramp = Ramp { since: locked.time, accrued, drift: 0 }
-  Projection { model, locked, furthest: locked.time, ramp }
+  ramp = Ramp { since: locked.time, accrued, drift: baseline.straying(locked) }
+  Projection { model, baseline, locked, furthest: locked.time, ramp }
 }
 
 // Takes in the holdover's next sample.
 pub fn Projection.coast(edit self, sample: Sample) {
-  claim @model == old @model and @locked == old @locked and @coasted == old @coasted + [sample]
+  claim @model == old @model and @baseline == old @baseline
+  claim @locked == old @locked and @coasted == old @coasted + [sample]
 
   // No sample rewrites the past, so none gives back a budget that was spent.
   claim every time: Instant {
@@ -114,8 +137,7 @@ pub fn Projection.coast(edit self, sample: Sample) {
 
   // Once the budget is spent, the deadline is in the past, and no correction can move it.
   if @is_within_budget(time) {
-    drift = (sample.correction.units - @locked.correction.units).abs()
-    @ramp = Ramp { since: time, accrued: @ramp.error_at(time), drift }
+    @ramp = Ramp { since: time, accrued: @ramp.error_at(time), drift: @baseline.straying(sample) }
   }
 
   @coasted = proof_only(@coasted + [sample])
@@ -130,7 +152,8 @@ fn Projection.is_within_budget(self, time: Instant) -> Bool {
 
   spare = i128(@model.budget_ns) * units_per_ns - @ramp.error_at(time)
   elapsed = max(time - @locked.time, 0)
-  aged = big.Integer.from_i128(i128(elapsed) * elapsed).mul_int(@model.aging_per_day.units)
+  exposure = i128(elapsed) * elapsed + 2 * i128(@baseline.lag_ns) * elapsed
+  aged = big.Integer.from_i128(exposure).mul_int(@model.aging_per_day.units)
   aged.compare(big.Integer.from_i128(spare).mul_int(2 * ns_per_day)) <= 0
 }
 

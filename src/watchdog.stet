@@ -1,6 +1,6 @@
 // Follows the servo in and out of holdover. It knows nothing of files, and reads no clock.
 import ./alert { Alert, Notice }
-import ./projection { Deadline, Model, Projection, Second, goes_back }
+import ./projection { Baseline, Deadline, Model, Projection, Second, goes_back }
 import ./sample { Instant, Sample }
 
 pub type Event =
@@ -43,7 +43,9 @@ pub type Watchdog {
 
   // The projection has taken in every sample since that one.
   claim if @holdover?.projection is some(projection) {
-    projection.model == @model and projection.coasted == since_lock_in(@seen)
+    projection.model == @model
+      and projection.baseline == Baseline.of(projection.locked)
+      and projection.coasted == since_lock_in(@seen)
   }
 
 spec fn last_locked_in(samples: [Sample]) -> Sample? {
@@ -111,8 +113,10 @@ pub fn Watchdog.observe(edit self, sample: Sample) -> Event? {
   }
 
   is_new = @holdover is none
-  var holdover = @holdover.take()
-    else Holdover { projection: @last_locked.map(locked => Projection.new(@model, locked)) }
+  var holdover = @holdover.take() else Holdover {
+    projection: @last_locked.map(locked => Projection.new(@model, Baseline.of(locked), locked)),
+  }
+
   if edit holdover.projection is some(projection) { projection.coast(sample) }
   start = holdover.start()
   @holdover = holdover
