@@ -2,6 +2,7 @@
 import cli
 import logging
 import ./alert { Notice }
+import ./learning { Averaging }
 import ./monitor
 import ./projection { Aging, Budget, Model }
 import ./watchdog { Watchdog }
@@ -11,6 +12,7 @@ data Options {
   folder: cli.File,
   budget: Budget,                 // the largest time error that's allowed, in nanoseconds
   aging: Aging,                   // how fast the oscillator's frequency may age, in ppb a day
+  average: learning.Length?,      // take the frequency from this long a window of locked samples
   notice: Notice = 10m,           // how long before the deadline to raise the alert
   silence: monitor.Silence = 1m,  // how long to go without a sample before warning of it
 }
@@ -19,15 +21,17 @@ Options is cli.Cli {
   folder as "FOLDER"
   budget as "--budget NS"
   aging as "--aging PPB"
+  average as "--average DURATION"
   notice as "--notice DURATION"
   silence as "--silence DURATION"
 }
 
-// Every check goes by the budget, aging and notice of the command line.
+// Every check goes by the budget, aging, averaging and notice of the command line.
 claim before Watchdog.escalate(checked, _, notice) {
   any cli.read<Options>(_, _, _, _, _) returned options {
     checked.model.budget_ns == options.budget
       and checked.model.aging_per_day == options.aging
+      and checked.learner?.averaging.length == options.average
       and notice == options.notice
   }
 }
@@ -41,6 +45,7 @@ fn main() -> u8 {
   settings = monitor.Settings {
     folder: options.folder.path(),
     model: Model { budget_ns: options.budget, aging_per_day: options.aging },
+    averaging: options.average.map(length => Averaging { length }),
     notice: options.notice,
     silence: options.silence,
   }

@@ -3,7 +3,9 @@ import file_details
 import io
 import sim
 import system
+import time
 import server/scenarios { HostProcess, main_host, run_command, start_command, wait }
+import ./sample { Ppb }
 
 // Aging alone uses up this budget in 864 s, so the alert is due 264 s into a holdover.
 const arguments = "logs --budget 432 --aging 100"
@@ -11,7 +13,7 @@ const arguments = "logs --budget 432 --aging 100"
 // 2100-01-01T00:00:00Z, which is ahead of the simulated machine's clock.
 const midnight = 4_102_444_800
 
-fn line(second: Int, state: Str, correction: Int = 4000) -> Text {
+fn line(second: Int, state: Str, correction: Ppb = 4000) -> Text {
   "{midnight + second}000000000 {state} 0 {correction}\n"
 }
 
@@ -480,11 +482,15 @@ test "no copy changes what's said of a holdover that's on, whatever the clock do
 // Starts the watchdog on these files when the host's clock is at midnight, so that it agrees with
 // the servo's.
 fn at_midnight(options: Str, files: [(Text, Text)], scene: fn(HostProcess)) {
+  at_midnight_with_aging(0, options, files, scene)
+}
+
+fn at_midnight_with_aging(aging: Ppb, options: Str, files: [(Text, Text)], scene: fn(HostProcess)) {
   sim.set_max_delay(0ms)
   scenarios.run(main, autostart: false, () => {
     wait_until(0)
     for (name, log) in files { main_host().write_file("logs/{name}", log) }
-    process = start_command("logs --aging 0 {options}")
+    process = start_command("logs --aging {aging} {options}")
     settle()
     scene(process)
     process.signal(:term)
@@ -679,5 +685,135 @@ test "a budget that was exceeded is still said to be so after a step back" with 
   at_midnight("--budget 1000 --notice 3s", [("servo.log", log)], process => {
     expect said(process)[2..]
       == ["info holdover ended start=2099-12-31T23:59:50Z end=2099-12-31T23:00:00Z budget=exceeded"]
+  })
+}
+
+const started_at_midnight = "warn holdover started start=2100-01-01T00:00:00Z"
+
+// The first deadline that was projected, in seconds from midnight, or else in the words it was
+// given.
+fn projected(process: HostProcess) -> Text {
+  words = said(process).filter_map(each => each.strip_prefix("info deadline projected deadline="))
+  deadline = words[0].cut_text(" seconds_left").0
+  moment = time.parse(deadline) else return deadline
+  "{moment.seconds() - midnight}"
+}
+
+fn noisy_locks() -> Text {
+  line(-4, "locked", 9000)
+    + line(-3, "locked", 4001)
+    + line(-2, "locked", 3998)
+    + line(-1, "locked", 3999)
+    + line(0, "locked", 4002)
+}
+
+test "with a mean, one noisy lock doesn't decide the deadline" with scenarios {
+  files: List<(Text, Text)> = [("servo.log", noisy_locks() + line(1, "holdover"))]
+  (budget, deadline) = each((1000, "none"), (1, "0"))
+  at_midnight("--budget {budget} --average 4s", files, process => {
+    expect said(process)[0] == started_at_midnight and projected(process) == deadline
+    expect process.stderr()
+      .lines()[2]
+      .ends_with(
+        `"level":"info","msg":"holdover baseline","frequency":"4000.000000","aging":"0.000000","samples":4}`
+      )
+  })
+}
+
+test "without a mean, the last lock decides the deadline and the verdict" with scenarios {
+  (held, deadline) = each((4000, "501"), (4002, "none"))
+  files: List<(Text, Text)> = [("servo.log", noisy_locks() + line(1, "holdover", Ppb(held)))]
+  at_midnight("--budget 1000", files, process => {
+    expect projected(process) == deadline and times_said(process, "baseline") == 0
+    append(line(501, "locked"))
+    settle()
+    expect times_said(process, "budget=kept") == 1
+  })
+}
+
+test "a servo that freezes a noisy lock strays from the baseline" with scenarios {
+  files: List<(Text, Text)> = [("servo.log", noisy_locks() + line(1, "holdover", 4002))]
+  at_midnight("--budget 1000 --average 4s", files, process => {
+    append(line(501, "locked"))
+    settle()
+    expect said(process)[2..] == [
+      "info deadline projected deadline=2100-01-01T00:08:20Z seconds_left=499",
+      "error alert: the deadline is near deadline=2100-01-01T00:08:20Z seconds_left=499",
+      "info holdover ended start=2100-01-01T00:00:00Z end=2100-01-01T00:08:21Z budget=exceeded",
+      "info alert cleared",
+    ]
+  })
+}
+
+test "the aging counts from the window's mean time" with scenarios {
+  log = line(-100, "locked") + line(0, "locked") + line(1, "holdover")
+  (average, baselines, deadline) = each(("--average 200s", 1, "20"), ("", 0, "48"))
+  at_midnight_with_aging(86_400, "--budget 1200 {average}", [("servo.log", log)], process => {
+    expect projected(process) == deadline
+    expect times_said(process, "info holdover baseline frequency=4000.000000 aging=86400.000000")
+      == baselines
+  })
+}
+
+test "a window reaches past an earlier holdover, and a thin one gets a warning" with scenarios {
+  log = line(-4, "locked", -0.000002)
+    + line(-3, "holdover", 5)
+    + line(0, "locked", -0.000003)
+    + line(1, "holdover", -0.000003)
+  at_midnight("--budget 1000 --average 10s", [("servo.log", log)], process => {
+    expect said(process) == [
+      "warn holdover started start=2099-12-31T23:59:56Z",
+      "warn holdover baseline frequency=-0.000002 aging=0.000000 samples=1",
+      "info holdover ended start=2099-12-31T23:59:56Z end=2100-01-01T00:00:00Z budget=kept",
+      started_at_midnight,
+      "warn holdover baseline frequency=-0.000003 aging=0.000000 samples=2",
+      "info deadline projected deadline=none",
+    ]
+  })
+}
+
+test "a step back cuts a window short only if it came by the last lock" with scenarios {
+  log = line(-3, "locked", 5000)
+    + line(-1, "locked", 5000)
+    + line(-2, "locked", 4004)
+    + line(0, "locked")
+    + line(-50, "holdover", 4004)
+  at_midnight("--budget 1000 --average 10s", [("servo.log", log)], process => {
+    expect said(process)[2..4] == [
+      started_at_midnight,
+      "warn holdover baseline frequency=4002.000000 aging=0.000000 samples=2",
+    ]
+    expect projected(process) == "500"
+
+    // That holdover's step back does count for the next one.
+    append(line(1, "locked", 4010) + line(2, "holdover"))
+    settle()
+    expect times_said(process, "baseline frequency=4010.000000 aging=0.000000 samples=1") == 1
+  })
+}
+
+test "a window reaches across rotations, and a copy's skipped samples don't count" with scenarios {
+  repeated = line(-2, "locked") + line(-1, "locked")
+  files: List<(Text, Text)> = [
+    ("servo-1.log", line(-3, "locked", 4006)),
+    ("servo-2.log", repeated),
+    ("servo.log", repeated + line(0, "locked") + line(1, "holdover")),
+  ]
+  at_midnight("--budget 1000 --average 10s", files, process => {
+    expect times_said(process, "baseline frequency=4001.500000 aging=0.000000 samples=4") == 1
+    expect projected(process) == "666"
+  })
+}
+
+test "a window is more than zero and at most 12 hours long" with scenarios {
+  scenarios.run(main, autostart: false, () => {
+    for length in ["0s", "-1s", "13h", "43200001ms"] {
+      expect run_command("{arguments} --average={length}").exit_code == 2
+    }
+
+    // These get as far as the folder, which is missing.
+    for length in ["1us", "12h"] {
+      expect run_command("{arguments} --average={length}").exit_code == 1
+    }
   })
 }

@@ -6,6 +6,7 @@ import tasks
 import ./alert { Notice }
 import ./copies { Copies }
 import ./follower { Follower }
+import ./learning { Averaging }
 import ./projection { Model }
 import ./report
 import ./sample { Instant, Sample }
@@ -17,7 +18,13 @@ const tick = 1s
 
 pub type Silence = Duration where it > 0s, "has to be more than zero"
 
-pub data Settings { folder: Path, model: Model, notice: Notice, silence: Silence }
+pub data Settings {
+  folder: Path,
+  model: Model,
+  averaging: Averaging?,
+  notice: Notice,
+  silence: Silence,
+}
 
 type Monitor {
   settings: Settings,
@@ -31,7 +38,7 @@ type Monitor {
   is_silent: Bool = false,
   read_failure: io.Error? = none,  // This is kept so that a lasting one is logged only once.
 }
-  claim @watchdog.model == @settings.model
+  claim @watchdog.model == @settings.model and @watchdog.learner?.averaging == @settings.averaging
   claim @latest?.time == @watchdog.seen.last()?.time
   claim @latest == @since_lock.last()
   claim if @leading is some(leading) {
@@ -51,7 +58,9 @@ fn Reading.is_ahead_of(self, other: Reading) -> Bool {
 pub fn run(settings: Settings) {
   claim never uses Monitor.take_in except [Monitor.take_in_unless_copied]
   claim before Watchdog.escalate(checked, _, notice) {
-    checked.model == settings.model and notice == settings.notice
+    checked.model == settings.model
+      and checked.learner?.averaging == settings.averaging
+      and notice == settings.notice
   }
 
   // There's a read and then a check before every wait, even if the read fails.
@@ -73,7 +82,7 @@ pub fn run(settings: Settings) {
   var monitor = Monitor {
     settings,
     copies: Copies.new(),
-    watchdog: Watchdog.new(settings.model),
+    watchdog: Watchdog.new(settings.model, settings.averaging),
     started_at: Clock.monotonic(),
   }
 

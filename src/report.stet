@@ -2,15 +2,28 @@
 import logging
 import time
 import ./alert { Alert }
+import ./learning { Learned }
 import ./projection { Deadline }
 import ./sample { Instant }
 import ./watchdog { Ending, Event }
 
 pub fn log_event(event: Event) {
   match event {
-    :started(start) => logging.warn("holdover started", [("start", show_start(start))])
+    :started(start, learned) => {
+      logging.warn("holdover started", [("start", show_start(start))])
+      if learned is some(known) { log_baseline(known) }
+    }
     :ended(ending) => log_ending(ending)
   }
+}
+
+fn log_baseline(learned: Learned) {
+  fields: List<(LogLine, LogLine)> = [
+    ("frequency", "{learned.baseline.frequency}"),
+    ("aging", "{learned.aging_per_day}"),
+  ]
+  level: logging.Level = if learned.window.is_thin { :warn } else { :info }
+  logging.log(level, "holdover baseline", fields, [("samples", learned.window.samples)])
 }
 
 fn log_ending(ending: Ending) {

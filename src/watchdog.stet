@@ -1,16 +1,19 @@
 // Follows the servo in and out of holdover. It knows nothing of files, and reads no clock.
 import ./alert { Alert, Notice }
+import ./learning { Averaging, Learned, Learner }
 import ./projection { Baseline, Deadline, Model, Projection, Second, goes_back }
 import ./sample { Instant, Sample }
 
 pub type Event =
-  | started(start: Instant?)  // There's no start if the logs have no locked sample before it.
+  // There's no start if the logs have no locked sample before it, and then nothing is learned.
+  | started(start: Instant?, learned: Learned?)
   | ended(Ending)
 
 pub data Ending { start: Instant?, end: Instant, kept_budget: Bool?, cleared: Alert? }
 
 type Holdover {
   projection: Projection?,  // This is none if there's no locked sample to project from.
+  learned: Learned? = none,
   announced: Deadline? = none,
   alert: Alert? = none,        // The last one that was raised. It stays up until a lock.
   alerted_at: Moment? = none,  // This is none again once the alerts have started afresh.
@@ -33,6 +36,7 @@ fn Holdover.rank_reached(self) -> Int {
 
 pub type Watchdog {
   pub readonly model: Model,
+  pub readonly learner: Learner?,
   last_locked: Sample? = none,
   holdover: Holdover? = none,
   pub readonly seen: ProofOnly<List<Sample>> = proof_only([]),
@@ -42,10 +46,20 @@ pub type Watchdog {
   claim if @holdover is some(holdover) { holdover.projection?.locked == last_locked_in(@seen) }
 
   // The projection has taken in every sample since that one.
-  claim if @holdover?.projection is some(projection) {
-    projection.model == @model
-      and projection.baseline == Baseline.of(projection.locked)
-      and projection.coasted == since_lock_in(@seen)
+  claim if @holdover?.projection is some(projection) { projection.coasted == since_lock_in(@seen) }
+
+  // What it goes by comes from the samples up to that one, so no later sample changes it.
+  claim if @learner is some(learner) { learner.history.seen == @seen }
+  claim if @holdover is some(holdover) and holdover.projection is some(projection) {
+    if @learner is some(learner) {
+      holdover.learned is some(learned)
+        and learned.follows_from(until_lock_in(@seen), learner.averaging, @model.aging_per_day)
+        and projection.baseline == learned.baseline
+        and projection.model == Model { ..@model, aging_per_day: learned.aging_per_day }
+    } else {
+      projection.model == @model
+        and projection.baseline == Baseline { frequency: projection.locked.correction, lag_ns: 0 }
+    }
   }
 
 spec fn last_locked_in(samples: [Sample]) -> Sample? {
@@ -53,24 +67,37 @@ spec fn last_locked_in(samples: [Sample]) -> Sample? {
   if latest.state == :locked { latest } else { last_locked_in(samples[..samples.size - 1]) }
 }
 
+spec fn until_lock_in(samples: [Sample]) -> [Sample] {
+  latest = samples.last() else return []
+  if latest.state == :locked { samples } else { until_lock_in(samples[..samples.size - 1]) }
+}
+
 spec fn since_lock_in(samples: [Sample]) -> [Sample] {
   latest = samples.last() else return []
   if latest.state == :locked { [] } else { since_lock_in(samples[..samples.size - 1]) + [latest] }
 }
 
-pub fn Watchdog.new(model: Model) -> Watchdog { Watchdog { model } }
+pub fn Watchdog.new(model: Model, averaging: Averaging? = none) -> Watchdog {
+  Watchdog { model, learner: averaging.map(given => Learner.new(given)) }
+}
 
 pub fn Watchdog.observe(edit self, sample: Sample) -> Event? {
   claim @seen == old @seen + [sample]
 
   // Each holdover is announced once, and so is its end.
-  claim (result is some(:started(_))) == (old @holdover is none and sample.state != :locked)
+  claim (result is some(:started(_, _))) == (old @holdover is none and sample.state != :locked)
   claim (result is some(:ended(_))) == (old @holdover is not none and sample.state == :locked)
 
   // Both date it from the last locked sample before it.
-  claim if result is some(:started(start)) { start == last_locked_in(old @seen)?.time }
+  claim if result is some(:started(start, _)) { start == last_locked_in(old @seen)?.time }
   claim if result is some(:ended(ending)) {
     ending.start == last_locked_in(old @seen)?.time and ending.end == sample.time
+  }
+
+  // When averaging, a known start comes with what was learned, which is what the projection uses.
+  claim if result is some(:started(start, learned)) {
+    (learned is not none) == (start is not none and @learner is not none)
+      and learned == @holdover?.learned
   }
 
   // The budget is called exceeded just if the modeled error ever was over it. Otherwise it's kept,
@@ -103,6 +130,11 @@ pub fn Watchdog.observe(edit self, sample: Sample) -> Event? {
   claim if result is some(:ended(ending)) { ending.cleared == old @alert() }
   claim if sample.state != :locked { @holdover?.alerted_at == old @holdover?.alerted_at }
 
+  // A holdover's windows end at the last lock, so its first sample can't cut them short.
+  is_new = @holdover is none and sample.state != :locked
+  if is_new { @holdover = @new_holdover() }
+  if edit @learner is some(learner) { learner.add(sample) }
+
   @seen = proof_only(@seen + [sample])
   if sample.state == :locked {
     @last_locked = sample
@@ -112,15 +144,19 @@ pub fn Watchdog.observe(edit self, sample: Sample) -> Event? {
     return :ended(Ending { start: holdover.start(), end: sample.time, kept_budget, cleared })
   }
 
-  is_new = @holdover is none
-  var holdover = @holdover.take() else Holdover {
-    projection: @last_locked.map(locked => Projection.new(@model, Baseline.of(locked), locked)),
-  }
-
+  edit holdover = @holdover else panic("a holdover is on")
   if edit holdover.projection is some(projection) { projection.coast(sample) }
-  start = holdover.start()
-  @holdover = holdover
-  if is_new { :started(start) } else { none }
+  if is_new { :started(holdover.start(), holdover.learned) } else { none }
+}
+
+fn Watchdog.new_holdover(self) -> Holdover {
+  proved require @holdover is none
+
+  locked = @last_locked else return Holdover { projection: none }
+  learned = @learner?.learn(@model.aging_per_day)
+  model = Model { ..@model, aging_per_day: learned?.aging_per_day else @model.aging_per_day }
+  baseline = learned?.baseline else Baseline.of(locked)
+  Holdover { projection: Projection.new(model, baseline, locked), learned }
 }
 
 pub fn Watchdog.is_in_holdover(self) -> Bool { @holdover is not none }

@@ -12,16 +12,16 @@ fn Watchdog.see(edit self, second: Int, state: State, correction: Correction = 0
 test "a holdover runs from the last locked sample to the next one" {
   var watchdog = new_watchdog()
   expect watchdog.see(1, :locked) is none and watchdog.see(2, :locked) is none
-  expect watchdog.see(9, each(State.holdover, State.unlocked)) == :started(at(2))
+  expect watchdog.see(9, each(State.holdover, State.unlocked)) == :started(at(2), none)
   expect watchdog.see(10, :holdover) is none and watchdog.see(11, :unlocked) is none
   expect watchdog.see(12, :locked)
     == :ended(Ending { start: at(2), end: at(12), kept_budget: true, cleared: none })
-  expect watchdog.see(13, :holdover) == :started(at(12))
+  expect watchdog.see(13, :holdover) == :started(at(12), none)
 }
 
 test "a holdover that's under way when the logs begin has no start" {
   var watchdog = new_watchdog()
-  expect watchdog.see(5, :holdover) == :started(none)
+  expect watchdog.see(5, :holdover) == :started(none, none)
   expect watchdog.refresh() is none
   expect watchdog.see(6, :locked)
     == :ended(Ending { start: none, end: at(6), kept_budget: none, cleared: none })
@@ -30,7 +30,7 @@ test "a holdover that's under way when the logs begin has no start" {
 test "the last locked sample counts even if the clock was stepped back" {
   var watchdog = new_watchdog()
   expect watchdog.see(50, :locked) is none and watchdog.see(20, :locked) is none
-  expect watchdog.see(21, :holdover) == :started(at(20))
+  expect watchdog.see(21, :holdover) == :started(at(20), none)
 }
 
 test "the deadline is announced at first, and again whenever a sample moves it" {
