@@ -13,15 +13,17 @@ data Options {
   budget: Budget,                 // the largest time error that's allowed, in nanoseconds
   aging: Aging,                   // how fast the oscillator's frequency may age, in ppb a day
   average: learning.Length?,      // take the frequency from this long a window of locked samples
+  learn_aging: Bool,              // measure the aging over a day, and use it if it's the larger
   notice: Notice = 10m,           // how long before the deadline to raise the alert
   silence: monitor.Silence = 1m,  // how long to go without a sample before warning of it
-}
+} where average is not none or not learn_aging, "--learn-aging needs --average"
 
 Options is cli.Cli {
   folder as "FOLDER"
   budget as "--budget NS"
   aging as "--aging PPB"
   average as "--average DURATION"
+  learn_aging as "--learn-aging"
   notice as "--notice DURATION"
   silence as "--silence DURATION"
 }
@@ -32,6 +34,7 @@ claim before Watchdog.escalate(checked, _, notice) {
     checked.model.budget_ns == options.budget
       and checked.model.aging_per_day == options.aging
       and checked.learner?.averaging.length == options.average
+      and (checked.learner?.averaging.learns_aging == true) == options.learn_aging
       and notice == options.notice
   }
 }
@@ -45,7 +48,10 @@ fn main() -> u8 {
   settings = monitor.Settings {
     folder: options.folder.path(),
     model: Model { budget_ns: options.budget, aging_per_day: options.aging },
-    averaging: options.average.map(length => Averaging { length }),
+    averaging: options.average.map(length => Averaging {
+      length,
+      learns_aging: options.learn_aging,
+    }),
     notice: options.notice,
     silence: options.silence,
   }

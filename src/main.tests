@@ -817,3 +817,37 @@ test "a window is more than zero and at most 12 hours long" with scenarios {
     }
   })
 }
+
+test "the larger of the measured aging and the given one is used" with scenarios {
+  (first_lock, own, aging, measured, deadline) = each<(Int?, Ppb, Text, Text, Text)>(
+    (-86_500, 0.5, "2.000000", "2.000000", "9245"),
+    (-86_500, 3, "3.000000", "2.000000", "7539"),
+    (-86_520, 0.5, "1.999769", "1.999769", "9245"),
+    (none, 0.5, "0.500000", "unknown", "18540"),
+  )
+  log = (first_lock.map(second => line(second, "locked", 4002)) else "")
+    + line(-86_400, "locked", 4002)
+    + line(-100, "locked")
+    + line(0, "locked")
+    + line(1, "holdover")
+  options = "--budget 1000 --average 200s --learn-aging"
+  at_midnight_with_aging(own, options, [("servo.log", log)], process => {
+    expect said(process)[1]
+      == "info holdover baseline frequency=4000.000000 aging={aging} measured_aging={measured} samples=2"
+    expect projected(process) == deadline
+  })
+}
+
+test "learning the aging needs a window" with scenarios {
+  scenarios.run(main, autostart: false, () => {
+    refused = run_command("{arguments} --learn-aging")
+    expect refused.exit_code == 2 and refused.stderr.contains("--learn-aging needs --average")
+  })
+}
+
+test "a holdover with no locked sample before it has no baseline" with scenarios {
+  with_command("{arguments} --average 12h --learn-aging", line(0, "holdover"), process => {
+    expect said(process)
+      == ["warn holdover started start=unknown", "error alert: no locked sample to project from"]
+  })
+}

@@ -18,10 +18,16 @@ pub fn log_event(event: Event) {
 }
 
 fn log_baseline(learned: Learned) {
-  fields: List<(LogLine, LogLine)> = [
+  var fields: List<(LogLine, LogLine)> = [
     ("frequency", "{learned.baseline.frequency}"),
     ("aging", "{learned.aging_per_day}"),
   ]
+  match learned.measurement {
+    :not_asked => {}
+    :unknown => fields.push(("measured_aging", "unknown"))
+    :measured(aging) => fields.push(("measured_aging", "{aging}"))
+  }
+
   level: logging.Level = if learned.window.is_thin { :warn } else { :info }
   logging.log(level, "holdover baseline", fields, [("samples", learned.window.samples)])
 }
