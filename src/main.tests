@@ -296,13 +296,21 @@ test "a budget that's already spent, or never will be, is said to be so" with sc
   })
 }
 
+// 20 ns, in units of a millionth of a ppb for half a second
+const plain_budget = 40_000_000
+
 // A slow, plain version of all that's said about holdovers, for a budget of 20 ns, no aging and a
 // notice of 4.75 s. It counts half seconds, and samples come at odd ones, so that no check falls on
 // the edge of a deadline or a notice.
 type PlainWatchdog {
+  average: Int?,  // in seconds
+  // The time and correction of each lock since the last step back
+  locks: List<(Int, Int)> = [(1201, 0)],
+  previous: Int = 1201,
   said: List<Text> = [],
   start: Int = 1201,
   locked_correction: Int = 0,
+  baseline: Ppb = 0,
   errors: List<Int> = [0],  // The error at each half second from the start to the highest timestamp
   growth: Int? = none,      // What each further one adds. It's none while the servo is locked.
   went_back: Bool = false,
@@ -313,34 +321,62 @@ type PlainWatchdog {
 
 fn clock(half: Int) -> Text {
   fraction = if half % 2 == 1 { ".5" } else { "" }
-  "2100-01-01T00:{(half / 120).zero_pad(2)}:{(half / 2 % 60).zero_pad(2)}{fraction}Z"
+  whole = "{Moment.from_seconds(midnight + half / 2)}".trim_suffix(".000Z")
+  "{whole}{fraction}Z"
+}
+
+fn PlainWatchdog.straying(self, correction: Int) -> Int {
+  (Ppb(correction) - @baseline).abs().units
+}
+
+fn PlainWatchdog.begin_holdover(edit self) {
+  @said.push("warn holdover started start={clock(@start)}")
+  @baseline = Ppb(@locked_correction)
+  if @average is some(seconds) {
+    window = @locks.filter(lock => lock.0 > @start - 2 * seconds)
+    @baseline = Ppb(window.sum(lock => lock.1)).div(window.size, :half_up)
+    level = if @start - window[0].0 < seconds { "warn" } else { "info" }
+    details = "frequency={@baseline} aging=0.000000 samples={window.size}"
+    @said.push("{level} holdover baseline {details}")
+  }
+
+  @growth = @straying(@locked_correction)
 }
 
 fn PlainWatchdog.see(edit self, half: Int, is_locked: Bool, correction: Int) {
+  if not is_locked and @growth is none { @begin_holdover() }
+  if half < replace(edit @previous, half) { @locks.clear() }
   if half < @start + @errors.size - 1 { @went_back = true }
   while @start + @errors.size <= half { @errors.push(@errors[@errors.size - 1] + (@growth else 0)) }
   if not is_locked {
-    if @growth is none { @said.push("warn holdover started start={clock(@start)}") }
-    @growth = (correction - @locked_correction).abs() / 2
+    @growth = @straying(correction)
     return
   }
 
   if @growth is not none {
     within = if @went_back { "unknown" } else { "kept" }
-    budget = if @errors.all(error => error <= 20) { within } else { "exceeded" }
+    budget = if @errors.all(error => error <= plain_budget) { within } else { "exceeded" }
     @said.push("info holdover ended start={clock(@start)} end={clock(half)} budget={budget}")
     if @alerted_at is not none { @said.push("info alert cleared") }
   }
 
-  self = PlainWatchdog { said: @said, start: half, locked_correction: correction }
+  self = PlainWatchdog {
+    average: @average,
+    locks: @locks + [(half, correction)],
+    previous: half,
+    said: @said,
+    start: half,
+    locked_correction: correction,
+  }
 }
 
 fn PlainWatchdog.check(edit self) {
-  if @growth is none { return }
+  growth = @growth else return
   now = @start + @errors.size - 1
-  ahead = List.filled_by(21, index => @errors[@errors.size - 1] + (index + 1) * (@growth else 0))
+  spare = plain_budget - @errors[@errors.size - 1]
+  ahead = if growth > 0 { some(@errors.size + spare / growth) } else { none }
   is_long_after_alert = now - (@alerted_at else now) >= 10
-  over = (@errors + ahead).find_where(error => error > 20) else {
+  over = (@errors.find_where(error => error > plain_budget) else ahead) else {
     if is_long_after_alert { @alerts.clear() }
     if replace(edit @announced, "none") != "none" {
       @said.push("info deadline projected deadline=none")
@@ -380,7 +416,7 @@ fn text_of(lines: [Line]) -> Text {
 
 // A slow, plain version of which samples are read. It remembers every line that was ever logged.
 type PlainReader {
-  watchdog: PlainWatchdog = PlainWatchdog {},
+  watchdog: PlainWatchdog,
   first_lines: List<Line>,
   lines: List<Line>,
   last_second: Int,
@@ -411,12 +447,19 @@ fn PlainReader.read_line(edit self, next: Line) {
 type Happening = log(Logged) | cut(u8) | restore(u8) | back_up(u8)
 type Happenings = List<Happening> where it.size <= 20
 
-fn compare_with_plain_version(happenings: [Happening]) {
+fn compare_with_plain_version(happenings: [Happening], average: Int? = none) {
   // The plain version has no clock, so the whole history has to take under a quarter of a second.
   sim.set_max_delay(0ms)
   opening: List<Line> = [Line { second: 600, state: :locked, correction: 0 }]
-  with_command("logs --budget 20 --aging 0 --notice 4750ms", text_of(opening), process => {
-    var plain = PlainReader { first_lines: opening, lines: opening, last_second: 600 }
+  option = average.map(seconds => "--average {seconds}s") else ""
+  with_command("logs --budget 20 --aging 0 --notice 4750ms {option}", text_of(opening), process => {
+    var plain = PlainReader {
+      watchdog: PlainWatchdog { average },
+      first_lines: opening,
+      lines: opening,
+      last_second: 600,
+    }
+
     var live = copy opening, versions: List<List<Line>> = [opening], second = 600, number = 0
     for happening in happenings {
       if happening is :log(Logged { rotates: true, .. }) | :back_up(_) {
@@ -477,6 +520,17 @@ test "no copy changes what's said of a holdover that's on, whatever the clock do
   happenings: Happenings,
 ) with scenarios {
   compare_with_plain_version(happenings)
+}
+
+type Average = Int where 1 <= it <= 40
+
+test "with --average, what's said agrees with the plain version too, copies and all" (
+  average: Average,
+  history: History,
+  happenings: Happenings,
+) with scenarios {
+  logged = history.first_items(12).map(each => Happening.log(each))
+  compare_with_plain_version((logged + happenings).first_items(24), average)
 }
 
 // Starts the watchdog on these files when the host's clock is at midnight, so that it agrees with

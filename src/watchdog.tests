@@ -1,3 +1,4 @@
+import random
 import ./sample { Correction, Ppb, State }
 
 fn at(second: Int) -> Instant { second * 1_000_000_000 }
@@ -182,5 +183,67 @@ test "alerts start afresh just when the deadline is far off, a notice or more af
 
     checks.push(now)
     expect watchdog.alert() == alerts.last()
+  }
+}
+
+// A slow, plain version of a window: its mean correction, its mean time, and whether it's thin.
+fn plain_window(samples: [Sample], end: Int, length_ns: Int) -> (Int, Int, Bool)? {
+  var held = List<Sample>()
+  for index, sample in samples {
+    if index > 0 and sample.time < samples[index - 1].time { held.clear() }
+    if sample.state == :locked and end - length_ns < sample.time <= end { held.push(sample) }
+  }
+
+  spread = (try held.last()).time - held[0].time
+  mean = Ppb.units(held.sum(lock => lock.correction.units)).div(held.size, :half_up)
+  (mean.units, held.sum(lock => lock.time) / held.size, 2 * spread < length_ns)
+}
+
+fn plain_measured_aging(samples: [Sample], end: Int, length_ns: Int) -> Int? {
+  (mean, time, is_thin) = try plain_window(samples, end, length_ns)
+  (mean_before, time_before, was_thin) = try plain_window(samples, end - at(86_400), length_ns)
+  if is_thin or was_thin { return none }
+  (mean - mean_before).abs().mul_div(at(86_400), time - time_before, :ceiling)
+}
+
+type Hours = Int where 1 <= it <= 12
+
+// The samples are about an hour apart, and a few of them step back or aren't locked. There are
+// enough that most runs get past their first day.
+test "a holdover is projected from what was learned, and never later for learning the aging" (
+  hours: Hours,
+  own: u16,
+  seed: Int,
+) {
+  model = Model { budget_ns: 5000, aging_per_day: Ppb.units(Int(own) * 10) }
+  length_ns = at(hours * 3600)
+  var learning = Watchdog.new(model, Averaging { length: hours * 1h, learns_aging: true })
+  var averaging = Watchdog.new(model, Averaging { length: hours * 1h })
+  var rng = random.new(seed), samples = List<Sample>(), second = 1_000_000
+  for _ in 0..120 {
+    second += if rng.below(60) == 0 { -1800 } else { 1800 * rng.below(4) }
+    state: State = if rng.below(4) == 0 { :holdover } else { :locked }
+    correction = Ppb.units(rng.below(2_000_000) - 1_000_000)
+    sample = Sample { time: at(second), state, offset_ns: 0, correction }
+    _ = averaging.observe(sample)
+    if learning.observe(sample) is some(:started(some(start), some(learned))) {
+      (mean, mean_time, _) = plain_window(samples, start, length_ns) else panic("it has a lock")
+      measured = plain_measured_aging(samples, start, length_ns).map(units => Ppb.units(units))
+      expect learned.measurement
+        == if measured is some(aging) { :measured(aging) } else { :unknown }
+
+      aging_per_day = max(measured else 0, model.aging_per_day)
+      baseline = Baseline { frequency: Ppb.units(mean), lag_ns: start - mean_time }
+      locked = samples[samples.size - 1]
+      var expected = Projection.new(Model { ..model, aging_per_day }, baseline, locked)
+      expected.coast(sample)
+      expect learning.deadline() == expected.deadline()
+    }
+
+    if averaging.deadline() is some(:at(by_estimate)) {
+      expect learning.deadline() is some(:at(by_learning)) and by_learning <= by_estimate
+    }
+
+    samples.push(sample)
   }
 }
