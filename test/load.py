@@ -21,11 +21,11 @@ def stamp(second):
 
 
 @contextlib.contextmanager
-def watchdog(folder):
+def watchdog(folder, *more_options):
     """Gives a function that returns the lines logged up to the first one that passes a test."""
     path = f"{folder}.said"
     with open(path, "w") as log:
-        options = ["--budget", "1000000", "--aging", "0.01", "--silence", "1h"]
+        options = ["--budget", "1000000", "--aging", "0.01", "--silence", "1h", *more_options]
         process = subprocess.Popen([os.environ["PROGRAM"], folder, *options], stderr=log)
 
     def read_until(is_last):
@@ -100,5 +100,36 @@ def long_holdover(hours=30 * 24):
     ], lines
 
 
+def longest_windows(hours=4 * 24, flaps=20_000):
+    """Days of lock at 16 samples a second, aging by 2.4 ppb a day, end with a servo that flaps.
+
+    Adding up both windows at each flap would take minutes.
+    """
+    os.mkdir("windows")
+    for hour in range(hours):
+        tail = f" locked -3 {4000 + hour / 10:.1f}\n"
+        start = (EPOCH + hour * 3600) * 10**9
+        with open(f"windows/servo-{hour}.log", "w") as log:
+            log.write(tail.join(map(str, range(start, start + 3600 * 10**9, 62_500_000))) + tail)
+
+    # The clock sticks at the last lock, so each flap adds one lock to the same window.
+    last = (EPOCH + hours * 3600) * 10**9 - 62_500_000
+    mean = f"{4000 + (hours - 6.5) / 10:.6f}"
+    with open("windows/servo.log", "w") as log:
+        log.write(f"{last} holdover 0 {mean}\n{last} locked -3 {mean}\n" * flaps)
+        log.write(f"{last} holdover 0 {mean}\n")
+
+    with watchdog("windows", "--average", "12h", "--learn-aging") as read_until:
+        lines = read_until(lambda line: line["msg"] == "deadline projected")
+
+    baselines = [line for line in lines if line["msg"] == "holdover baseline"]
+    full = 12 * 3600 * 16
+    assert [(line["level"], line["frequency"], line["samples"]) for line in baselines] == [
+        ("info", mean, full + flap) for flap in range(flaps + 1)
+    ], baselines[:3]
+    assert baselines[0]["measured_aging"] == baselines[0]["aging"] == "2.400000", baselines[0]
+
+
 fast_rotation()
 long_holdover()
+longest_windows()
