@@ -49,6 +49,7 @@ pub spec fn Learned.follows_from(self, seen: [Sample], averaging: Averaging, own
 
 // The aging is the least that would move the mean so far in that time.
 spec fn Measurement.compares(self, window: Window, earlier: Window) -> Bool {
+  opaque
   if window.is_thin or earlier.is_thin { return self == :unknown }
   distance = (window.mean_correction.units - earlier.mean_correction.units).abs()
   apart = window.mean_time - earlier.mean_time
@@ -90,11 +91,33 @@ pub fn Learner.learn(self, own: Aging) -> Learned {
 }
 
 fn measure(window: Window, day_before: Window?) -> Measurement {
+  claim match day_before {
+    some(earlier) => result.compares(window, earlier)
+    none => result == :unknown
+  }
+
   earlier = day_before else return :unknown
   if window.is_thin or earlier.is_thin { return :unknown }
+  apart = Size(window.mean_time - earlier.mean_time)
   distance = (window.mean_correction - earlier.mean_correction).abs()
   :measured(
-    distance.mul_div(ns_per_day, window.mean_time - earlier.mean_time, :ceiling)
+    distance.mul_div(ns_per_day, apart, :ceiling)
       else panic("the windows are at least 12 hours apart")
   )
+}
+
+pub proof fn aging_leaves_the_baseline_alone(
+  learning: Learned,
+  trusting: Learned,
+  seen: [Sample],
+  averaging: Averaging,
+  own: Aging,
+) {
+  require learning.follows_from(seen, averaging, own)
+  require trusting.follows_from(seen, Averaging { ..averaging, learns_aging: false }, own)
+  claim learning.baseline == trusting.baseline and learning.aging_per_day >= trusting.aging_per_day
+
+  length_ns = averaging.length.micros() * 1000
+  locks = window_in(seen, seen[seen.size - 1].time, length_ns)
+  history.means_are_unique(learning.window, trusting.window, locks, length_ns)
 }

@@ -212,3 +212,14 @@ pub fn Projection.deadline(self) -> Deadline {
 
   :at(within)
 }
+
+// More aging never puts the deadline later.
+pub proof fn aging_only_costs_time(slower: Projection, faster: Projection) {
+  require faster.model.budget_ns == slower.model.budget_ns
+  require faster.model.aging_per_day >= slower.model.aging_per_day
+  require faster.baseline == slower.baseline
+  require faster.locked == slower.locked and faster.coasted == slower.coasted
+  claim every time: Int {
+    if faster.is_modeled_within(time) { slower.is_modeled_within(time) }
+  }
+}

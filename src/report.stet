@@ -8,6 +8,9 @@ import ./sample { Instant }
 import ./watchdog { Ending, Event }
 
 pub fn log_event(event: Event) {
+  claim log_baseline.calls.size == if event is :started(_, some(_)) { 1 } else { 0 }
+  claim before log_baseline(learned) { event is :started(_, given) and given == learned }
+
   match event {
     :started(start, learned) => {
       logging.warn("holdover started", [("start", show_start(start))])

@@ -1,7 +1,9 @@
 // Follows the servo in and out of holdover. It knows nothing of files, and reads no clock.
 import ./alert { Alert, Notice }
-import ./learning { Averaging, Learned, Learner }
-import ./projection { Baseline, Deadline, Model, Projection, Second, goes_back }
+import ./learning { Averaging, Learned, Learner, aging_leaves_the_baseline_alone }
+import ./projection {
+  Baseline, Deadline, Model, Projection, Second, aging_only_costs_time, goes_back,
+}
 import ./sample { Instant, Sample }
 
 pub type Event =
@@ -274,4 +276,26 @@ spec fn Watchdog.has_deadline_passed(self, now: Moment) -> Bool {
   @is_over_budget_at(0) or any second: Second {
     @is_over_budget_at(second) and Moment.from_seconds(second - 1) < now
   }
+}
+
+// Two watchdogs have seen the same samples, and differ only in that one learns the aging.
+pub proof fn learning_never_delays_the_deadline(learning: Watchdog, trusting: Watchdog) {
+  require learning.model == trusting.model and learning.seen == trusting.seen
+  require learning.learner is some(learner)
+    and trusting.learner?.averaging == Averaging { ..learner.averaging, learns_aging: false }
+  claim match trusting.deadline() {
+    some(:at(late)) => learning.deadline() is some(:at(early)) and early <= late
+    some(:at_start) => learning.deadline() == :at_start
+    else => true
+  }
+
+  a = learning.holdover else return
+  b = trusting.holdover else return
+  (some(faster), some(slower)) = (a.projection, b.projection) else return
+  (some(learned), some(trusted)) = (a.learned, b.learned) else return
+  averaging = learning.learner?.averaging else return
+  own = learning.model.aging_per_day
+  aging_leaves_the_baseline_alone(learned, trusted, until_lock_in(learning.seen), averaging, own)
+  aging_only_costs_time(slower, faster)
+  prove faster.is_modeled_within(0) == slower.is_modeled_within(0)
 }

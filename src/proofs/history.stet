@@ -1,0 +1,119 @@
+// Why the marks can stand in for the locks.
+part of history
+
+spec fn is_in_order(locks: [Sample]) -> Bool {
+  every late in 0..locks.size {
+    every early in 0..late { locks[early].time <= locks[late].time }
+  }
+}
+
+spec fn Totals.adds_up(self, locks: [Sample]) -> Bool {
+  @count <= locks.size
+    and @times == locks[..@count].sum(lock => lock.time)
+    and @corrections == locks[..@count].sum(lock => lock.correction.units)
+}
+
+spec fn count_before(marks: [Mark], index: Int, total: Int) -> Int {
+  if 0 <= index < marks.size { marks[index].before.count } else { total }
+}
+
+// A mark stands for the locks from its own count up to the next mark's.
+spec fn Mark.stands_for(self, locks: [Sample], next: Int) -> Bool {
+  @before.count < next <= locks.size
+    and @before.adds_up(locks)
+    and locks[@before.count].time == @time
+    and locks[next - 1].time == @time
+}
+
+// Only the locks up to `forgotten_until` may have lost their marks.
+spec fn are_marked(locks: [Sample], marks: [Mark], forgotten_until: Int) -> Bool {
+  forgotten = count_before(marks, 0, locks.size)
+  (every index in 0..marks.size {
+    marks[index].stands_for(locks, count_before(marks, index + 1, locks.size))
+  })
+    and (forgotten == 0
+      or (forgotten <= locks.size and locks[forgotten - 1].time <= forgotten_until))
+}
+
+// Whether just the first `count` locks are dated no later than `time`, given that they're in order.
+spec fn splits_at(locks: [Sample], count: Int, time: Int) -> Bool {
+  0 <= count <= locks.size
+    and (count == 0 or locks[count - 1].time <= time)
+    and (count == locks.size or time < locks[count].time)
+}
+
+proof fn window_is_a_slice(locks: [Sample], from: Int, to: Int, end: Int, length_ns: Int) {
+  require is_in_order(locks), length_ns >= 0
+  require splits_at(locks, from, end - length_ns), splits_at(locks, to, end)
+  claim from <= to and locks.filter(lock => end - length_ns < lock.time <= end) == locks[from..to]
+
+  prove from <= to
+
+  filter_none(locks[..from], lock => end - length_ns < lock.time <= end)
+  filter_all(locks[from..to], lock => end - length_ns < lock.time <= end)
+  filter_none(locks[to..], lock => end - length_ns < lock.time <= end)
+  filter_join(locks[..from], locks[from..to], lock => end - length_ns < lock.time <= end)
+  filter_join(locks[..to], locks[to..], lock => end - length_ns < lock.time <= end)
+  prove locks[..to] == locks[..from] + locks[from..to]
+  prove locks == locks[..to] + locks[to..]
+}
+
+proof fn marking_keeps_marks_true(
+  locks: [Sample],
+  marks: [Mark],
+  totals: Totals,
+  lock: Sample,
+  marked: [Mark],
+  forgotten_until: Int,
+) {
+  require are_marked(locks, marks, forgotten_until)
+  require totals.count == locks.size and totals.adds_up(locks)
+  require if marks.last()?.time == lock.time {
+    marked == marks
+  } else {
+    marked == marks + [Mark { time: lock.time, before: totals }]
+  }
+
+  claim are_marked(locks + [lock], marked, forgotten_until)
+
+  longer = locks + [lock]
+  prove every count in 0..=locks.size { longer[..count] == locks[..count] }
+  prove every index in 0..marked.size {
+    marked[index].stands_for(longer, count_before(marked, index + 1, longer.size))
+  } by {
+    if index < marks.size {
+      prove marks[index].stands_for(locks, count_before(marks, index + 1, locks.size))
+    }
+  }
+}
+
+proof fn forgetting_keeps_marks_true(locks: [Sample], marks: [Mark], forgotten_until: Int) {
+  require are_marked(locks, marks, forgotten_until)
+  require marks.size > 0 and marks[0].time <= forgotten_until
+  claim are_marked(locks, marks[1..], forgotten_until)
+
+  prove marks[0].stands_for(locks, count_before(marks, 1, locks.size))
+  prove every index in 0..marks.size - 1 {
+    marks[1..][index].stands_for(locks, count_before(marks[1..], index + 1, locks.size))
+  } by {
+    prove marks[index + 1].stands_for(locks, count_before(marks, index + 2, locks.size))
+  }
+}
+
+pub proof fn means_are_unique(a: Window, b: Window, locks: [Sample], length_ns: Int) {
+  require a.describes(locks, length_ns), b.describes(locks, length_ns)
+  claim a.mean_correction == b.mean_correction and a.mean_time == b.mean_time
+
+  averages_are_unique(
+    a,
+    b,
+    locks.size,
+    locks.sum(lock => lock.time),
+    locks.sum(lock => lock.correction.units),
+  )
+}
+
+proof fn averages_are_unique(a: Window, b: Window, count: Int, times: Int, corrections: Int) {
+  require count > 0, a.averages(count, times, corrections), b.averages(count, times, corrections)
+  claim a.mean_correction == b.mean_correction and a.mean_time == b.mean_time
+}
