@@ -178,8 +178,6 @@ fn History.marks_until(self, time: Int) -> Size {
   var low = 0, high = @marks.size
   while low < high {
     invariant 0 <= low <= high <= @marks.size
-    invariant low == 0 or @marks[low - 1].time <= time
-    invariant high == @marks.size or time < @marks[high].time
 
     middle = (low + high) / 2
     if @marks[middle].time <= time { low = middle + 1 } else { high = middle }

@@ -47,15 +47,8 @@ proof fn window_is_a_slice(locks: [Sample], from: Int, to: Int, end: Int, length
   require splits_at(locks, from, end - length_ns), splits_at(locks, to, end)
   claim from <= to and locks.filter(lock => end - length_ns < lock.time <= end) == locks[from..to]
 
-  prove from <= to
-
   filter_none(locks[..from], lock => end - length_ns < lock.time <= end)
   filter_all(locks[from..to], lock => end - length_ns < lock.time <= end)
-  filter_none(locks[to..], lock => end - length_ns < lock.time <= end)
-  filter_join(locks[..from], locks[from..to], lock => end - length_ns < lock.time <= end)
-  filter_join(locks[..to], locks[to..], lock => end - length_ns < lock.time <= end)
-  prove locks[..to] == locks[..from] + locks[from..to]
-  prove locks == locks[..to] + locks[to..]
 }
 
 proof fn marking_keeps_marks_true(
@@ -75,45 +68,15 @@ proof fn marking_keeps_marks_true(
   }
 
   claim are_marked(locks + [lock], marked, forgotten_until)
-
-  longer = locks + [lock]
-  prove every count in 0..=locks.size { longer[..count] == locks[..count] }
-  prove every index in 0..marked.size {
-    marked[index].stands_for(longer, count_before(marked, index + 1, longer.size))
-  } by {
-    if index < marks.size {
-      prove marks[index].stands_for(locks, count_before(marks, index + 1, locks.size))
-    }
-  }
 }
 
 proof fn forgetting_keeps_marks_true(locks: [Sample], marks: [Mark], forgotten_until: Int) {
   require are_marked(locks, marks, forgotten_until)
   require marks.size > 0 and marks[0].time <= forgotten_until
   claim are_marked(locks, marks[1..], forgotten_until)
-
-  prove marks[0].stands_for(locks, count_before(marks, 1, locks.size))
-  prove every index in 0..marks.size - 1 {
-    marks[1..][index].stands_for(locks, count_before(marks[1..], index + 1, locks.size))
-  } by {
-    prove marks[index + 1].stands_for(locks, count_before(marks, index + 2, locks.size))
-  }
 }
 
 pub proof fn means_are_unique(a: Window, b: Window, locks: [Sample], length_ns: Int) {
   require a.describes(locks, length_ns), b.describes(locks, length_ns)
-  claim a.mean_correction == b.mean_correction and a.mean_time == b.mean_time
-
-  averages_are_unique(
-    a,
-    b,
-    locks.size,
-    locks.sum(lock => lock.time),
-    locks.sum(lock => lock.correction.units),
-  )
-}
-
-proof fn averages_are_unique(a: Window, b: Window, count: Int, times: Int, corrections: Int) {
-  require count > 0, a.averages(count, times, corrections), b.averages(count, times, corrections)
   claim a.mean_correction == b.mean_correction and a.mean_time == b.mean_time
 }

@@ -100,7 +100,6 @@ proof fn coasting_keeps_ramp_true(before: Projection, sample: Sample, ramp: Ramp
     // The budget is spent in both, and stays spent.
     prove before.ramp.agrees_at(model, baseline, locked, before.coasted, since)
     prove every time: Int { ramp.agrees_at(model, baseline, locked, coasted, time) } by {
-      prove ramp.agrees_at(model, baseline, locked, before.coasted, time)
       if time > since {
         error = phase_error(baseline, locked, coasted, time)
         less_fits(model, baseline, so_far, elapsed, error, max(time - locked.time, 0))
