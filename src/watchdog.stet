@@ -289,10 +289,10 @@ pub proof fn learning_never_delays_the_deadline(learning: Watchdog, trusting: Wa
     else => true
   }
 
-  a = learning.holdover else return
-  b = trusting.holdover else return
-  (some(faster), some(slower)) = (a.projection, b.projection) else return
-  (some(learned), some(trusted)) = (a.learned, b.learned) else return
+  faster = learning.holdover?.projection else return
+  slower = trusting.holdover?.projection else return
+  learned = learning.holdover?.learned else return
+  trusted = trusting.holdover?.learned else return
   averaging = learning.learner?.averaging else return
   own = learning.model.aging_per_day
   aging_leaves_the_baseline_alone(learned, trusted, until_lock_in(learning.seen), averaging, own)
