@@ -3,12 +3,15 @@ Follows a timing daemon's rotating servo logs. When the servo goes into holdover
 that began, projects when the time error will exceed your budget, and raises an alert as that
 deadline nears. Build it with `stet build`, which writes tmp/main.
 
-    tmp/main FOLDER --budget NS --aging PPB [--notice 10m] [--silence 1m]
+    tmp/main FOLDER --budget NS --aging PPB [--average DURATION [--learn-aging]]
+             [--notice 10m] [--silence 1m]
 
 | Option | Meaning |
 |-|-|
 | `--budget` | The largest time error that's allowed, in nanoseconds |
 | `--aging` | Your estimate of how fast the oscillator's frequency ages, in ppb a day |
+| `--average` | Take the frequency from this long a window of locked samples, up to 12h |
+| `--learn-aging` | Also measure the aging, and use it if it's more than `--aging` |
 | `--notice` | How long before the deadline to raise the alert |
 | `--silence` | How long to go without a sample before warning of it |
 
@@ -68,7 +71,8 @@ out of the folder, and to leave `servo.log` alone.
 - **What it misses.** A copy that has lost its first sample, or whose original wasn't read in this
   run, is read like any other file. An old lock in it ends the holdover and clears the alert. While
   the servo is locked, a copy of an older file is read again if the clock has since stepped back
-  behind it. A copy with a lower number than its original is taken for the original.
+  behind it. A copy with a lower number than its original is taken for the original. Old locks that
+  are read again count in a window like any others.
 - **What real samples it could skip.** If the daemon starts over with the very same first sample, or
   its clock sticks or steps back just as a copy turns up, its samples are skipped until the clock
   passes the last one read, or the file rotates. A lock or a holdover among them goes unseen, and so
@@ -84,12 +88,60 @@ out of the folder, and to leave `servo.log` alone.
 At a time *t* after the last locked sample, the modeled time error is the sum of:
 
 - the size of that sample's phase offset
-- the distance between the servo's correction and that sample's, added up over *t*, where each
-  correction lasts until the next sample, and one that's dated too early takes effect from the
-  highest timestamp before it
-- aging × *t*² / 2
+- the distance between the servo's correction and the baseline, added up over *t*, where each
+  correction lasts until the next sample, even the locked one's, and one that's dated too early
+  takes effect from the highest timestamp before it
+- aging × (*t*² / 2 + lag × *t*)
 
-The deadline is the last whole second of the clock at which that's no more than the budget.
+The deadline is the last whole second of the clock at which that's no more than the budget. Without
+`--average`, the baseline is the last locked sample's correction, and the lag is zero.
+
+### Averaging the frequency
+With `--average`, a holdover's window holds its last locked sample, and the locked samples before it
+that are dated later than its timestamp less the duration. It reaches across rotations and earlier
+holdovers. If the timestamps went back at or before that sample, in any state, it only reaches to
+the latest such step. Skipped samples never count.
+
+- The **baseline** is the mean of the window's corrections, rounded to six decimals, with ties away
+  from zero.
+- The **lag** runs from the mean of its timestamps, rounded down to a nanosecond, to the last lock.
+- A window is **thin** if it's empty, or its first and last samples are less than half the duration
+  apart. A thin window still gives the baseline.
+
+Each `holdover started` with a known start is followed by a `holdover baseline`, whose level is
+`warn` if the window is thin, and otherwise `info`. It has the baseline as `frequency`, the number
+of `samples` in the window, the `aging` that's used, and with `--learn-aging` the `measured_aging`.
+
+**Choosing the duration.** Take the shortest that averages the noise away.
+
+- Independent noise shrinks with the square root of the number of samples. At 16 a second, 10
+  minutes bring 0.5 ppb down to about 0.005 ppb, which is 18 ns an hour. A servo's noise is seldom
+  independent, so make the window many times its time constant.
+- A longer window follows a real change more slowly, such as a change of temperature or the settling
+  after a lock. The model then counts a servo that holds the right value as straying, and one that
+  holds the stale mean as right. The lag, about half the duration, only makes up for aging.
+- To check your choice, run it on old logs and see whether the baselines of nearby holdovers agree.
+
+It keeps about 60 bytes for each lock that the windows can reach. At 16 samples a second, that's up
+to 60 MB for `--average 12h`, and 120 MB with `--learn-aging`, which reaches back a day more.
+
+### Learning the aging
+`--learn-aging` takes a second window, by the same rules, that ends exactly 24 hours before the
+first. The measured aging is the distance between the two rounded means, divided by the time between
+the two mean times, in ppb a day, rounded up to six decimals. It's `unknown` if either window is
+thin. The holdover uses the larger of that and `--aging`, or `--aging` if it's `unknown`.
+
+**What can mislead it.** It takes any difference between the two means for aging.
+
+- Only temperature swings that repeat each day cancel. Weather, a failed air conditioner or a
+  weekend doesn't. Nor do the swings cancel if gaps leave the two windows at different times of day.
+- A jump in frequency, a change of reference, warming up after a power cut and the noise that's left
+  in a short window all look like aging, and mostly bring the deadline forward.
+- Any of those can also hide real aging, by pushing the other way. So keep `--aging` honest: it's
+  the least that will be used.
+- Thinness only looks at a window's first and last samples, so two samples can be enough.
+- It's `unknown` for over a day after a step back, however small. Nothing is saved, so after a
+  restart it needs the logs of a day and a window before the holdover to be in the folder still.
 
 ## What's proved
 **Holdovers and alerts.** For any samples that are read, even if their timestamps go back:
@@ -113,14 +165,24 @@ The deadline is the last whole second of the clock at which that's no more than 
 These stop at the model. Whether it fits your oscillator depends on your aging estimate, and time
 that a stepped clock repeats adds no error to it.
 
+**Baselines and aging.** All of the above holds with `--average` and `--learn-aging` too.
+
+- A holdover's baseline, lag and aging are those that the rules above give for the samples read up
+  to its last lock. Each lock that was read counts once in a window that it's in, and no later
+  sample changes them.
+- For the same samples and `--average`, the deadline with `--learn-aging` is never later than the
+  one without.
+- The windows remember one entry at most for each timestamp within their reach, even if the clock
+  sticks.
+
 **The main loop.**
 
-- Every check uses the budget, aging and notice that were parsed from the command line.
+- Every check uses the budget, aging, averaging and notice that were parsed from the command line.
 - A check's time is the latest of these, to the microsecond: the host's clock, and for each sample
   from the last locked one on, its timestamp plus the time since it was read.
 - Before every wait, it tries to read the logs and then checks, even if the read failed.
-- Every check refreshes the deadline. Each start, end, new deadline, alert and step back is passed
-  to the code that words it.
+- Every check refreshes the deadline. Each start, baseline, end, new deadline, alert and step back
+  is passed to the code that words it.
 
 **Copies.** A file is taken for a copy, with a warning, just if an earlier one began with the same
 sample. Every sample of any other file is read. A copy is skipped for as long as its samples are no
@@ -152,6 +214,7 @@ started again. Recognizing it is only tested.
   sample isn't.
 - That the loop keeps going, that a wait ends at a change or after a second, and the warning about
   silence.
+- That the longest windows cope with days of samples, and with a servo that flaps.
 - Parsing the samples, the files' names and the command line.
 - A file that's rewritten, and the warnings about skipped lines and missing files.
 - That it doesn't crash. Indexes and arithmetic that the compiler can't show to be safe are checked
