@@ -16,7 +16,7 @@ data Options {
   learn_aging: Bool,              // measure the aging over a day, and use it if it's the larger
   notice: Notice = 10m,           // how long before the deadline to raise the alert
   silence: monitor.Silence = 1m,  // how long to go without a sample before warning of it
-} where average is not none or not learn_aging, "--learn-aging needs --average"
+}
 
 Options is cli.Cli {
   folder as "FOLDER"
@@ -45,6 +45,10 @@ claim never uses Watchdog.escalate except [monitor.Monitor.review]
 
 fn main() -> u8 {
   options = cli.read<Options>("lock-loss-watchdog") catch e { return cli.report(e) }
+  if options.learn_aging and options.average is none {
+    return cli.report(cli.invalid("lock-loss-watchdog", "--learn-aging needs --average"))
+  }
+
   settings = monitor.Settings {
     folder: options.folder.path(),
     model: Model { budget_ns: options.budget, aging_per_day: options.aging },
