@@ -1,6 +1,11 @@
 # Notes
 
 ## Open questions
+- **Should `--since` silence an old holdover that's still on?** The ticket wants none of an old
+  holdover's messages, whatever their level. But a restart during a holdover, with a TIME after its
+  start, would then let the budget run out unannounced, against rule 4. So its alerts are still
+  logged, and so is the `alert cleared` that follows them (rule 5). Its start, baseline, projections
+  and end are left out, so it isn't counted as a new incident.
 - **What do the logs look like?** The daemon is invented, so the line format and the file names are
   ours (README.md has them). A sample has no sequence number, so "sequence order" is taken to mean
   the order of the files' numbers, and then of their lines. Timestamps don't decide it, because a
@@ -30,6 +35,8 @@
     and the alerts and the verdict go by that same model.
 12. Memory may grow with how far back the windows reach, but not with the length of the logs. Long
     windows don't make a backlog, or a servo that flaps, much slower.
+13. A holdover that isn't old gets just the messages that it would get without `--since`, with the
+    same values. Without `--since`, no holdover is old.
 
 ## Other rules
 - A copy's repeats are skipped beyond their dates, as README.md says, since after a step back its
@@ -42,7 +49,12 @@
 - `unlocked` counts as holdover, since the time error grows until there's a lock. Only a locked
   sample's phase offset is used.
 - Nothing is saved. Each run reads all the logs in the folder, so it logs their past holdovers
-  again. Deadlines and alerts are only for a holdover that's still on once it has caught up.
+  again, unless `--since` makes them old. Deadlines and alerts are only for a holdover that's still
+  on once it has caught up.
+- Each holdover is judged old or not once, as it starts. So after a step back, an old one can follow
+  one that isn't, and a TIME in the future also leaves out holdovers that are yet to come.
+- `--since` also takes RFC 3339's other spellings, such as an offset from UTC. A time with no zone,
+  or with more than nine decimals, is a wrong command line.
 - If no locked sample comes before a holdover, its start is `unknown`, and an alert is raised at once.
 - The deadline is logged at first, and whenever it moves. It's `none` if the budget lasts until
   timestamps run out in 2262, and `over budget from the start` if the last locked offset was.
