@@ -2,6 +2,7 @@
 import cli
 import logging
 import ./alert { Notice }
+import ./cutoff { Cutoff }
 import ./learning { Averaging }
 import ./monitor
 import ./projection { Aging, Budget, Model }
@@ -16,6 +17,7 @@ data Options {
   learn_aging: Bool,              // measure the aging over a day, and use it if it's the larger
   notice: Notice = 10m,           // how long before the deadline to raise the alert
   silence: monitor.Silence = 1m,  // how long to go without a sample before warning of it
+  since: Cutoff?,                 // leave out holdovers that started before this, but not alerts
 }
 
 Options is cli.Cli {
@@ -26,6 +28,7 @@ Options is cli.Cli {
   learn_aging as "--learn-aging"
   notice as "--notice DURATION"
   silence as "--silence DURATION"
+  since as "--since TIME"
 }
 
 // Every check goes by the budget, aging, averaging and notice of the command line.
@@ -58,6 +61,7 @@ fn main() -> u8 {
     }),
     notice: options.notice,
     silence: options.silence,
+    since: options.since,
   }
 
   with Log = logging.JsonLogger.new() {

@@ -905,3 +905,142 @@ test "a holdover with no locked sample before it has no baseline" with scenarios
       == ["warn holdover started start=unknown", "error alert: no locked sample to project from"]
   })
 }
+
+fn since(second: Int) -> Text { "--since {clock(2 * second)}" }
+
+fn two_past_holdovers() -> List<(Text, Text)> {
+  first = line(-100, "locked") + line(-99, "holdover") + line(-90, "locked")
+  [("servo.log", first + line(-50, "locked") + line(-49, "holdover") + line(-40, "locked"))]
+}
+
+test "a holdover is left out if it started before --since, even by a nanosecond" with scenarios {
+  both: List<Text> = [
+    "warn holdover started start=2099-12-31T23:58:20Z",
+    "info holdover ended start=2099-12-31T23:58:20Z end=2099-12-31T23:58:30Z budget=kept",
+    "warn holdover started start=2099-12-31T23:59:10Z",
+    "info holdover ended start=2099-12-31T23:59:10Z end=2099-12-31T23:59:20Z budget=kept",
+  ]
+  (option, left_out) = each<(Text, Int)>(
+    ("", 0),
+    (since(-60), 1),
+    (since(-50), 1),
+    ("--since 2099-12-31T23:59:10.000000001Z", 2),
+    (since(-30), 2),
+  )
+  at_midnight("--budget 1000 {option}", two_past_holdovers(), process => {
+    expect said(process) == both[2 * left_out..]
+  })
+}
+
+test "an old holdover is left out even if it was exceeded, and the next is logged in full"
+    with scenarios {
+  files: List<(Text, Text)> = [
+    ("servo-1.log", line(-1000, "locked") + line(-999, "holdover", 4010)),
+    ("servo.log", line(-500, "locked") + line(0, "locked") + line(1, "holdover", 4002)),
+  ]
+  at_midnight("--budget 1000 {since(-400)}", files, process => {
+    append(line(2, "locked"))
+    settle()
+    expect said(process) == [
+      started_at_midnight,
+      "info deadline projected deadline=2100-01-01T00:08:21Z seconds_left=500",
+      "error alert: the deadline is near deadline=2100-01-01T00:08:21Z seconds_left=500",
+      "info holdover ended start=2100-01-01T00:00:00Z end=2100-01-01T00:00:02Z budget=kept",
+      "info alert cleared",
+    ]
+  })
+}
+
+test "an old holdover's baseline is left out, and its lock still counts in a window"
+    with scenarios {
+  log = line(-100, "locked", 4004)
+    + line(-99, "holdover", 4004)
+    + line(0, "locked")
+    + line(1, "holdover")
+  at_midnight("--budget 1000 --average 200s {since(-50)}", [("servo.log", log)], process => {
+    expect said(process) == [
+      started_at_midnight,
+      "info holdover baseline frequency=4002.000000 aging=0.000000 samples=2",
+      "info deadline projected deadline=2100-01-01T00:08:20Z seconds_left=499",
+      "error alert: the deadline is near deadline=2100-01-01T00:08:20Z seconds_left=499",
+    ]
+  })
+}
+
+test "a holdover with no start is old by its first sample, and no later one" with scenarios {
+  later = each("", line(-95, "holdover"))
+  log = line(-100, "holdover") + later + line(-90, "locked")
+  (second, expected) = each<(Int, List<Text>)>(
+    (
+      -100,
+      [
+        "warn holdover started start=unknown",
+        "info holdover ended start=unknown end=2099-12-31T23:58:30Z budget=unknown",
+      ],
+    ),
+    (-99, []),
+  )
+  at_midnight("--budget 1000 {since(second)}", [("servo.log", log)], process => {
+    expect said(process) == expected
+  })
+}
+
+test "the warnings about lines and timestamps come even in an old holdover" with scenarios {
+  log = line(-100, "locked")
+    + "junk\n"
+    + line(-99, "holdover")
+    + line(-120, "locked")
+    + line(0, "locked")
+  at_midnight("--budget 1000 {since(-50)}", [("servo.log", log)], process => {
+    expect said(process).size == 2
+    expect times_said(process, "skipped") == 1 and times_said(process, "timestamps went back") == 1
+  })
+}
+
+test "an old holdover that's still on gets its alerts and their clearing, and nothing else"
+    with scenarios {
+  log = line(-100, "locked") + line(-99, "holdover", 4001)
+  options = "--budget 1000 --average 10s --silence 1h {since(0)}"
+  at_midnight(options, [("servo.log", log)], process => {
+    wait_until(300)
+    expect said(process) == []
+    wait_until(900)  // A long wait goes by in jumps, which would make the next alert late.
+    wait_until(903)
+    append(line(903, "locked"))
+    settle()
+    expect said(process) == [
+      "error alert: the deadline is near deadline=2100-01-01T00:15:01Z seconds_left=599",
+      "error alert: the deadline has passed deadline=2100-01-01T00:15:01Z seconds_left=-1",
+      "info alert cleared",
+    ]
+  })
+}
+
+test "an old holdover that's still on, and can't be projected, gets its alert" with scenarios {
+  at_midnight("--budget 1000 {since(0)}", [("servo.log", line(-100, "holdover"))], process => {
+    append(line(0, "locked"))
+    settle()
+    expect said(process) == ["error alert: no locked sample to project from", "info alert cleared"]
+  })
+}
+
+test "an old holdover that's never near its deadline logs nothing, but silence is warned of"
+    with scenarios {
+  log = line(-100, "locked") + line(-99, "holdover")
+  at_midnight("--budget 1000 {since(0)}", [("servo.log", log)], process => {
+    wait_until(100)
+    append(line(100, "locked"))
+    settle()
+    expect said(process)
+      == ["warn no samples are arriving seconds=60", "info samples are arriving again"]
+  })
+}
+
+test "--since needs a time" with scenarios {
+  scenarios.run(main, autostart: false, () => {
+    for value in ["yesterday", "2027-02-30T00:00:00Z", ""] {
+      refused = run_command("{arguments} --since {value}")
+      expect refused.exit_code == 2 and refused.stderr.contains("--since")
+    }
+  })
+}

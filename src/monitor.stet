@@ -5,6 +5,7 @@ import logging
 import tasks
 import ./alert { Notice }
 import ./copies { Copies }
+import ./cutoff { Cutoff }
 import ./follower { Follower }
 import ./learning { Averaging }
 import ./projection { Model }
@@ -24,6 +25,7 @@ pub data Settings {
   averaging: Averaging?,
   notice: Notice,
   silence: Silence,
+  since: Cutoff?,
 }
 
 type Monitor {
@@ -35,6 +37,7 @@ type Monitor {
   // The readings from the last locked sample on, and the one that puts the time furthest ahead.
   since_lock: ProofOnly<List<Reading>> = proof_only([]),
   leading: Reading? = none,
+  is_holdover_old: Bool = false,  // This is of the latest one, even once it has ended.
   is_silent: Bool = false,
   read_failure: io.Error? = none,  // This is kept so that a lasting one is logged only once.
 }
@@ -195,7 +198,12 @@ fn Monitor.take_in(edit self, sample: Sample) {
 
   @since_lock = proof_only(@since_lock + [reading])
   if @leading is not some(leading) or reading.is_ahead_of(leading) { @leading = reading }
-  if event is some(found) { report.log_event(found) }
+  if event is some(:started(start, _)) {
+    @is_holdover_old = @settings.since is some(cutoff) and cutoff.is_after(start else sample.time)
+  }
+
+  if event is some(found) and not @is_holdover_old { report.log_event(found) }
+  if event is some(:ended(ending)) and ending.cleared is not none { report.log_alert_cleared() }
 }
 
 fn Monitor.review(edit self) {
@@ -218,7 +226,11 @@ fn Monitor.review(edit self) {
   }
 
   now = @now()
-  if @watchdog.refresh() is some(deadline) { report.log_projection(deadline, now) }
+  if @watchdog.refresh() is some(deadline) and not @is_holdover_old {
+    report.log_projection(deadline, now)
+  }
+
+  // A holdover that's still on can run out of budget, so even an old one gets its alerts.
   if @watchdog.escalate(now, @settings.notice) is some(raised) {
     report.log_alert(raised, @watchdog.deadline(), now)
   }

@@ -48,7 +48,6 @@ fn log_ending(ending: Ending) {
     ("budget", budget),
   ]
   logging.info("holdover ended", fields)
-  if ending.cleared is not none { logging.info("alert cleared") }
 }
 
 pub fn log_copy(file: Str) {
@@ -72,6 +71,8 @@ pub fn log_alert(raised: Alert, deadline: Deadline?, now: Moment) {
     logging.error(message)
   }
 }
+
+pub fn log_alert_cleared() { logging.info("alert cleared") }
 
 pub fn log_projection(deadline: Deadline, now: Moment) {
   log_with_deadline(:info, "deadline projected", deadline, now)
