@@ -304,6 +304,7 @@ const plain_budget = 40_000_000
 // the edge of a deadline or a notice.
 type PlainWatchdog {
   average: Int?,  // in seconds
+  cutoff: Int?,
   // The time and correction of each lock since the last step back
   locks: List<(Int, Int)> = [(1201, 0)],
   previous: Int = 1201,
@@ -329,15 +330,19 @@ fn PlainWatchdog.straying(self, correction: Int) -> Int {
   (Ppb(correction) - @baseline).abs().units
 }
 
+fn PlainWatchdog.say_unless_old(edit self, words: Str) {
+  if @start >= (@cutoff else 0) { @said.push(words) }
+}
+
 fn PlainWatchdog.begin_holdover(edit self) {
-  @said.push("warn holdover started start={clock(@start)}")
+  @say_unless_old("warn holdover started start={clock(@start)}")
   @baseline = Ppb(@locked_correction)
   if @average is some(seconds) {
     window = @locks.filter(lock => lock.0 > @start - 2 * seconds)
     @baseline = Ppb(window.sum(lock => lock.1)).div(window.size, :half_up)
     level = if @start - window[0].0 < seconds { "warn" } else { "info" }
     details = "frequency={@baseline} aging=0.000000 samples={window.size}"
-    @said.push("{level} holdover baseline {details}")
+    @say_unless_old("{level} holdover baseline {details}")
   }
 
   @growth = @straying(@locked_correction)
@@ -356,12 +361,13 @@ fn PlainWatchdog.see(edit self, half: Int, is_locked: Bool, correction: Int) {
   if @growth is not none {
     within = if @went_back { "unknown" } else { "kept" }
     budget = if @errors.all(error => error <= plain_budget) { within } else { "exceeded" }
-    @said.push("info holdover ended start={clock(@start)} end={clock(half)} budget={budget}")
+    @say_unless_old("info holdover ended start={clock(@start)} end={clock(half)} budget={budget}")
     if @alerted_at is not none { @said.push("info alert cleared") }
   }
 
   self = PlainWatchdog {
     average: @average,
+    cutoff: @cutoff,
     locks: @locks + [(half, correction)],
     previous: half,
     said: @said,
@@ -379,7 +385,7 @@ fn PlainWatchdog.check(edit self) {
   over = (@errors.find_where(error => error > plain_budget) else ahead) else {
     if is_long_after_alert { @alerts.clear() }
     if replace(edit @announced, "none") != "none" {
-      @said.push("info deadline projected deadline=none")
+      @say_unless_old("info deadline projected deadline=none")
     }
 
     return
@@ -388,7 +394,7 @@ fn PlainWatchdog.check(edit self) {
   deadline = (@start + over - 1) / 2 * 2
   details = "deadline={clock(deadline)} seconds_left={(deadline - now).floor_div(2)}"
   if replace(edit @announced, clock(deadline)) != clock(deadline) {
-    @said.push("info deadline projected {details}")
+    @say_unless_old("info deadline projected {details}")
   }
 
   if deadline - now > 10 and is_long_after_alert { @alerts.clear() }
@@ -447,67 +453,73 @@ fn PlainReader.read_line(edit self, next: Line) {
 type Happening = log(Logged) | cut(u8) | restore(u8) | back_up(u8)
 type Happenings = List<Happening> where it.size <= 20
 
-fn compare_with_plain_version(happenings: [Happening], average: Int? = none) {
+fn compare_with_plain_version(happenings: [Happening], average: Int? = none, cutoff: Int? = none) {
   // The plain version has no clock, so the whole history has to take under a quarter of a second.
   sim.set_max_delay(0ms)
   opening: List<Line> = [Line { second: 600, state: :locked, correction: 0 }]
-  option = average.map(seconds => "--average {seconds}s") else ""
-  with_command("logs --budget 20 --aging 0 --notice 4750ms {option}", text_of(opening), process => {
-    var plain = PlainReader {
-      watchdog: PlainWatchdog { average },
-      first_lines: opening,
-      lines: opening,
-      last_second: 600,
-    }
-
-    var live = copy opening, versions: List<List<Line>> = [opening], second = 600, number = 0
-    for happening in happenings {
-      if happening is :log(Logged { rotates: true, .. }) | :back_up(_) {
-        number += 1
-        rename("logs/servo.log", "logs/servo-{number}.log")
-        append("")
-        live = []
+  options = (average.map(seconds => "--average {seconds}s ") else "")
+    + (cutoff.map(half => "--since {clock(half)}") else "")
+  with_command(
+    "logs --budget 20 --aging 0 --notice 4750ms {options}",
+    text_of(opening),
+    process => {
+      var plain = PlainReader {
+        watchdog: PlainWatchdog { average, cutoff },
+        first_lines: opening,
+        lines: opening,
+        last_second: 600,
       }
 
-      earlier = copy plain.watchdog
-      match happening {
-        :log(logged) => {
-          second += logged.seconds_later
-          next = Line { second, state: logged.state, correction: logged.half * 2 }
-          append(text_of([next]))
-          if live.is_empty() { plain.read_file([next]) } else { plain.read_line(next) }
-          live.push(next)
-          versions.push(live)
-        }
-        :cut(draw) => if not live.is_empty() {
-          live.truncate(Int(draw) % live.size)
-          cut_to(text_of(live).size)
-          plain.read_file(live)
-        }
-        :restore(draw) => {
-          live = versions[Int(draw) % versions.size]
-          replace_by(text_of(live))
-          plain.read_file(live)
-        }
-        :back_up(draw) => {
+      var live = copy opening, versions: List<List<Line>> = [opening], second = 600, number = 0
+      for happening in happenings {
+        if happening is :log(Logged { rotates: true, .. }) | :back_up(_) {
           number += 1
-          backup = versions[Int(draw) % versions.size]
-          replace_by(text_of(backup), "servo-{number}.log")
-          plain.read_file(backup)
+          rename("logs/servo.log", "logs/servo-{number}.log")
+          append("")
+          live = []
         }
+
+        earlier = copy plain.watchdog
+        match happening {
+          :log(logged) => {
+            second += logged.seconds_later
+            next = Line { second, state: logged.state, correction: logged.half * 2 }
+            append(text_of([next]))
+            if live.is_empty() { plain.read_file([next]) } else { plain.read_line(next) }
+            live.push(next)
+            versions.push(live)
+          }
+          :cut(draw) => if not live.is_empty() {
+            live.truncate(Int(draw) % live.size)
+            cut_to(text_of(live).size)
+            plain.read_file(live)
+          }
+          :restore(draw) => {
+            live = versions[Int(draw) % versions.size]
+            replace_by(text_of(live))
+            plain.read_file(live)
+          }
+          :back_up(draw) => {
+            number += 1
+            backup = versions[Int(draw) % versions.size]
+            replace_by(text_of(backup), "servo-{number}.log")
+            plain.read_file(backup)
+          }
+        }
+
+        wait(5ms)
+        plain.watchdog.check()
+        heard =
+          said(process).filter(each => not each.contains("went back") and not is_of_copy(each))
+        expect heard == plain.watchdog.said
+
+        // Whatever the rule, a copy with nothing new in it has no say in a holdover that's on.
+        if happening is not :log(_) and earlier.growth is not none { expect heard == earlier.said }
       }
 
-      wait(5ms)
-      plain.watchdog.check()
-      heard = said(process).filter(each => not each.contains("went back") and not is_of_copy(each))
-      expect heard == plain.watchdog.said
-
-      // Whatever the rule, a copy with nothing new in it has no say in a holdover that's on.
-      if happening is not :log(_) and earlier.growth is not none { expect heard == earlier.said }
-    }
-
-    expect times_said(process, "went back") == plain.steps_back
-  })
+      expect times_said(process, "went back") == plain.steps_back
+    },
+  )
 }
 
 fn is_of_copy(words: Str) -> Bool { words.contains("is a copy") or words.contains("rewritten") }
@@ -531,6 +543,19 @@ test "with --average, what's said agrees with the plain version too, copies and 
 ) with scenarios {
   logged = history.first_items(12).map(each => Happening.log(each))
   compare_with_plain_version((logged + happenings).first_items(24), average)
+}
+
+// In half seconds. It's near the opening lock, so that holdovers start on both sides of it.
+type NearbyCutoff = Int where 1190 <= it <= 1260
+
+test "with --since, just the old holdovers are left out, whatever the clock and the copies do" (
+  cutoff: NearbyCutoff,
+  average: Average?,
+  history: History,
+  happenings: Happenings,
+) with scenarios {
+  logged = history.first_items(12).map(each => Happening.log(each))
+  compare_with_plain_version((logged + happenings).first_items(24), average, cutoff)
 }
 
 // Starts the watchdog on these files when the host's clock is at midnight, so that it agrees with
@@ -982,6 +1007,23 @@ test "a holdover with no start is old by its first sample, and no later one" wit
   )
   at_midnight("--budget 1000 {since(second)}", [("servo.log", log)], process => {
     expect said(process) == expected
+  })
+}
+
+test "the aging is still learned from the locks before --since" with scenarios {
+  log = line(-86_500, "locked", 4002)
+    + line(-86_499, "holdover", 4002)
+    + line(-86_400, "locked", 4002)
+    + line(-100, "locked")
+    + line(0, "locked")
+    + line(1, "holdover")
+  options = "--budget 1000 --average 200s --learn-aging {since(0)}"
+  at_midnight(options, [("servo.log", log)], process => {
+    expect said(process) == [
+      started_at_midnight,
+      "info holdover baseline frequency=4000.000000 aging=2.000000 measured_aging=2.000000 samples=2",
+      "info deadline projected deadline=2100-01-01T02:34:05Z seconds_left=9244",
+    ]
   })
 }
 

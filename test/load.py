@@ -130,6 +130,26 @@ def longest_windows(hours=4 * 24, flaps=20_000):
     assert baselines[0]["measured_aging"] == baselines[0]["aging"] == "2.400000", baselines[0]
 
 
+def restart_after_flaps(seconds=2 * 86_400):
+    """Two days of a servo that flaps every ten seconds are old, and only the last holdover isn't."""
+    os.mkdir("flaps")
+    with open("flaps/servo.log", "w") as log:
+        for second in range(seconds + 2):
+            log.write(sample(second, "holdover" if second % 10 == 1 else "locked"))
+
+    options = ["--average", "12h", "--learn-aging"]
+    said = []
+    for since in [], ["--since", stamp(seconds)]:
+        with watchdog("flaps", *options, *since) as read_until:
+            lines = read_until(lambda line: line["msg"] == "deadline projected")
+        said.append([{**line, "time": None, "seconds_left": None} for line in lines[1:]])
+
+    everything, recent = said
+    assert len(everything) == 3 * (seconds // 10 + 1), len(everything)
+    assert recent == everything[-3:] and recent[0]["start"] == stamp(seconds), recent[:5]
+
+
 fast_rotation()
 long_holdover()
 longest_windows()
+restart_after_flaps()
