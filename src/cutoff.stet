@@ -19,6 +19,14 @@ pub Cutoff is Shown, FromText {
 
 const digits = ascii_set("0123456789")
 
+// Nanoseconds since 1970 began.
+pub spec fn Cutoff.nanos(self) -> Int {
+  (seconds, nanos) = @timestamp.to_parts()
+  seconds * 1_000_000_000 + nanos
+}
+
 pub fn Cutoff.is_after(self, instant: Instant) -> Bool {
+  claim result == (instant < @nanos())
+
   Timestamp.from_nanos(instant) < @timestamp
 }

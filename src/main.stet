@@ -42,6 +42,11 @@ claim before Watchdog.escalate(checked, _, notice) {
   }
 }
 
+// Holdovers are old by the command line's --since.
+claim before monitor.run(settings) {
+  any cli.read<Options>(_, _, _, _, _) returned options { settings.since == options.since }
+}
+
 // Samples and checks each have one way in, so the claims of these two cover them all.
 claim never uses Watchdog.observe except [monitor.Monitor.take_in]
 claim never uses Watchdog.escalate except [monitor.Monitor.review]

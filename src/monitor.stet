@@ -12,7 +12,7 @@ import ./projection { Model }
 import ./report
 import ./sample { Instant, Sample }
 import ./tail { Found }
-import ./watchdog { Watchdog }
+import ./watchdog { Watchdog, last_locked_in }
 
 // A deadline nears even when nothing is written, so no wait is longer than this.
 const tick = 1s
@@ -50,6 +50,17 @@ type Monitor {
     @since_lock.is_empty()
   }
 
+  claim if @watchdog.is_in_holdover() {
+    @is_holdover_old == ends_in_old_holdover(@watchdog.seen, @settings.since)
+  }
+
+// A holdover with no lock before it began with the first sample of all.
+spec fn ends_in_old_holdover(samples: [Sample], since: Cutoff?) -> Bool {
+  cutoff = since else return false
+  dated_by = (last_locked_in(samples) else samples.first()) else return false
+  dated_by.time < cutoff.nanos()
+}
+
 // A sample's timestamp, and when it was read.
 type Reading { time: Instant, read_at: MonotonicTime }
 
@@ -65,6 +76,9 @@ pub fn run(settings: Settings) {
       and checked.learner?.averaging == settings.averaging
       and notice == settings.notice
   }
+
+  claim before Monitor.take_in(monitor, _) { monitor.settings.since == settings.since }
+  claim before Monitor.review(monitor) { monitor.settings.since == settings.since }
 
   // There's a read and then a check before every wait, even if the read fails.
   claim before Monitor.review {
@@ -173,9 +187,21 @@ fn Monitor.take_in(edit self, sample: Sample) {
         == if sample.state == :locked { [reading] } else { old @since_lock + [reading] }
   }
 
+  // A start or an end is reported just if its holdover isn't old.
+  spec earlier = (old @watchdog).seen
+  spec is_old = ends_in_old_holdover(
+    if sample.state == :locked { earlier } else { earlier + [sample] },
+    (old @settings).since,
+  )
   claim after Watchdog.observe returned found {
-    if found is some(event) { report.log_event(event) called }
+    if found is some(event) and not is_old { report.log_event(event) called }
   }
+
+  claim if is_old { report.log_event never called }
+
+  // Old or not, an alert that's up is reported as cleared at a lock, and at no other time.
+  claim report.log_alert_cleared.calls.size
+    == if sample.state == :locked and old @watchdog.alert() is not none { 1 } else { 0 }
 
   claim report.log_event.calls.size <= 1
   claim before report.log_event(event) { last Watchdog.observe returned found and found == event }
@@ -211,11 +237,15 @@ fn Monitor.review(edit self) {
   claim Watchdog.refresh.calls.size == 1 and Watchdog.escalate.calls.size == 1
   claim before Watchdog.escalate(_, now, _) { last Monitor.now returned time and now == time }
 
-  // No alert or new deadline goes unreported, and no other alert is reported.
+  // A new deadline is reported just if its holdover isn't old.
+  spec is_old = ends_in_old_holdover((old @watchdog).seen, (old @settings).since)
   claim after Watchdog.refresh returned found {
-    if found is some(deadline) { report.log_projection(deadline) called }
+    if found is some(deadline) and not is_old { report.log_projection(deadline) called }
   }
 
+  claim if is_old { report.log_projection never called }
+
+  // Old or not, no alert goes unreported, and no other alert is reported.
   claim after Watchdog.escalate returned found {
     if found is some(raised) { report.log_alert(raised) called }
   }

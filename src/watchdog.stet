@@ -64,7 +64,7 @@ pub type Watchdog {
     }
   }
 
-spec fn last_locked_in(samples: [Sample]) -> Sample? {
+pub spec fn last_locked_in(samples: [Sample]) -> Sample? {
   latest = samples.last() else return none
   if latest.state == :locked { latest } else { last_locked_in(samples[..samples.size - 1]) }
 }
