@@ -1039,6 +1039,17 @@ test "the warnings about lines and timestamps come even in an old holdover" with
   })
 }
 
+test "the warnings about files come even in an old holdover" with scenarios {
+  log = line(-100, "locked") + line(-99, "holdover")
+  files: List<(Text, Text)> = [("servo-1.log", log), ("servo-3.log", log)]
+  at_midnight("--budget 1000 {since(0)}", files, process => {
+    expect said(process) == [
+      "warn files are missing before=servo-3.log count=1",
+      "warn file is a copy, so its old samples are skipped file=servo-3.log",
+    ]
+  })
+}
+
 test "an old holdover that's still on gets its alerts and their clearing, and nothing else"
     with scenarios {
   log = line(-100, "locked") + line(-99, "holdover", 4001)
