@@ -4,7 +4,7 @@ that began, projects when the time error will exceed your budget, and raises an 
 deadline nears. Build it with `stet build`, which writes tmp/main.
 
     tmp/main FOLDER --budget NS --aging PPB [--average DURATION [--learn-aging]]
-             [--notice 10m] [--silence 1m]
+             [--notice 10m] [--silence 1m] [--since TIME]
 
 | Option | Meaning |
 |-|-|
@@ -14,6 +14,7 @@ deadline nears. Build it with `stet build`, which writes tmp/main.
 | `--learn-aging` | Also measure the aging, and use it if it's more than `--aging` |
 | `--notice` | How long before the deadline to raise the alert |
 | `--silence` | How long to go without a sample before warning of it |
+| `--since` | Leave out holdovers that started before this time. One that's still on keeps its alerts |
 
 If the deadline moves away, and is still further off than the notice a whole notice after the last
 alert, the alerts come again when it nears. Only a lock clears an alert.
@@ -33,6 +34,23 @@ sleep 1; echo "$((now + 2))000000000 holdover 0 4215" >> $logs/servo.log      # 
 sleep 1; echo "$((now + 3))000000000 locked 4 4210.4" >> $logs/servo.log      # the alert is cleared
 wait
 ```
+
+## Restarting
+Nothing is saved, so a restart logs every holdover in the folder again. To leave out those that
+you've dealt with, give `--since` a time, written as the watchdog prints a start, with up to nine
+decimals in the seconds:
+
+    tmp/main /var/log/servo --budget 1500 --aging 0.5 --average 10m --learn-aging \
+             --since 2027-01-07T16:00:00Z
+
+A holdover is **old** if its start is before that time, or if its start is `unknown` and its first
+sample is. So if you paste in a holdover's start, that one is still logged. The old files are read
+as usual, so they still count for the baseline and the aging, and the warnings about files, lines,
+timestamps and silence still come.
+
+**An old holdover that's still on gets its alerts,** and the `alert cleared` after them, since its
+budget can still run out. Its start, baseline, projections and end are left out. To see those too,
+give a time that's no later than its start.
 
 ## The logs
 The daemon appends a line to `servo.log` for each sample. It rotates by renaming that file to
@@ -146,8 +164,8 @@ thin. The holdover uses the larger of that and `--aging`, or `--aging` if it's `
 ## What's proved
 **Holdovers and alerts.** For any samples that are read, even if their timestamps go back:
 
-- A holdover is dated from the last locked sample before it. Its start and its end are each
-  announced once.
+- A holdover is dated from the last locked sample before it. Unless it's old, its start and its end
+  are each announced once.
 - The deadline is exact: the modeled error is within budget at every whole second up to it, and at
   none after it. No later sample gives back a budget that was already spent.
 - After any check, an alert is up if the deadline is within the notice, or if there's no locked
@@ -181,8 +199,10 @@ that a stepped clock repeats adds no error to it.
 - A check's time is the latest of these, to the microsecond: the host's clock, and for each sample
   from the last locked one on, its timestamp plus the time since it was read.
 - Before every wait, it tries to read the logs and then checks, even if the read failed.
-- Every check refreshes the deadline. Each start, baseline, end, new deadline, alert and step back
-  is passed to the code that words it.
+- Every check refreshes the deadline. Each alert, clearing of an alert and step back is passed to
+  the code that words it, whatever `--since` is.
+- A holdover's start, baseline, end and new deadlines are passed to that code just if it isn't old,
+  to the nanosecond, by the `--since` that was parsed. Without the option, none is old.
 
 **Copies.** A file is taken for a copy, with a warning, just if an earlier one began with the same
 sample. Every sample of any other file is read. A copy is skipped for as long as its samples are no
@@ -212,6 +232,8 @@ started again. Recognizing it is only tested.
   program is compared with a plain version on random histories.
 - That after a step back a copy's new samples are read, and that a lock which it repeats after a new
   sample isn't.
+- That `--since` changes no value in the messages of a holdover that isn't old, and none of the
+  warnings about files, lines and silence.
 - That the loop keeps going, that a wait ends at a change or after a second, and the warning about
   silence.
 - That the longest windows cope with days of samples, and with a servo that flaps.
