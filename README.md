@@ -167,21 +167,23 @@ thin. The holdover uses the larger of that and `--aging`, or `--aging` if it's `
 - A holdover is dated from the last locked sample before it. Unless it's old, its start and its end
   are each announced once.
 - The deadline is exact: the modeled error is within budget at every whole second up to it, and at
-  none after it. No later sample gives back a budget that was already spent.
+  none after it.
+- No later sample gives back a budget that was spent by the holdover's highest timestamp so far. But
+  a deadline that has passed only by the clock can still move, if a sample comes late or steps back.
 - After any check, an alert is up if the deadline is within the notice, or if there's no locked
   sample to project from. Once the deadline has passed, the alert says so, even if the near one was
   up. Neither is raised any sooner.
-- No alert is repeated until the alerts start afresh, and then the next that's due is raised. They
-  do so just when a check finds the deadline further off than the notice, a whole notice or more
-  after the last alert. So they have always done so once the checks have found it far off for that
-  long.
+- An alert isn't repeated until the alerts start afresh. That happens just when a check finds the
+  deadline further off than the notice, a whole notice or more after the last alert. So a deadline
+  that the checks find far off for a whole notice always gets a new alert when it comes near.
 - A return to lock ends the holdover and clears its alert. No other sample, and no check, clears it.
 - A holdover ends as `exceeded` just if the modeled error was over budget at some nanosecond up to
   the lock, or up to its highest timestamp. Otherwise it's `kept`, unless it has no start or its
   timestamps went back, and then it's `unknown`.
 
-These stop at the model. Whether it fits your oscillator depends on your aging estimate, and time
-that a stepped clock repeats adds no error to it.
+These stop at the model, and at the samples that were read. Whether the model fits your oscillator
+depends on your aging estimate, and time that a stepped clock repeats adds no error to it. A missing
+file or a skipped line can misdate a holdover, or let it end as `kept`.
 
 **Baselines and aging.** All of the above holds with `--average` and `--learn-aging` too.
 
@@ -204,23 +206,31 @@ that a stepped clock repeats adds no error to it.
 - A holdover's start, baseline, end and new deadlines are passed to that code just if it isn't old,
   to the nanosecond, by the `--since` that was parsed. Without the option, none is old.
 
-**Copies.** A file is taken for a copy, with a warning, just if an earlier one began with the same
-sample. Every sample of any other file is read. A copy is skipped for as long as its samples are no
-later than the last one read, and at most until one is later than all before it. If a holdover is on
-when it starts, it's also skipped for as long as it repeats any file that began the same way,
-whatever the clock has done. A skipped sample changes nothing about the holdover, its alert or a
-silence. Marking which sample is a file's first is only tested.
+**Copies.** Which sample is a file's first is only tested. Given that:
+
+- A file is taken for a copy, with a warning, just if an earlier one began with the same sample. No
+  sample of any other file is skipped as a copy's.
+- A copy is skipped for as long as its samples are no later than the last one read, and at most
+  until one is later than all before it.
+- If a copy turns up during a holdover, it's also skipped for as long as it repeats any file that
+  began the same way, whatever the clock has done.
+- A skipped sample changes nothing about the holdover, its alert or a silence.
 
 **Reading one file.** If the file only grows, its samples are passed on once and in order, wherever
-the writes and reads split it and whichever reads fail. A read that succeeds gets all the samples
-that the file had when it began. This takes the parser's word for what a line means. It also rests
-on a record that's kept beside the one call that passes a sample on, since a proof can't see that
-call itself.
+the writes and reads split it and whichever reads fail. A read that succeeds gets every sample whose
+line had its newline when the read began. Parsing a line, and the last step that hands its sample
+on, are only tested. Nothing is proved of a file that's overwritten in place, and that can go
+unnoticed (see REVIEWS.md).
 
-**Moving between files.** The files in a listing of the folder are read, or skipped as late, in the
-order of their numbers and before `servo.log`. A file is read to its end before the next is started,
-and one that fails is left to be tried again. A file that's recognized as the one being read isn't
-started again. Recognizing it is only tested.
+**Moving between files.**
+
+- The numbered files in a listing of the folder are taken up, or skipped as late, in the order of
+  their numbers and before `servo.log`.
+- A file is read to its end before the next is started, and one that fails is left for another try.
+- A file that's recognized as the one being read isn't started again.
+
+Recognizing that file, and telling which are late, are only tested. So is that `servo.log` is taken
+up at all, and that each look reads what's new in the latest file.
 
 ## What's only tested
 - That those steps add up to every sample once and in order across rotations, which depends on what
