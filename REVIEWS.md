@@ -83,3 +83,98 @@ README.md, NOTES.md or the ticket allows each of these. Each was seen, and could
   `--learn-aging`, about as README.md says.
 
 Files without read permission weren't tried, since the review ran as root.
+
+## 2027-01-07, at 8d520f4
+This second review looked where the first didn't, at the same code. It found two more bugs. Both
+need the watchdog to fall two or more rotations behind, for which the scripts stop it. The first
+review's bug is still open. Times and values are written as above.
+
+### Bug 1: a rotated file goes unread if it gets the name and the inode of one that was removed
+This daemon keeps three files, and begins each with a blank line. Run it on a file system that uses
+a freed inode again, such as ext4.
+```sh
+s() { echo "$((4102444800 + $1))000000000 $2 0 ${3:-4000}" >> $logs/servo.log; }
+rotate() {
+  mv $logs/servo.log $logs/servo-$1.log; rm -f $logs/servo-$(($1 % 3 + 1)).log
+  echo > $logs/servo.log
+}
+logs=$(mktemp -d); echo > $logs/servo.log
+s 0 locked; rotate 2; s 1 locked; rotate 3; s 2 locked
+tmp/main $logs --budget 1000 --aging 0 & sleep 1; kill -STOP $!
+rotate 1; s 3 locked; s 4 holdover 4002; rotate 2; s 5 holdover 4002
+kill -CONT $!; sleep 2; kill $!
+```
+**The right answer** is a start of `00:00:03Z` and a deadline of `00:08:24Z`, which it gives without
+the blank lines. Rule 2 asks for every sample "however the files rotate". NOTES.md says that blank
+lines are ignored, and that the numbers may start over "even onto names that are still in the
+folder".
+
+**The program** never read servo-2.log, and gave no warning. It dated the holdover `00:00:02Z`, and
+gave a deadline that's too late, `00:08:25Z`. Only at the next rotation did it warn that a file was
+missing, though that file had been in the folder. A heading such as `# servo log v1` did the same.
+
+It also happens with no blank line and with rising numbers, if the name was once a skipped file's:
+
+1. servo-1.log has a lock at 0, and servo.log one at 1. Start the watchdog.
+2. Copy servo.log to servo-3.log, which is skipped as late. Stop the watchdog with `kill -STOP`.
+3. Rotate to servo-2.log, and remove the copy.
+4. Log a lock at 2, holdover at 3 (5000) and a lock at 6. Rotate to servo-3.log, and log a lock at 7.
+5. Let the watchdog go on. It should log a holdover from 2 to 6 as `exceeded`. It logged nothing.
+
+### Bug 2: once `servo.log` has been replaced, a gap in the numbers can get no warning
+```sh
+s() { echo "$((4102444800 + $1))000000000 $2 0 ${3:-4000}" >> $logs/servo.log; }
+rotate() { mv $logs/servo.log $logs/servo-$1.log; }
+logs=$(mktemp -d); s 0 locked; rotate 1; s 1 locked
+tmp/main $logs --budget 1000 --aging 0 & sleep 1
+cp $logs/servo.log $logs/new; mv $logs/new $logs/servo.log; sleep 1; kill -STOP $!
+rotate 2; s 2 locked; s 3 holdover 5000; s 6 locked; rotate 3; s 7 locked; rotate 4; s 8 locked
+gzip $logs/servo-2.log $logs/servo-3.log
+kill -CONT $!; sleep 2; kill $!
+```
+**The right answer** is `files are missing` before servo-4.log, with a count of 1, which it gives
+without the `cp` and `mv`. NOTES.md says that "a gap in the files' numbers gets a warning when the
+next numbered file is seen", and servo-3.log was never read.
+
+**The program** logged only the earlier warning of a copy. So a holdover that exceeded its budget
+was lost, with no sign that anything was. Removing servo.log, and letting the daemon start another,
+did the same with no warning at all.
+
+### For the owner to decide
+These follow on from the first review's list. Each was seen, and could hurt a user.
+
+11. **An alert that can't be written is never given again.** Writes to standard error failed for a
+    moment, as on a full disk, just as a holdover began. Its start, deadline and near alert were
+    lost. Nothing more was said until the lock, which came with a note that 3 lines weren't written.
+12. **One old file that can't be read holds up everything at a start.** With servo-1.log at mode 000,
+    a holdover in servo.log that was near its deadline got no alert until the mode was mended. There
+    was one error about the file.
+13. **Samples that reach a rotated file late are dropped with no warning,** once the next file has
+    been started on. Two locks that were flushed late left a holdover dated 2 s early, and a restart
+    dated it rightly. An empty numbered file after it also ended the reading, and hid a holdover.
+14. **A clock that sticks gets no warning, and the holdover can end as `kept`.** Five seconds of
+    straying by 400 ppb (2000 ns), all dated 1, and then a lock dated 2, gave "the deadline has
+    passed" and then `kept`.
+15. **A folder that's mirrored by copying and renaming, as rsync does, loses the end of a file.** The
+    rotated file arrives before the new servo.log, and is skipped as late, with a warning. The locks
+    since the last copy went unread, and the holdover after them was dated 2 s early.
+16. **Taking a wild line out of servo.log, as README.md advises, can blind the watchdog.** `sed -i`
+    replaces the file, so a daemon that holds it open goes on writing to the old one. The next
+    holdover got only the warning of silence.
+17. **A line that's split by a rotation can become a false lock.** Its second half still had four
+    fields, so the holdover after it was dated `1970-01-06T03:33:21Z`. There were warnings of a
+    skipped line and a step back.
+
+### What else was tried, and held
+- Permissions, by running without the capabilities that let root ignore them: files and folders
+  that can't be read at the start or later, a rotated file that's closed off while it's being read,
+  and a `lost+found`. Nothing was lost once they could be read.
+- 600 random histories with stalls, an unreadable folder, rotation by hard link, and files that were
+  empty, touched or removed. Each holdover that was left came once and in order, and the counts of
+  missing files were exact.
+- Its log sent to a pipe, a non-blocking pipe, a socket and a terminal that weren't read for 75 s,
+  with up to 34,562 lines waiting. None was lost. It also runs with the log closed, or on /dev/full.
+- 120,000 rotations and 400,000 live samples. No descriptors leaked, and memory grew only by about
+  60 bytes a file. A week's backlog at 16 samples a second took about 2 s.
+- A file given as the folder, subfolders that come and go at full speed, signals, odd spellings of
+  the budget and the aging, a leap second in `--since`, and README.md's example.
