@@ -1,11 +1,6 @@
 # Notes
 
 ## Open questions
-- **Should `--since` silence an old holdover that's still on?** The ticket wants none of an old
-  holdover's messages, whatever their level. But a restart during a holdover, with a TIME after its
-  start, would then let the budget run out unannounced, against rule 4. So its alerts are still
-  logged, and so is the `alert cleared` that follows them (rule 5). Its start, baseline, projections
-  and end are left out, so it isn't counted as a new incident.
 - **What do the logs look like?** The daemon is invented, so the line format and the file names are
   ours (README.md has them). A sample has no sequence number, so "sequence order" is taken to mean
   the order of the files' numbers, and then of their lines. Timestamps don't decide it, because a
