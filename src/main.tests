@@ -1097,3 +1097,48 @@ test "--since needs a time" with scenarios {
     }
   })
 }
+
+fn locks(seconds: [Int]) -> Text { seconds.map(second => line(second, "locked")).join("") }
+
+// The file isn't emptied first.
+fn overwrite(log: Str) {
+  main_host().run_function(() => {
+    io.open_to_write("logs/servo.log").write_at(0, log) catch e { panic("can't overwrite: {e}") }
+  })
+}
+
+// What's said of a holdover that strays by 2 ppb from the second after its start, if it's read
+// then.
+fn near_holdover(start: Int) -> List<Text> {
+  details = "deadline={clock(2 * (start + 501))} seconds_left=500"
+  [
+    "warn holdover started start={clock(2 * start)}",
+    "info deadline projected {details}",
+    "error alert: the deadline is near {details}",
+  ]
+}
+
+const rewritten_as_copy: List<Text> = [
+  "warn file was rewritten, so it's read from its start file=servo.log",
+  "warn file is a copy, so its old samples are skipped file=servo.log",
+]
+
+test "a servo.log that's overwritten is read again, though it begins the same and is no shorter"
+    with scenarios {
+  (before, after) =
+    each((locks([0, 1, 2, 3]), locks([0, 1, 3, 4])), (locks([0, 1, 2, 3, 4]), locks([0, 1, 2, 3])))
+  at_midnight("--budget 1000", [("servo.log", before)], process => {
+    overwrite(after + line(5, "holdover", 4002))
+    settle()
+    expect said(process) == rewritten_as_copy + near_holdover(4)
+  })
+}
+
+test "part of a line in an overwritten servo.log isn't taken for a lock" with scenarios {
+  at_midnight("--budget 1000", [("servo.log", locks([0, 1]) + "junk\n" + locks([2]))], process => {
+    expect said(process).size == 1 and times_said(process, "line skipped") == 1
+    overwrite(locks([0, 1, 2, 3]) + line(4, "holdover", 4002))
+    settle()
+    expect said(process)[1..] == rewritten_as_copy + near_holdover(3)
+  })
+}
