@@ -563,3 +563,65 @@ test "reads that fail lose no sample, and repeat none" {
 
   expect times + follower.new_times() == [3, 4, 5, 6] and Log.lines.is_empty()
 }
+
+// It overwrites servo.log in its nth turn.
+type Overwriter { turns_left: Int, contents: Text }
+
+Overwriter is Daemon {
+  fn take_turn(edit self) {
+    @turns_left -= 1
+    if @turns_left != -1 { return }
+    :ok(file) = Disk.open(:path("logs/servo.log"), :open_or_create, :default) else panic("it opens")
+    expect Disk.write_at(file, 0, @contents) is :done and Disk.resize(file, @contents.size) is :done
+  }
+}
+
+// The end of a sample's line can pass for another sample, and a padded one is over 100 bytes long.
+type LogLineKind = sample(LogNumber) | padded(LogNumber) | blank | junk
+type Contents = List<LogLineKind> where it.size <= 8
+type Turn = Int where 0 <= it <= 12
+
+fn text_of(lines: [LogLineKind]) -> Text {
+  lines
+    .map(line => match line {
+      :sample(number) => "{10 + number} locked 0 0\n"
+      :padded(number) => "{10 + number} locked 0 0".pad_end(100) + "\n"
+      :blank => "\n"
+      :junk => "junk\n"
+    })
+    .join("")
+}
+
+fn times_in(text: Str) -> List<Int> { text.lines().filter_map(line => line.cut(' ').0.to_int()) }
+
+test "whenever a file is overwritten, it's read from its start unless its ends are as they were" (
+  shared_start: Contents,
+  old_rest: Contents,
+  new_rest: Contents,
+  turn: Turn,
+) {
+  before = text_of(shared_start + old_rest)
+  after = text_of(shared_start + new_rest)
+  var follower = Follower.new("logs"), times = List<Int>()
+  for line in shared_start + old_rest {
+    append("servo.log", text_of([line]))
+    _ = follower.new_times()
+  }
+
+  append("servo.log", "")
+  with Daemon = Overwriter { turns_left: turn, contents: after },
+      Fs, Disk = BusyDisk { misses: 0 } {
+    for _ in 0..8 { times += follower.new_times() }
+  }
+
+  warnings = Log.lines.count(line => line.contains("rewritten"))
+  if warnings > 0 {
+    expect warnings == 1 and not after.starts_with(before) and times == times_in(after)
+    return
+  }
+
+  last_line = before.trim_suffix("\n").find_last('\n') else 0
+  expect after.starts_with(before.first_bytes(64))
+  expect after.slice(last_line, before.size) == before[last_line..]
+  expect times == times_in(after[before.size..])
+}
