@@ -76,10 +76,8 @@
   up after a later one, which includes the `servo.log` being read, is skipped with a warning. The
   numbers may start over, if the file being read is the one that gets the lower number, even onto
   names that are still in the folder.
-- Rotation has to be by renaming. If the file being read is cut short or overwritten in place, it's
-  read from its start with a warning, and may then be a copy. A copy under a numbered name is
-  skipped like a late file while `servo.log` is being read. At other times its number counts like
-  any other.
+- Rotation has to be by renaming. A copy under a numbered name is skipped like a late file while
+  `servo.log` is being read. At other times its number counts like any other.
 - A file or folder that can't be read is logged as an error, and tried again each second. Later
   files wait for it, unless it would only have been skipped. Alerts go on meanwhile, from the
   samples before it, so they may be for a holdover that a later file ends.

@@ -74,6 +74,11 @@ spaces between them:
   you restart the watchdog, move those files out of the folder, or renumber them in the order that
   they were written.
 
+### A file that's rewritten
+If the file being read is cut short or overwritten in place, it gets a warning and is read from its
+start, and may then be a copy. That can go unnoticed if the file's first 64 bytes and the last line
+that was read are still just where they were. Of a line that's too long, only the end is compared.
+
 ### Copies
 A file, or a rewritten `servo.log`, is a copy if its first sample equals, in all four fields, the
 first sample of a file already read in this run. It gets one warning, and its samples are skipped
@@ -219,8 +224,7 @@ file or a skipped line can misdate a holdover, or let it end as `kept`.
 **Reading one file.** If the file only grows, its samples are passed on once and in order, wherever
 the writes and reads split it and whichever reads fail. A read that succeeds gets every sample whose
 line had its newline when the read began. Parsing a line, and the last step that hands its sample
-on, are only tested. Nothing is proved of a file that's overwritten in place, and that can go
-unnoticed (see REVIEWS.md).
+on, are only tested. Nothing is proved of a file that's overwritten in place.
 
 **Moving between files.**
 
@@ -248,6 +252,7 @@ up at all, and that each look reads what's new in the latest file.
   silence.
 - That the longest windows cope with days of samples, and with a servo that flaps.
 - Parsing the samples, the files' names and the command line.
-- A file that's rewritten, and the warnings about skipped lines and missing files.
+- A file that's rewritten, with random contents and between any two reads.
+- The warnings about skipped lines and missing files.
 - That it doesn't crash. Indexes and arithmetic that the compiler can't show to be safe are checked
   at run time.

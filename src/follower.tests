@@ -521,7 +521,7 @@ fn race(bursts: Map<Int, Int>, misses: u8, starts_over: Bool = false) -> Int {
 
 test "a listing that has a later file and misses an earlier one loses no sample" {
   // The daemon rotates three times during the first listing, which only has the last of those.
-  expect race(Map.of_pairs([(5, 12)]), 0b011) == 2
+  expect race(Map.of_pairs([(4, 12)]), 0b011) == 2
 }
 
 test "no sample is lost if rotations replace old files and go on to new names, all in one look" {

@@ -10,7 +10,7 @@ part proofs/tail
 // A sample takes well under 100 bytes, so a line that fills a whole chunk isn't one.
 const chunk_bytes = 1 << 16
 
-// This is enough of a file's first line to hold its timestamp.
+// This is enough of a line to hold its timestamp.
 const opening_bytes = 64
 
 // The samples in a file, as README.md and NOTES.md give them. A line counts once it has its
@@ -32,13 +32,13 @@ spec fn sample_on(line: [u8]) -> [Sample] {
   if sample.parse(line) returns parsed { [parsed] } else { [] }
 }
 
-// Whether every answer so far fits a file that held `earlier`, and is growing into `later`.
+// Whether every answer so far fits a file that held `earlier`, and is growing into `later`. Such a
+// file still has the bytes that have been read, and `read_exact` is only asked for those.
 spec fn only_grows(earlier: [u8], later: [u8]) -> Bool {
   earlier.is_prefix_of(later)
-    and (every io.File.size(_) returned size { size >= earlier.size })
     and (every io.File.read_exact(_, at, size) returned got {
-      not (0 <= at <= at + size <= earlier.size)
-        or (got is some(bytes) and bytes == earlier[at..at + size])
+      not (0 <= at <= at + size <= later.size)
+        or (got is some(bytes) and bytes == later[at..at + size])
     })
     and (every io.File.read_at(_, at, into) returned count {
       appears_at(later, into[..count.clamp(0, into.size)], at)
@@ -57,7 +57,10 @@ pub type Tail {
   lines_read: Size = 0,
   has_sample: Bool = false,
   is_in_long_line: Bool = false,
+  // A rewrite shows in one of these. The ending is the last line read, and a little before it,
+  // since that line may be blank.
   opening: List<u8> = [],
+  ending: List<u8> = [],
   // The bytes before the offset, all the samples that were ever passed on, and those of them that
   // were from before the file was rewritten.
   consumed: ProofOnly<List<u8>> = proof_only([]),
@@ -67,7 +70,8 @@ pub type Tail {
   // Each sample in those bytes has been passed on once and in order, and nothing else has.
   claim @passed == @superseded + samples_in(@consumed)
 
-  claim @consumed.size == @offset and @opening.is_prefix_of(@consumed)
+  claim @consumed.size == @offset and @opening == @consumed[..min(@offset, opening_bytes)]
+  claim appears_at(@consumed, @ending, @offset - @ending.size)
   claim if @is_in_long_line {
     last_line(@consumed).size >= chunk_bytes
   } else {
@@ -80,6 +84,7 @@ pub fn Tail.new(take file: io.File, name: Str) -> Tail { Tail { file, name } }
 // goes on from the same place.
 pub fn Tail.read_new(edit self, handle: fn(Found)) {
   claim never uses files except [files.read, handle]
+  claim never uses io.File.read_exact except [Tail.was_rewritten, handle]
 
   // A file that only grows is never started over, even if a read fails. What's passed on is the
   // start of its samples, and on success that includes all that it had when this call began.
@@ -94,8 +99,6 @@ pub fn Tail.read_new(edit self, handle: fn(Found)) {
 
   spec before = @consumed
   spec superseded = @superseded
-  if @was_rewritten() { @start_over() }
-
   var buffer = List.filled(chunk_bytes, u8(0))
   loop {
     invariant buffer.size == chunk_bytes
@@ -105,11 +108,16 @@ pub fn Tail.read_new(edit self, handle: fn(Found)) {
       }
     }
 
-    start = @offset
-    size = @file.read_at(start, edit buffer)
+    size = @file.read_at(@offset, edit buffer)
+
+    // This comes after the read, so that no rewrite can slip in between the two.
+    if @was_rewritten() {
+      @start_over()
+      continue
+    }
+
     spec seen = @consumed + buffer[..size]
     @read_lines(buffer[..size], handle)
-    if start == 0 { @opening = buffer[..min(@offset, opening_bytes)] }
     if size < chunk_bytes {
       prove every earlier: List<u8>, later: List<u8> {
         if before.is_prefix_of(earlier) and only_grows(earlier, later) {
@@ -160,6 +168,7 @@ fn Tail.read_lines(edit self, chunk: [u8], handle: fn(Found)) {
     @is_in_long_line = true
     @offset += chunk.size
     @consumed = proof_only(@consumed + chunk)
+    add_to_ends(edit @opening, edit @ending, chunk)
     return
   }
 
@@ -192,6 +201,9 @@ fn Tail.read_line(edit self, line: [u8], handle: fn(Found)) {
 
   @offset += line.size + 1
   @consumed = proof_only(@consumed + line + ['\n'])
+  add_to_ends(edit @opening, edit @ending, line)
+  if @opening.size < opening_bytes { @opening.push('\n') }
+  @ending.push('\n')
   @lines_read += 1
   @is_in_long_line = false
 }
@@ -214,9 +226,17 @@ fn Tail.report_skipped(self, reason: LogLine) {
   logging.log(:warn, "line skipped", fields, [("line", @lines_read + 1)])
 }
 
-// The size alone would miss a file that was emptied and has already grown back.
+fn add_to_ends(edit opening: List<u8>, edit ending: List<u8>, more: [u8]) {
+  opening.extend(more.first_items(opening_bytes - opening.size))
+  ending.remove_range(0, max(ending.size - opening_bytes, 0))
+  ending.extend(more)
+}
+
 fn Tail.was_rewritten(self) -> Bool {
-  @file.size() < @offset or @file.read_exact(0, @opening.size) != @opening
+  claim before io.File.read_exact(_, at, size) { 0 <= at <= at + size <= @offset }
+
+  @file.read_exact(0, @opening.size) != @opening
+    or @file.read_exact(@offset - @ending.size, @ending.size) != @ending
 }
 
 fn Tail.start_over(edit self) {
@@ -226,6 +246,7 @@ fn Tail.start_over(edit self) {
   @has_sample = false
   @is_in_long_line = false
   @opening = []
+  @ending = []
   @consumed = proof_only([])
   @superseded = proof_only(@passed)
 }
