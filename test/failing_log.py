@@ -1,0 +1,90 @@
+#!/usr/bin/env python3
+"""Runs the built program, $PROGRAM, with a log that fills up just as a holdover begins."""
+import contextlib
+import json
+import os
+import resource
+import signal
+import subprocess
+import time
+from concurrent.futures import ThreadPoolExecutor
+
+EPOCH = 4_102_444_800  # 2100-01-01, so that this machine's clock plays no part.
+NEAR = ("alert: the deadline is near", "2100-01-01T00:08:21Z")
+
+
+class Watchdog:
+    def __init__(self, folder):
+        self.folder, self.log = folder, f"{folder}.said"
+        os.mkdir(folder)
+        self.add(0, "locked")
+        command = [os.environ["PROGRAM"], folder, "--budget", "1000", "--aging", "0"]
+        with open(self.log, "w") as log:
+            self.process = subprocess.Popen(command, stderr=log, restore_signals=False)
+
+    def close(self):
+        self.process.kill()
+        self.process.wait()
+
+    def add(self, second, state, correction=4000):
+        with open(f"{self.folder}/servo.log", "a") as log:
+            log.write(f"{EPOCH + second}000000000 {state} 0 {correction}\n")
+
+    def leave_room_for(self, size):
+        limit = resource.RLIM_INFINITY if size is None else os.path.getsize(self.log) + size
+        resource.prlimit(self.process.pid, resource.RLIMIT_FSIZE, (limit, resource.RLIM_INFINITY))
+
+    def said(self):
+        """Leaves out the lines that were cut short."""
+        with open(self.log) as log:
+            return [json.loads(line) for line in log if line.endswith("}\n")]
+
+    def alerts(self):
+        return [(line["msg"], line["deadline"]) for line in self.said() if line["level"] == "error"]
+
+    def wait_for(self, words):
+        give_up = time.monotonic() + 20
+        while not any(words in line["msg"] for line in self.said()):
+            assert time.monotonic() < give_up, f"expected {words!r}, but got {self.said()}"
+            time.sleep(0.05)
+
+
+def alert_comes_once(room):
+    with contextlib.closing(Watchdog(f"room-{room}")) as watchdog:
+        watchdog.wait_for("watching")
+        watchdog.leave_room_for(room)
+        watchdog.add(1, "holdover", 4002)
+        time.sleep(2)
+        watchdog.leave_room_for(None)
+        watchdog.wait_for("alert:")
+        time.sleep(1.5)
+        watchdog.add(6, "locked")
+        watchdog.wait_for("alert cleared")
+        assert watchdog.alerts() == [NEAR], watchdog.said()
+        assert watchdog.said()[-2]["budget"] == "kept", watchdog.said()
+        watchdog.wait_for("weren't written")
+
+
+def cleared_alert_never_comes():
+    with contextlib.closing(Watchdog("cleared")) as watchdog:
+        watchdog.wait_for("watching")
+        watchdog.leave_room_for(0)
+        watchdog.add(1, "holdover", 4002)
+        time.sleep(2)
+        watchdog.add(6, "locked")
+        time.sleep(2)
+        watchdog.leave_room_for(None)
+        time.sleep(1.5)
+        watchdog.add(7, "nonsense")
+        watchdog.wait_for("line skipped")
+        assert watchdog.alerts() == [], watchdog.said()
+
+
+# A write past the limit then fails, as on a full disk, and doesn't end the program.
+signal.signal(signal.SIGXFSZ, signal.SIG_IGN)
+
+# The log fills up before the start, or in the middle of the start, the projection or the alert.
+with ThreadPoolExecutor(5) as pool:
+    runs = [pool.submit(alert_comes_once, room) for room in (0, 50, 150, 300)]
+    for run in runs + [pool.submit(cleared_alert_never_comes)]:
+        run.result()
