@@ -1,11 +1,25 @@
 // Words what the watchdog finds, as lines of its own log.
 import logging
+import runtime
 import time
 import ./alert { Alert }
 import ./learning { Learned }
 import ./projection { Deadline }
 import ./sample { Instant }
 import ./watchdog { Ending, Event }
+
+// `Log` doesn't say whether a line was written, but the runtime counts those that weren't.
+pub port LostLines {
+  count() -> Int
+}
+
+data RuntimeCount {}
+
+RuntimeCount is LostLines {
+  fn count(self) -> Int { runtime.read(:log_lost) else 0 }  // A simulated machine loses none.
+}
+
+default LostLines = RuntimeCount {}
 
 pub fn log_event(event: Event) {
   claim log_baseline.calls.size == if event is :started(_, some(_)) { 1 } else { 0 }
