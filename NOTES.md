@@ -32,6 +32,7 @@
     windows don't make a backlog, or a servo that flaps, much slower.
 13. A holdover that isn't old gets just the messages that it would get without `--since`, with the
     same values. Without `--since`, no holdover is old.
+14. A log that fails for a while doesn't cost me an alert that's still up.
 
 ## Other rules
 - A copy's repeats are skipped beyond their dates, as README.md says, since after a step back its
@@ -58,6 +59,8 @@
   than the notice, a whole notice or more after the last alert. That logs nothing, and the alert
   stays up. If the checks' time goes back behind that alert, the notice is counted from there.
   Checks are up to a second apart, and what the deadline does between two of them isn't seen.
+- An alert that couldn't be written comes even if its deadline has since moved away, as the near one
+  with the new deadline. The alerts still start afresh by when it was first raised.
 - Alerts go by the host's clock, or by a sample's timestamp plus the time since it was read if
   that's later. Every sample from the last locked one on counts, so a clock that's stepped back or
   stuck doesn't hold them up. They may come up to a second late.

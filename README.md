@@ -23,6 +23,12 @@ It runs until it's stopped, and writes JSON lines to standard error. An alert ha
 and a `msg` that begins with `alert:`. It exits with 1 if it can't watch the folder at the start,
 and with 2 for a wrong command line.
 
+If the log can't be written, as on a full disk, reading goes on. An alert that was lost is tried
+again at each check, which is at least once a second, until it's written or a lock clears it. It
+gives the deadline as it then stands, and says that it has passed just if it has. Other lines stay
+lost, and a note before the next line says how many, counting each failed try at an alert. If all of
+an alert but its newline was written, it counts as lost, and so shows twice.
+
 ## Try it
 ```sh
 logs=$(mktemp -d) now=$(date +%s)
@@ -178,7 +184,7 @@ thin. The holdover uses the larger of that and `--aging`, or `--aging` if it's `
 - After any check, an alert is up if the deadline is within the notice, or if there's no locked
   sample to project from. Once the deadline has passed, the alert says so, even if the near one was
   up. Neither is raised any sooner.
-- An alert isn't repeated until the alerts start afresh. That happens just when a check finds the
+- An alert that was written isn't repeated until the alerts start afresh. That happens just when a check finds the
   deadline further off than the notice, a whole notice or more after the last alert. So a deadline
   that the checks find far off for a whole notice always gets a new alert when it comes near.
 - A return to lock ends the holdover and clears its alert. No other sample, and no check, clears it.
@@ -208,6 +214,8 @@ file or a skipped line can misdate a holdover, or let it end as `kept`.
 - Before every wait, it tries to read the logs and then checks, even if the read failed.
 - Every check refreshes the deadline. Each alert, clearing of an alert and step back is passed to
   the code that words it, whatever `--since` is.
+- If that code says that an alert wasn't written, it's passed again at each check, until it is or
+  there's a lock. Finding out whether it was written is only tested.
 - A holdover's start, baseline, end and new deadlines are passed to that code just if it isn't old,
   to the nanosecond, by the `--since` that was parsed. Without the option, none is old.
 

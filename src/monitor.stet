@@ -38,12 +38,14 @@ type Monitor {
   since_lock: ProofOnly<List<Reading>> = proof_only([]),
   leading: Reading? = none,
   is_holdover_old: Bool = false,  // This is of the latest one, even once it has ended.
+  is_alert_owed: Bool = false,    // The alert that's up couldn't be written.
   is_silent: Bool = false,
   read_failure: io.Error? = none,  // This is kept so that a lasting one is logged only once.
 }
   claim @watchdog.model == @settings.model and @watchdog.learner?.averaging == @settings.averaging
   claim @latest?.time == @watchdog.seen.last()?.time
   claim @latest == @since_lock.last()
+  claim if @is_alert_owed { @watchdog.alert() is not none }
   claim if @leading is some(leading) {
     @since_lock.has(leading) and every reading in @since_lock { not reading.is_ahead_of(leading) }
   } else {
@@ -203,6 +205,9 @@ fn Monitor.take_in(edit self, sample: Sample) {
   claim report.log_alert_cleared.calls.size
     == if sample.state == :locked and old @watchdog.alert() is not none { 1 } else { 0 }
 
+  // Only a lock lets off an alert that's owed.
+  claim @is_alert_owed == (old @is_alert_owed and sample.state != :locked)
+
   claim report.log_event.calls.size <= 1
   claim before report.log_event(event) { last Watchdog.observe returned found and found == event }
 
@@ -220,6 +225,7 @@ fn Monitor.take_in(edit self, sample: Sample) {
   if sample.state == :locked {
     @since_lock = proof_only([])
     @leading = none
+    @is_alert_owed = false
   }
 
   @since_lock = proof_only(@since_lock + [reading])
@@ -245,15 +251,21 @@ fn Monitor.review(edit self) {
 
   claim if is_old { report.log_projection never called }
 
-  // Old or not, no alert goes unreported, and no other alert is reported.
+  // Old or not, no alert goes unreported, and no other is reported unless it's owed.
   claim after Watchdog.escalate returned found {
     if found is some(raised) { report.log_alert(raised) called }
   }
 
   claim before report.log_alert(raised, deadline, _) {
-    (last Watchdog.escalate returned found and found == raised)
+    ((last Watchdog.escalate returned found and found == raised)
+        or (old @is_alert_owed and (last Watchdog.restate returned up and up == raised)))
       and (last Watchdog.deadline returned current and current == deadline)
   }
+
+  // An alert is owed for as long as it can't be written, and each check tries it once.
+  claim @is_alert_owed == (report.log_alert returned false)
+  claim report.log_alert.calls.size <= 1 and if old @is_alert_owed { report.log_alert called }
+  claim before Watchdog.restate(_, now) { last Monitor.now returned time and now == time }
 
   now = @now()
   if @watchdog.refresh() is some(deadline) and not @is_holdover_old {
@@ -261,8 +273,10 @@ fn Monitor.review(edit self) {
   }
 
   // A holdover that's still on can run out of budget, so even an old one gets its alerts.
-  if @watchdog.escalate(now, @settings.notice) is some(raised) {
-    report.log_alert(raised, @watchdog.deadline(), now)
+  var raised = @watchdog.escalate(now, @settings.notice)
+  if raised is none and @is_alert_owed { raised = @watchdog.restate(now) }
+  if raised is some(up) {
+    @is_alert_owed = not report.log_alert(up, @watchdog.deadline(), now)
   }
 }
 

@@ -72,18 +72,22 @@ pub fn log_step_back(from: Moment, to: Moment) {
   logging.warn("the timestamps went back", [("from", "{from}"), ("to", "{to}")])
 }
 
-pub fn log_alert(raised: Alert, deadline: Deadline?, now: Moment) {
+// Returns whether it was written.
+pub fn log_alert(raised: Alert, deadline: Deadline?, now: Moment) -> Bool {
   message: LogLine = match raised {
     :near => "alert: the deadline is near"
     :passed => "alert: the deadline has passed"
     :no_deadline => "alert: no locked sample to project from"
   }
 
+  lost = LostLines.count()
   if deadline is some(known) {
     log_with_deadline(:error, message, known, now)
   } else {
     logging.error(message)
   }
+
+  LostLines.count() == lost
 }
 
 pub fn log_alert_cleared() { logging.info("alert cleared") }

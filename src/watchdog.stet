@@ -260,6 +260,24 @@ pub fn Watchdog.escalate(edit self, now: Moment, notice: Notice) -> Alert? {
   due
 }
 
+// Returns the alert that's up, for another try at writing it. If it said that the deadline had
+// passed, and that's no longer so, it becomes the near one, so that the other can still be raised.
+pub fn Watchdog.restate(edit self, now: Moment) -> Alert? {
+  claim @seen == old @seen and @holdover?.alerted_at == old @holdover?.alerted_at
+  claim @alert() == result
+  claim result
+    == if old @alert() == :passed and not @has_deadline_passed(now) {
+      some(Alert.near)
+    } else {
+      old @alert()
+    }
+
+  has_passed = alert.due(@deadline(), now, 0s) == :passed
+  edit holdover = @holdover else return none
+  if holdover.alert == :passed and not has_passed { holdover.alert = :near }
+  holdover.alert
+}
+
 spec fn Watchdog.is_over_budget_at(self, second: Int) -> Bool {
   @holdover?.projection is some(current) and not current.is_modeled_within(second * 1_000_000_000)
 }
