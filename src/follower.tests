@@ -625,3 +625,58 @@ test "whenever a file is overwritten, it's read from its start unless its ends a
   expect after.slice(last_line, before.size) == before[last_line..]
   expect times == times_in(after[before.size..])
 }
+
+table Top      | text: Str          | copies: Int {
+  plain        | ""                 | 0
+  blank        | "\n"               | 1
+  heading      | "# servo log v1\n" | 1
+  long_heading | "# servo log v1\n" | 300
+}
+
+type Fate = read | skipped | skipped_and_forbidden
+
+// The new file gets the old one's name and inode. They may begin and end alike, and have one size.
+data Succession {
+  top: Top,
+  shared_start: Contents,
+  old_middle: Contents,
+  new_middle: Contents,
+  shared_end: Contents,
+  fate: Fate,
+  keeps_time: Bool,
+}
+
+test "a rotated file is read or gets a warning, whatever had its name and inode" (
+  case: Succession,
+) {
+  top = case.top.text.repeat(case.top.copies)
+  before = top + text_of(case.shared_start + case.old_middle + case.shared_end)
+  after = top + text_of(case.shared_start + case.new_middle + case.shared_end)
+  if case.fate == :read { append("servo-2.log", before) }
+  log_time("servo-3.log", 1)
+  log_time("servo.log", 2)
+  var follower = Follower.new("logs")
+  if case.fate != :read {
+    _ = follower.new_times()
+    append("servo-2.log", before)
+    if case.fate == :skipped_and_forbidden { forbid("servo-2.log") }
+  }
+
+  touch("servo-2.log", 0)
+  _ = follower.new_times()
+  earlier_lines = Log.lines.size
+
+  rotate_to("servo-1.log")
+  file_details.chmod("logs/servo-2.log", 0o644)
+  reuse_inode_of("servo-2.log")
+  append("servo.log", after)
+  if case.keeps_time { touch("servo.log", 0) }
+  rotate_to("servo-2.log")
+  log_time("servo.log", 3)
+
+  // One with all that the old one had, samples too, can't be told from the old one.
+  times = follower.new_times()
+  if times == times_in(after) + [3] { return }
+  expect times == [3] and after.starts_with(before) and times_in(before).size > 0
+  expect after == before or Log.lines[earlier_lines..].any(line => line.contains("servo-2.log"))
+}
