@@ -33,6 +33,9 @@
 13. A holdover that isn't old gets just the messages that it would get without `--since`, with the
     same values. Without `--since`, no holdover is old.
 14. A log that fails for a while doesn't cost me an alert that's still up.
+15. A rotated file is read or gets a warning, whatever had its name before.
+16. Following a large file, or many files, takes little work: a look reads only what's new and a few
+    bytes besides, and opens no rotated file that hasn't changed.
 
 ## Other rules
 - A copy's repeats are skipped beyond their dates, as README.md says, since after a step back its
@@ -79,6 +82,9 @@
   up after a later one, which includes the `servo.log` being read, is skipped with a warning. The
   numbers may start over, if the file being read is the one that gets the lower number, even onto
   names that are still in the folder.
+- A rotated file that's changed afterwards counts as a new one, unless it was only touched or added
+  to. So does one that had no sample and is added to, unless it was skipped and `servo.log` is still
+  being read.
 - Rotation has to be by renaming. A copy under a numbered name is skipped like a late file while
   `servo.log` is being read. At other times its number counts like any other.
 - A file or folder that can't be read is logged as an error, and tried again each second. Later

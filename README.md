@@ -80,6 +80,13 @@ spaces between them:
   you restart the watchdog, move those files out of the folder, or renumber them in the order that
   they were written.
 
+### Names that are used again
+A new file is often given the inode of one that was just removed. So a rotated file is also known by
+its size and its first and last 4 KiB, which are compared whenever it has changed or been touched.
+If all of those are the same, it's taken for the old file. If it's longer, and the old one had a
+sample, it can't be told from the old one having grown. It isn't read then, but if the daemon could
+have rotated it there, it gets the warning `file grew too late, so its new lines are skipped`.
+
 ### A file that's rewritten
 If the file being read is cut short or overwritten in place, it gets a warning and is read from its
 start, and may then be a copy. That can go unnoticed if the file's first 64 bytes and the last line

@@ -5,7 +5,8 @@
 import io
 import logging
 import system { Stat }
-import ./tail { Found, Tail }
+import ./fingerprint { Change, Fingerprint }
+import ./tail { Found, Tail, open_log }
 
 const live_name = "servo.log"
 
@@ -14,8 +15,9 @@ type Numbered { number: Size, name: Text }
 
 // What a name stood for when it was dealt with.
 type Handled {
-  stat: Stat?,                   // This is none if it had gone since the listing.
-  first_line: List<u8>? = none,  // Only a file that was read has one.
+  print: Fingerprint?,  // This is none if it had gone since the listing.
+  is_skipped: Bool,
+  grew_too_late: Bool = false,
 }
 
 pub type Follower {
@@ -129,24 +131,42 @@ fn Follower.list_unread(edit self, folder: io.Folder) -> List<Numbered> {
 // If the numbers start over, a rotation can put a new file under a name that has been dealt with.
 // So can a copy, which has to be noticed before the next rotation makes it look like a new log.
 fn Follower.forget_replaced(edit self, folder: io.Folder) {
-  var replaced = Set<Text>()
+  var stale = List<Text>()
   for name, known in @handled {
-    if known.is_replaced(folder, name) { replaced.add(name) }
+    if known.print is not some(print) or print.is_stale(folder, name) { stale.push(name) }
   }
 
-  @handled.retain((name, _) => not replaced.has(name))
+  for name in stale { @reconsider(folder, name) }
 }
 
-fn Handled.is_replaced(self, folder: io.Folder, name: Str) -> Bool {
-  found = folder.stat(name) else return false
-  stat = @stat else return true
-  if found.kind != stat.kind or not found.is_same_file(stat) { return true }
+fn Follower.reconsider(edit self, folder: io.Folder, name: Str) {
+  known = @handled.get(name) else panic("it has been dealt with")
+  print = Fingerprint.of(folder, name) else return
+  change = known.print?.change_to(print.stat(), folder, name) else Change.replaced
 
-  // A new file is often given the inode of one that was just removed. But this may also be the old
-  // one, which has grown or been touched. One that was skipped may have been half written.
-  if found == stat or @first_line is none { return false }
-  opened = open_log(folder, name) catch io.Error { reason: :denied, .. } { return true }
-  opened is some(file) and tail.first_line_of(file) != @first_line
+  // No new file can have been rotated in if the one that's being read is still servo.log.
+  may_be_new = not @is_reading(folder, live_name)
+  is_being_read = @is_current(print.stat()) and @unnumbered == 0
+  is_new = match change {
+    :touched | :grown => false
+    // One that was skipped may have been half written.
+    :unclear => not is_being_read and (may_be_new or not known.is_skipped)
+    :replaced => true
+  }
+
+  if is_new {
+    _ = @handled.swap_remove(name)
+    return
+  }
+
+  // Reading it could repeat old samples, but it may be a new file, so it can't go unmentioned.
+  is_doubtful = change == :grown and may_be_new and not is_being_read
+  if is_doubtful and not known.grew_too_late { warn_of_growth(name) }
+  @handled[name] = Handled { ..known, print, grew_too_late: known.grew_too_late or is_doubtful }
+}
+
+fn warn_of_growth(name: Str) {
+  logging.warn("file grew too late, so its new lines are skipped", [("file", "{name}")])
 }
 
 // How many of these come before the number that the current file has just been given.
@@ -168,15 +188,17 @@ fn Follower.deal_with(
   }
 
   claim if succeeds {
-    Follower.visit returned _ or any io.Folder.stat(_, _) returned found { found?.kind != :file }
+    Follower.visit returned _
+      or any Fingerprint.of(_, _) returned found { found?.stat().kind != :file }
   }
 
-  // A file is only opened if it's to be read, so no other can hold things up by its permissions.
-  stat = folder.stat(log.name)
-  is_read =
-    stat is some(found) and found.kind == :file and @visit(folder, log, found, is_behind, handle)
-  first_line = if is_read and @current is some(tail) { tail.first_line() } else { none }
-  @handled[log.name] = Handled { stat, first_line }
+  // This comes first, so that a file which takes the name meanwhile isn't taken for one that was
+  // read.
+  print = Fingerprint.of(folder, log.name)
+  is_read = print?.stat() is some(stat)
+    and stat.kind == :file
+    and @visit(folder, log, stat, is_behind, handle)
+  @handled[log.name] = Handled { print, is_skipped: not is_read }
 }
 
 // Reads the file and returns true, unless it's out of sequence or has gone.
@@ -242,13 +264,6 @@ fn Follower.move_to(edit self, take file: io.File, name: Str, handle: fn(Found))
 
 fn Follower.read_current(edit self, handle: fn(Found)) {
   if edit @current is some(tail) { tail.read_new(handle) }
-}
-
-// Returns none if there's no regular file of that name.
-fn open_log(folder: io.Folder, name: Str) -> io.File? {
-  folder.open(name) catch io.Error { reason: :missing | :is_folder | :not_file | :link, .. } {
-    none
-  }
 }
 
 fn parse_name(name: Str) -> Numbered? {

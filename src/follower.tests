@@ -1,6 +1,7 @@
 import file_details
 import system { At, FakeDisk, FakeLog, FileAccess, OpenFile, OpenMode }
 import tasks
+import unix { FileInfo }
 
 with Fs, Disk, FileInfo, FileControl = FakeDisk.new(), Log = FakeLog.new()
 
@@ -457,6 +458,29 @@ BusyDisk is Fs {
   forward begin, read, write, list_with_stat, prefetch, mkdir, mkdir_above, rename, remove
 }
 
+BusyDisk is FileInfo {
+  fn stat(edit self, at: At, follow: Bool) -> FileInfo.stat {
+    Daemon.take_turn()
+    FileInfo.stat(at, follow)
+  }
+
+  forward stat_of,
+    id_of,
+    open_parent,
+    read_folder,
+    read_names,
+    read_link_in,
+    disk_space,
+    get_attribute,
+    read_attributes,
+    check_access,
+    has_writer_in,
+    real_path_of,
+    take_cause,
+    forget_causes,
+    are_new_files_private
+}
+
 BusyDisk is Disk {
   fn open(edit self, at: At, mode: OpenMode, access: FileAccess) -> Disk.open {
     Daemon.take_turn()
@@ -510,7 +534,7 @@ fn race(bursts: Map<Int, Int>, misses: u8, starts_over: Bool = false) -> Int {
 
   var follower = under_way(), times = List<Int>()
   var daemon = RacingDaemon { bursts }, disk = BusyDisk { misses }
-  with Daemon = edit daemon, Fs, Disk = edit disk {
+  with Daemon = edit daemon, Fs, Disk, FileInfo = edit disk {
     for _ in 0..3 { times += follower.new_times() }
   }
 
@@ -521,7 +545,7 @@ fn race(bursts: Map<Int, Int>, misses: u8, starts_over: Bool = false) -> Int {
 
 test "a listing that has a later file and misses an earlier one loses no sample" {
   // The daemon rotates three times during the first listing, which only has the last of those.
-  expect race(Map.of_pairs([(4, 12)]), 0b011) == 2
+  expect race(Map.of_pairs([(5, 12)]), 0b011) == 2
 }
 
 test "no sample is lost if rotations replace old files and go on to new names, all in one look" {

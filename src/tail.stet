@@ -143,13 +143,21 @@ pub fn Tail.finish(edit self, handle: fn(Found)) {
 
 pub fn Tail.is_reading(self, stat: Stat) -> Bool { @file.stat().is_same_file(stat) }
 
-pub fn Tail.first_line(self) -> List<u8> { first_line_of(@file) }
+// Returns none if there's no regular file of that name.
+pub fn open_log(folder: io.Folder, name: Str) -> io.File? {
+  folder.open(name) catch io.Error { reason: :missing | :is_folder | :not_file | :link, .. } {
+    none
+  }
+}
 
-// It's cut short if it's long, but has the timestamp that tells one log from another.
-pub fn first_line_of(file: io.File) -> List<u8> {
-  var buffer = List.filled(opening_bytes, u8(0))
-  size = file.read_at(0, edit buffer)
-  buffer[..size].cut('\n').0
+// Half a line at the end doesn't count.
+pub fn first_sample_in(bytes: [u8]) -> Sample? {
+  (lines, some(_)) = bytes.cut_last('\n') else return none
+  for line in lines.split('\n') {
+    return sample.parse(line) catch _ { continue }
+  }
+
+  none
 }
 
 // Moves on past the chunk's whole lines, or past all of it if it's part of a line that's too long.
