@@ -1211,3 +1211,57 @@ test "a rotated file is read though it has a skipped copy's name and inode" with
     },
   )
 }
+
+test "empty files don't end the reading of the one before them" with scenarios {
+  at_midnight("--budget 1000", [("servo.log", locks([0]))], process => {
+    looks_between = each(true, false)
+    for number in 1..=2 {
+      rotate_to(number)
+      append("")
+      if looks_between { settle() }
+    }
+
+    settle()
+    append(line(1, "holdover", 4002), "servo-1.log")
+    settle()
+    expect said(process) == near_holdover(0)
+
+    append(locks([2]))
+    settle()
+    rotate_to(3)
+    append(locks([3]))
+    settle()
+    expect said(process)[3..] == [
+      "info holdover ended start=2100-01-01T00:00:00Z end=2100-01-01T00:00:02Z budget=kept",
+      "info alert cleared",
+    ]
+  })
+}
+
+test "the file that was read just before gets one warning if it grows" with scenarios {
+  at_midnight("--budget 1000", [("servo.log", locks([0]))], process => {
+    rotate_to(1)
+    append(line(3, "holdover", 4002))
+    settle()
+    main_host().run_function(() => {
+      time = system.FileTime.from_seconds(midnight + 1)
+      file_details.set_times("logs/servo-1.log", time, time) catch e {
+        panic("can't touch it: {e}")
+      }
+    })
+
+    wait(1.1s)
+    expect said(process) == [
+      started_at_midnight,
+      "info deadline projected deadline=2100-01-01T00:08:23Z seconds_left=500",
+      "error alert: the deadline is near deadline=2100-01-01T00:08:23Z seconds_left=500",
+    ]
+
+    for second in 1..=2 {
+      append(locks([second]), "servo-1.log")
+      settle()
+      expect said(process)[3..]
+        == ["warn file grew too late, so its new lines are skipped file=servo-1.log"]
+    }
+  })
+}
