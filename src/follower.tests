@@ -704,3 +704,109 @@ test "a rotated file is read or gets a warning, whatever had its name and inode"
   expect times == [3] and after.starts_with(before) and times_in(before).size > 0
   expect after == before or Log.lines[earlier_lines..].any(line => line.contains("servo-2.log"))
 }
+
+type Age = Int where 0 <= it <= 3
+type LateStep = write(Age) | touch(Age) | rotate | look
+type LateSteps = List<LateStep> where it.size <= 30
+
+test "a sample in any file is read if it's still in order, and is warned of if it's just behind" (
+  steps: LateSteps,
+) {
+  // The samples that each file has that haven't been read. The last file is servo.log.
+  var unread: List<List<Int>> = [[]], names: List<Text> = ["servo.log"], started = List<Int>()
+  var follower = Follower.new("logs")
+  append("servo.log", "")
+  for time, step in steps + [:look] {
+    match step {
+      :write(age) => {
+        index = max(names.size - 1 - age, 0)
+        log_time(names[index], time)
+        unread[index].push(time)
+      }
+      :touch(age) => touch(names[max(names.size - 1 - age, 0)], time)
+      :rotate => {
+        names.insert(names.size - 1, "servo-{names.size}.log")
+        rotate_to(names[names.size - 2])
+        append("servo.log", "")
+        unread.push([])
+      }
+      :look => {
+        just_behind = started.get(started.size - 2)
+        var expected = List<Int>()
+        for index in (started.last() else 0)..names.size {
+          if not unread[index].is_empty() { started.push_unique(index) }
+          expected += replace(edit unread[index], [])
+        }
+
+        expect follower.new_times() == expected
+        expect Log.lines.all(line => not line.contains("missing"))
+        for index, name in names {
+          warnings = Log.lines.filter(line => line.ends_with(`"` + name + `"`))
+          growths = warnings.count(line => line.contains("grew too late"))
+          if unread[index].is_empty() {
+            expect warnings == []
+          } else if index == just_behind {
+            expect growths == 1 and warnings.size == 1
+          } else {
+            expect growths <= 1 and (started.has(index) or warnings.size > 0)
+          }
+        }
+      }
+    }
+  }
+}
+
+// Something else rotates its log, and it only opens the new one some time later.
+type LaggingDaemon {
+  draws: [u8; 128],  // What it does in its nth turn
+  turns: Int = 0,
+  rotations: Int = 1,
+  open_number: Int = 2,  // The number that its file has, or is going to get
+  written: Int = 0,
+}
+
+type LaggingStep = idle | write | rotate | reopen
+
+fn LaggingDaemon.step(edit self, step: LaggingStep) {
+  match step {
+    :idle => {}
+    :write => {
+      name: Text = if @open_number > @rotations { "servo.log" } else { "servo-{@open_number}.log" }
+      :ok(file) = Disk.open(:path("logs/{name}"), :open_or_create, :default) else panic("it opens")
+      :ok(end) = Disk.size(file) else panic("it has a size")
+      expect Disk.write_at(file, end, "{@written + 3} locked 0 0\n") is :done
+      @written += 1
+    }
+    :rotate => {
+      @rotations += 1
+      expect Fs.rename(:path("logs/servo.log"), :path("logs/servo-{@rotations}.log")) is :done
+      expect Disk.open(:path("logs/servo.log"), :open_or_create, :default) is :ok(_)
+    }
+    :reopen => @open_number = @rotations + 1
+  }
+}
+
+// It takes three steps in a quarter of its turns.
+LaggingDaemon is Daemon {
+  fn take_turn(edit self) {
+    if @draws.get(@turns) is some(draw) and draw % 4 == 1 {
+      for shift in [2, 4, 6] { @step(LaggingStep.all[(draw >> shift) % 4]) }
+    }
+
+    @turns += 1
+  }
+}
+
+test "no sample is lost by a daemon that's slow to leave its old file, however its steps fall" (
+  draws: [u8; 128],
+  misses: u8,
+) {
+  var follower = under_way(), times = List<Int>()
+  var daemon = LaggingDaemon { draws }, disk = BusyDisk { misses }
+  with Daemon = edit daemon, Fs, Disk, FileInfo = edit disk {
+    for _ in 0..8 { times += follower.new_times() }
+  }
+
+  expect times + follower.new_times() == List.filled_by(daemon.written, index => index + 3)
+  expect Log.lines.is_empty()
+}
