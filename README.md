@@ -80,12 +80,22 @@ spaces between them:
   you restart the watchdog, move those files out of the folder, or renumber them in the order that
   they were written.
 
+### Samples that come late
+A file is read until a later one has something in it, even if that's only a blank line. Empty files
+don't end it, whether or not they have numbers, and are read in their turn if they get something.
+
+After that, late samples can't be read in order, so they're skipped. If the file that was read just
+before the current one grows, it gets one warning, `file grew too late, so its new lines are
+skipped`, with its present name, or its last known one if it has left the folder. **Only that one
+file is watched for this,** so an older one can grow unnoticed. It's held open, so if you remove it,
+its space is only freed once the next file has been started on.
+
 ### Names that are used again
 A new file is often given the inode of one that was just removed. So a rotated file is also known by
 its size and its first and last 4 KiB, which are compared whenever it has changed or been touched.
 If all of those are the same, it's taken for the old file. If it's longer, and the old one had a
 sample, it can't be told from the old one having grown. It isn't read then, but if the daemon could
-have rotated it there, it gets the warning `file grew too late, so its new lines are skipped`.
+have rotated it there, it gets the warning that it grew too late.
 
 ### A file that's rewritten
 If the file being read is cut short or overwritten in place, it gets a warning and is read from its
@@ -246,6 +256,7 @@ on, are only tested. Nothing is proved of a file that's overwritten in place.
 - The numbered files in a listing of the folder are taken up, or skipped as late, in the order of
   their numbers and before `servo.log`.
 - A file is read to its end before the next is started, and one that fails is left for another try.
+- An empty numbered file isn't started on.
 - A file that's recognized as the one being read isn't started again.
 
 Recognizing that file, and telling which are late, are only tested. So is that `servo.log` is taken
@@ -256,7 +267,7 @@ up at all, and that each look reads what's new in the latest file.
   the listings show, and on telling the current file and late or replaced ones from new ones. The
   tests have random rotations, a daemon that acts between the follower's calls, listings that miss a
   file, failing reads, files that can't be opened, stray files, names and inodes that are used
-  again, and thousands of real rotations at full speed.
+  again, writes to files that have been rotated, and thousands of real rotations at full speed.
 - That each sample gets from the follower to the watchdog, and the wording of the output. The whole
   program is compared with a plain version on random histories.
 - That after a step back a copy's new samples are read, and that a lock which it repeats after a new
@@ -268,6 +279,6 @@ up at all, and that each look reads what's new in the latest file.
 - That the longest windows cope with days of samples, and with a servo that flaps.
 - Parsing the samples, the files' names and the command line.
 - A file that's rewritten, with random contents and between any two reads.
-- The warnings about skipped lines and missing files.
+- The warnings about skipped lines, missing files and files that grew too late.
 - That it doesn't crash. Indexes and arithmetic that the compiler can't show to be safe are checked
   at run time.

@@ -20,9 +20,17 @@ type Handled {
   grew_too_late: Bool = false,
 }
 
+// A file that has been read to its end. It's held open, so that it's known if it grows.
+type Finished { tail: Tail, size: Size, last_name: Text, grew_too_late: Bool = false }
+
 pub type Follower {
   folder: Path,
   current: Tail? = none,
+  current_name: Text = "",  // The last one that it was seen to have
+  previous: Finished? = none,
+  // It's too late to read the files up to this number.
+  passed_number: Size? = none,
+  // The files up to this one have been accounted for. It's higher if the latest ones are empty.
   last_number: Size? = none,
   // How many files have been opened as servo.log since then. Each will have used up a number.
   unnumbered: Size = 0,
@@ -65,14 +73,17 @@ pub fn Follower.catch_up(edit self, handle: fn(Found)) {
       none
     }
 
+    // Until it has something in it, the daemon may still be writing to any of those.
+    is_begun = live is some(file) and file.size() > 0
     @forget_replaced(folder)
+    @check_previous(folder)
     unread = @list_unread(folder)
     if unread.is_empty() {
       if failure is some(e) and not @is_reading(folder, live_name) { fail e }
 
-      // Until the new file has something in it, the daemon may still be writing to the old one.
-      if take live is some(file) and file.size() > 0 and not @is_current(file.stat()) {
+      if is_begun and take live is some(file) and not @is_current(file.stat()) {
         @move_to(file, live_name, handle)
+        @passed_number = @last_number
         @unnumbered += 1
       }
 
@@ -146,11 +157,11 @@ fn Follower.reconsider(edit self, folder: io.Folder, name: Str) {
 
   // No new file can have been rotated in if the one that's being read is still servo.log.
   may_be_new = not @is_reading(folder, live_name)
-  is_being_read = @is_current(print.stat()) and @unnumbered == 0
+  is_previous = @previous is some(previous) and previous.tail.is_reading(print.stat())
   is_new = match change {
     :touched | :grown => false
     // One that was skipped may have been half written.
-    :unclear => not is_being_read and (may_be_new or not known.is_skipped)
+    :unclear => not is_previous and (may_be_new or not known.is_skipped)
     :replaced => true
   }
 
@@ -160,9 +171,17 @@ fn Follower.reconsider(edit self, folder: io.Folder, name: Str) {
   }
 
   // Reading it could repeat old samples, but it may be a new file, so it can't go unmentioned.
-  is_doubtful = change == :grown and may_be_new and not is_being_read
-  if is_doubtful and not known.grew_too_late { warn_of_growth(name) }
-  @handled[name] = Handled { ..known, print, grew_too_late: known.grew_too_late or is_doubtful }
+  is_late = change == :grown and (is_previous or (may_be_new and not @is_current(print.stat())))
+  if is_late and not is_previous and not known.grew_too_late { warn_of_growth(name) }
+  @handled[name] = Handled { ..known, print, grew_too_late: known.grew_too_late or is_late }
+}
+
+fn Follower.check_previous(edit self, folder: io.Folder) {
+  edit previous = @previous else return
+  if previous.grew_too_late or not previous.tail.has_grown_past(previous.size) { return }
+  entry = folder.list().first_where(entry => previous.tail.is_reading(entry.stat))
+  warn_of_growth(entry?.name else previous.last_name)
+  previous.grew_too_late = true
 }
 
 fn warn_of_growth(name: Str) {
@@ -201,7 +220,7 @@ fn Follower.deal_with(
   @handled[log.name] = Handled { print, is_skipped: not is_read }
 }
 
-// Reads the file and returns true, unless it's out of sequence or has gone.
+// Reads what the file has and returns true, unless it's out of sequence or has gone.
 fn Follower.visit(
   edit self,
   folder: io.Folder,
@@ -210,27 +229,33 @@ fn Follower.visit(
   is_behind: Bool,
   handle: fn(Found),
 ) -> Bool {
-  // Another file is started just if it comes after the one that's being read.
+  // Another file is started just if it comes after the one that's being read, and isn't empty.
   claim if succeeds {
     (Follower.move_to called)
       == (Follower.is_current returned false
         and not is_behind
-        and log.number > (old @last_number else -1)
+        and log.number > (old @passed_number else -1)
+        and stat.size > 0
         and not open_log returned none)
   }
 
   claim if succeeds { Follower.is_current returned _ }
-  claim if succeeds and Follower.move_to called { @last_number == log.number }
+  claim if succeeds and Follower.move_to called { @passed_number == log.number }
 
   var files_read = @unnumbered
-  if not @is_current(stat) {
-    if is_behind or (@last_number is some(last) and log.number <= last) {
+  is_current = @is_current(stat)
+  if not is_current {
+    if is_behind or log.number <= (@passed_number else -1) {
       logging.warn("file came out of sequence, and is skipped", [("file", "{log.name}")])
       return false
     }
 
-    file = open_log(folder, log.name) else return false
-    @move_to(file, log.name, handle)
+    // The daemon may still be writing to the file before an empty one.
+    if stat.size > 0 {
+      file = open_log(folder, log.name) else return false
+      @move_to(file, log.name, handle)
+    }
+
     files_read += 1
   }
 
@@ -239,8 +264,14 @@ fn Follower.visit(
     logging.log(:warn, "files are missing", [("before", "{log.name}")], [("count", lost)])
   }
 
-  @last_number = log.number
+  starts_over = log.number < (@passed_number else 0)
+  @last_number = if starts_over { log.number } else { max(log.number, @last_number else 0) }
   @unnumbered = 0
+  if is_current or stat.size > 0 {
+    @passed_number = log.number
+    @current_name = log.name
+  }
+
   @read_current(handle)
   true
 }
@@ -254,12 +285,14 @@ fn Follower.is_reading(self, folder: io.Folder, name: Str) -> Bool {
   folder.stat(name) is some(stat) and @is_current(stat)
 }
 
-// Now that a later file is open, nothing more will be added to the current one.
+// Now that a later file has something in it, nothing more should be added to the current one.
 fn Follower.move_to(edit self, take file: io.File, name: Str, handle: fn(Found)) {
   claim before Tail.new { old @current is none or Tail.finish returned _ }
 
-  if edit @current is some(tail) { tail.finish(handle) }
-  @current = Tail.new(file, name)
+  size = if edit @current is some(tail) { tail.finish(handle) } else { 0 }
+  finished = replace(edit @current, Tail.new(file, name))
+  last_name = replace(edit @current_name, name)
+  if take finished is some(tail) { @previous = Finished { tail, size, last_name } }
 }
 
 fn Follower.read_current(edit self, handle: fn(Found)) {

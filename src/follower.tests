@@ -545,16 +545,16 @@ fn race(bursts: Map<Int, Int>, misses: u8, starts_over: Bool = false) -> Int {
 
 test "a listing that has a later file and misses an earlier one loses no sample" {
   // The daemon rotates three times during the first listing, which only has the last of those.
-  expect race(Map.of_pairs([(5, 12)]), 0b011) == 2
+  expect race(Map.of_pairs([(7, 12)]), 0b011) == 2
 }
 
 test "no sample is lost if rotations replace old files and go on to new names, all in one look" {
-  _ = race(Map.of_pairs([(each(0..13), 20)]), each(0, 0b01), starts_over: true)
+  _ = race(Map.of_pairs([(each(0..24), 20)]), each(0, 0b01), starts_over: true)
 }
 
 test "no sample is lost, wherever two bursts of rotations fall and whatever a listing misses" {
-  first = each(0..10)
-  bursts = Map.of_pairs([(first, each(1, 2, 3, 4, 9)), (first + each(1..18), each(1, 4, 9))])
+  first = each(0..14)
+  bursts = Map.of_pairs([(first, each(1, 2, 3, 4, 9)), (first + each(1..26), each(1, 4, 9))])
   _ = race(bursts, each(0, 0b001, 0b011))
 }
 

@@ -131,14 +131,18 @@ pub fn Tail.read_new(edit self, handle: fn(Found)) {
 }
 
 // Reads the rest of a file that won't grow again. Half a line may have lost some digits, so it
-// isn't taken for a sample.
-pub fn Tail.finish(edit self, handle: fn(Found)) {
+// isn't taken for a sample. Returns the file's size.
+pub fn Tail.finish(edit self, handle: fn(Found)) -> Size {
   claim if succeeds { Tail.read_new returned _ }
 
   @read_new(handle)
-  if @is_in_long_line or @file.size() > @offset {
-    @report_skipped("the file ends partway through it")
-  }
+  size = @file.size()
+  if @is_in_long_line or size > @offset { @report_skipped("the file ends partway through it") }
+  size
+}
+
+pub fn Tail.has_grown_past(self, size: Size) -> Bool {
+  @file.size() > size and not @was_rewritten()
 }
 
 pub fn Tail.is_reading(self, stat: Stat) -> Bool { @file.stat().is_same_file(stat) }

@@ -57,7 +57,7 @@ test "the end of a very long line isn't taken for a sample" {
 test "a file that ends in a very long line is reported, though none of it is left unread" {
   var tail = new_tail()
   append("x".repeat(chunk_bytes))
-  tail.finish(_ => panic("there's no sample"))
+  _ = tail.finish(_ => panic("there's no sample"))
   expect Log.lines.size == 1 and Log.lines[0].ends_with("partway through it line=1")
 }
 
