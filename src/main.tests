@@ -1265,3 +1265,29 @@ test "the file that was read just before gets one warning if it grows" with scen
     }
   })
 }
+
+test "a missing file gets its warning after servo.log was replaced by a copy of itself"
+    with scenarios {
+  at_midnight(
+    "--budget 1000",
+    [("servo-1.log", locks([0])), ("servo.log", locks([1]))],
+    process => {
+      replace_by(locks([1]))
+      settle()
+      while_paused(process, () => {
+        rotate_to(2)
+        append(locks([2]) + line(3, "holdover", 5000) + locks([6]))
+        rotate_to(3)
+        append(locks([7]))
+        rotate_to(4)
+        append(locks([8]))
+        for number in [2, 3] { remove(number) }
+      })
+
+      expect said(process) == [
+        "warn file is a copy, so its old samples are skipped file=servo.log",
+        "warn files are missing before=servo-4.log count=1",
+      ]
+    },
+  )
+}
