@@ -810,3 +810,40 @@ test "no sample is lost by a daemon that's slow to leave its old file, however i
   expect times + follower.new_times() == List.filled_by(daemon.written, index => index + 3)
   expect Log.lines.is_empty()
 }
+
+// A copy may be made in two writes, with a look between them.
+type CountedStep = write | rotate | rotate_and_remove | copy_over | copy_slowly | look
+type CountedSteps = List<CountedStep> where it.size <= 24
+
+test "just the files that were never seen are counted as missing, whatever was copied" (
+  steps: CountedSteps,
+  starts_blank: Bool,
+) {
+  var follower = under_way(), number = 2, time = 3, seen = Set.of([1, 2])
+  for step in steps + [:rotate, :look] {
+    match step {
+      :write => log_time("servo.log", time)
+      :rotate | :rotate_and_remove => {
+        rotate_to("servo-{number}.log")
+        if step == :rotate { seen.add(number) } else { io.remove("logs/servo-{number}.log") }
+        number += 1
+        if starts_blank { append("servo.log", "\n") }
+        log_time("servo.log", time)
+      }
+      :copy_over => io.save("logs/servo.log", io.read("logs/servo.log"))
+      :copy_slowly => {
+        contents = io.read_text("logs/servo.log")
+        io.save("logs/servo.log", contents[..5])
+        _ = follower.new_times()
+        append("servo.log", contents[5..])
+      }
+      :look => _ = follower.new_times()
+    }
+
+    if step is :look | :copy_slowly { seen.add(number) }
+    time += 1
+  }
+
+  counts = Log.lines.filter_map(line => line.cut_text(" count=").1?.to_int())
+  expect counts.sum() == number - seen.size and counts.size == Log.lines.size
+}
