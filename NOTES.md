@@ -78,8 +78,7 @@
 - A line that isn't a sample is skipped with a warning. So is one of 64 KiB or more, and half a line
   at the end of a rotated file. Blank lines are ignored. A correction can be at most a billion ppb.
 - Other names, links and subfolders are ignored.
-- A gap in the files' numbers gets a warning when the next numbered file is seen. A file that turns
-  up after a later one has been started on, which includes the `servo.log` being read, is skipped
+- A file that turns up after a later one has been started on, which includes the `servo.log` being read, is skipped
   with a warning. The
   numbers may start over, if the file being read is the one that gets the lower number, even onto
   names that are still in the folder.

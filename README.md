@@ -102,6 +102,13 @@ If the file being read is cut short or overwritten in place, it gets a warning a
 start, and may then be a copy. That can go unnoticed if the file's first 64 bytes and the last line
 that was read are still just where they were. Of a line that's too long, only the end is compared.
 
+### Missing files
+A gap in the numbers gets a warning when the next numbered file is seen. If `servo.log` is replaced
+by a copy of itself, which is a file with the same first sample, the two have one number between
+them. **Any other `servo.log` that vanishes counts as rotated,** since that can't always be told
+from a removal. So each time that you remove it, or replace it with something else, or replace it
+before it has a sample, one file that's missing just then can go unreported.
+
 ### Copies
 A file, or a rewritten `servo.log`, is a copy if its first sample equals, in all four fields, the
 first sample of a file already read in this run. It gets one warning, and its samples are skipped

@@ -6,6 +6,7 @@ import io
 import logging
 import system { Stat }
 import ./fingerprint { Change, Fingerprint }
+import ./sample { Sample }
 import ./tail { Found, Tail, open_log }
 
 const live_name = "servo.log"
@@ -32,8 +33,10 @@ pub type Follower {
   passed_number: Size? = none,
   // The files up to this one have been accounted for. It's higher if the latest ones are empty.
   last_number: Size? = none,
-  // How many files have been opened as servo.log since then. Each will have used up a number.
+  // How many numbers the files that have been started on since then will have used up.
   unnumbered: Size = 0,
+  // The first sample of a servo.log that vanished, until it's known whether the next is its copy.
+  vanished_first: Sample? = none,
   // The numbered files that have been dealt with, and are still in the folder.
   handled: Map<Text, Handled> = Map(),
 }
@@ -84,7 +87,6 @@ pub fn Follower.catch_up(edit self, handle: fn(Found)) {
       if is_begun and take live is some(file) and not @is_current(file.stat()) {
         @move_to(file, live_name, handle)
         @passed_number = @last_number
-        @unnumbered += 1
       }
 
       return @read_current(handle)
@@ -242,7 +244,6 @@ fn Follower.visit(
   claim if succeeds { Follower.is_current returned _ }
   claim if succeeds and Follower.move_to called { @passed_number == log.number }
 
-  var files_read = @unnumbered
   is_current = @is_current(stat)
   if not is_current {
     if is_behind or log.number <= (@passed_number else -1) {
@@ -255,19 +256,21 @@ fn Follower.visit(
       file = open_log(folder, log.name) else return false
       @move_to(file, log.name, handle)
     }
-
-    files_read += 1
   }
 
-  if @last_number is some(last) and log.number - last > files_read {
-    lost = log.number - last - files_read
+  is_passed = is_current or stat.size > 0
+  @count_copy_once()
+  numbers_used = @unnumbered + if is_passed { 0 } else { 1 }
+  if @last_number is some(last) and log.number - last > numbers_used {
+    lost = log.number - last - numbers_used
     logging.log(:warn, "files are missing", [("before", "{log.name}")], [("count", lost)])
   }
 
   starts_over = log.number < (@passed_number else 0)
   @last_number = if starts_over { log.number } else { max(log.number, @last_number else 0) }
   @unnumbered = 0
-  if is_current or stat.size > 0 {
+  @vanished_first = none
+  if is_passed {
     @passed_number = log.number
     @current_name = log.name
   }
@@ -292,11 +295,23 @@ fn Follower.move_to(edit self, take file: io.File, name: Str, handle: fn(Found))
   size = if edit @current is some(tail) { tail.finish(handle) } else { 0 }
   finished = replace(edit @current, Tail.new(file, name))
   last_name = replace(edit @current_name, name)
+  @vanished_first = if @unnumbered > 0 { finished?.first_sample } else { none }
+  @unnumbered += 1
   if take finished is some(tail) { @previous = Finished { tail, size, last_name } }
 }
 
 fn Follower.read_current(edit self, handle: fn(Found)) {
   if edit @current is some(tail) { tail.read_new(handle) }
+  @count_copy_once()
+}
+
+// A servo.log and the copy that replaced it have one number between them. Any other that vanished
+// may have been rotated and removed, so it has its own.
+fn Follower.count_copy_once(edit self) {
+  original = @vanished_first else return
+  first = @current?.peek_first_sample() else return
+  if first == original { @unnumbered -= 1 }
+  @vanished_first = none
 }
 
 fn parse_name(name: Str) -> Numbered? {

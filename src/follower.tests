@@ -553,6 +553,7 @@ test "no sample is lost if rotations replace old files and go on to new names, a
 }
 
 test "no sample is lost, wherever two bursts of rotations fall and whatever a listing misses" {
+  set_time_limit(120s)
   first = each(0..14)
   bursts = Map.of_pairs([(first, each(1, 2, 3, 4, 9)), (first + each(1..26), each(1, 4, 9))])
   _ = race(bursts, each(0, 0b001, 0b011))

@@ -55,7 +55,7 @@ pub type Tail {
   // Half a line is left unread until the rest of it has been written.
   offset: Size = 0,
   lines_read: Size = 0,
-  has_sample: Bool = false,
+  pub readonly first_sample: Sample? = none,
   is_in_long_line: Bool = false,
   // A rewrite shows in one of these. The ending is the last line read, and a little before it,
   // since that line may be blank.
@@ -145,6 +145,14 @@ pub fn Tail.has_grown_past(self, size: Size) -> Bool {
   @file.size() > size and not @was_rewritten()
 }
 
+// It looks a chunk ahead if no sample has been read yet.
+pub fn Tail.peek_first_sample(self) -> Sample? {
+  if @first_sample is not none { return @first_sample }
+  var buffer = List.filled(chunk_bytes, u8(0))
+  size = @file.read_at(0, edit buffer)
+  first_sample_in(buffer[..size])
+}
+
 pub fn Tail.is_reading(self, stat: Stat) -> Bool { @file.stat().is_same_file(stat) }
 
 // Returns none if there's no regular file of that name.
@@ -206,8 +214,8 @@ fn Tail.read_line(edit self, line: [u8], handle: fn(Found)) {
 
   // A proof can't see a call of `handle`, so this is the only one, and `passed` is its record.
   if @parse_next(line) is some(parsed) {
-    handle(Found { sample: parsed, file: @name, is_first: not @has_sample })
-    @has_sample = true
+    handle(Found { sample: parsed, file: @name, is_first: @first_sample is none })
+    if @first_sample is none { @first_sample = parsed }
     @passed = proof_only(@passed + [parsed])
   }
 
@@ -255,7 +263,7 @@ fn Tail.start_over(edit self) {
   logging.warn("file was rewritten, so it's read from its start", [("file", "{@name}")])
   @offset = 0
   @lines_read = 0
-  @has_sample = false
+  @first_sample = none
   @is_in_long_line = false
   @opening = []
   @ending = []
