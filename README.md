@@ -104,10 +104,10 @@ that was read are still just where they were. Of a line that's too long, only th
 
 ### Missing files
 A gap in the numbers gets a warning when the next numbered file is seen. If `servo.log` is replaced
-by a copy of itself, which is a file with the same first sample, the two have one number between
-them. **Any other `servo.log` that vanishes counts as rotated,** since that can't always be told
-from a removal. So each time that you remove it, or replace it with something else, or replace it
-before it has a sample, one file that's missing just then can go unreported.
+by a copy of itself, the two have one number between them. A copy has the same first sample, or if
+there's none yet, the same contents when it's first seen. **Any other `servo.log` that vanishes
+counts as rotated,** since that can't always be told from a removal. So each time that you remove it
+or replace it with something else, one file that's missing just then can go unreported.
 
 ### Copies
 A file, or a rewritten `servo.log`, is a copy if its first sample equals, in all four fields, the

@@ -292,11 +292,12 @@ fn Follower.is_reading(self, folder: io.Folder, name: Str) -> Bool {
 fn Follower.move_to(edit self, take file: io.File, name: Str, handle: fn(Found)) {
   claim before Tail.new { old @current is none or Tail.finish returned _ }
 
+  is_twin = @unnumbered > 0 and @current?.is_bare_twin_of(file) == true
   size = if edit @current is some(tail) { tail.finish(handle) } else { 0 }
   finished = replace(edit @current, Tail.new(file, name))
   last_name = replace(edit @current_name, name)
   @vanished_first = if @unnumbered > 0 { finished?.first_sample } else { none }
-  @unnumbered += 1
+  if not is_twin { @unnumbered += 1 }
   if take finished is some(tail) { @previous = Finished { tail, size, last_name } }
 }
 

@@ -848,3 +848,18 @@ test "just the files that were never seen are counted as missing, whatever was c
   counts = Log.lines.filter_map(line => line.cut_text(" count=").1?.to_int())
   expect counts.sum() == number - seen.size and counts.size == Log.lines.size
 }
+
+test "a servo.log with no sample yet shares its number only with a file of the same contents" {
+  var follower = under_way()
+  rotate_to("servo-2.log")
+  append("servo.log", "\n")
+  expect follower.new_times() == []
+  (contents, count) = each(("\n", 2), ("\n\n", 1))
+  io.save("logs/servo.log", contents)
+  expect follower.new_times() == []
+
+  log_time("servo.log", 3)
+  rotate_to("servo-5.log")
+  expect follower.new_times() == [3]
+  expect Log.lines == ["warn: files are missing before=\"servo-5.log\" count={count}"]
+}

@@ -147,10 +147,18 @@ pub fn Tail.has_grown_past(self, size: Size) -> Bool {
 
 // It looks a chunk ahead if no sample has been read yet.
 pub fn Tail.peek_first_sample(self) -> Sample? {
-  if @first_sample is not none { return @first_sample }
+  if @first_sample is not none { @first_sample } else { first_sample_in(first_chunk_of(@file)) }
+}
+
+// This is how a copy is known if there's no first sample to know it by.
+pub fn Tail.is_bare_twin_of(self, other: io.File) -> Bool {
+  @first_sample is none and first_chunk_of(@file) == first_chunk_of(other)
+}
+
+fn first_chunk_of(file: io.File) -> List<u8> {
   var buffer = List.filled(chunk_bytes, u8(0))
-  size = @file.read_at(0, edit buffer)
-  first_sample_in(buffer[..size])
+  buffer.truncate(file.read_at(0, edit buffer))
+  buffer
 }
 
 pub fn Tail.is_reading(self, stat: Stat) -> Bool { @file.stat().is_same_file(stat) }
