@@ -863,3 +863,19 @@ test "a servo.log with no sample yet shares its number only with a file of the s
   expect follower.new_times() == [3]
   expect Log.lines == ["warn: files are missing before=\"servo-5.log\" count={count}"]
 }
+
+test "a look opens no old file, even one that has been touched, and reads no old chunk again" {
+  for number in 1..=20 { log_time("servo-{number}.log", number) }
+  append("servo.log", "21 locked 0 0\n".repeat(10_000))
+  var follower = Follower.new("logs")
+  expect follower.new_times().size == 10_020
+  for number in 1..=20 { touch("servo-{number}.log", number) }
+  expect follower.new_times() == []
+
+  log_time("servo.log", 22)
+  (opens, reads) = (Disk.open.calls.size, Disk.read_at_yielding.calls.size)
+  expect follower.new_times() == [22] and Log.lines.is_empty()
+
+  // It opens the folder and servo.log. It reads the new line, and finds the end twice.
+  expect Disk.open.calls.size - opens <= 2 and Disk.read_at_yielding.calls.size - reads == 3
+}
