@@ -292,8 +292,8 @@ fn Follower.is_reading(self, folder: io.Folder, name: Str) -> Bool {
 fn Follower.move_to(edit self, take file: io.File, name: Str, handle: fn(Found)) {
   claim before Tail.new { old @current is none or Tail.finish returned _ }
 
-  is_twin = @unnumbered > 0 and @current?.is_bare_twin_of(file) == true
   size = if edit @current is some(tail) { tail.finish(handle) } else { 0 }
+  is_twin = @unnumbered > 0 and @current?.is_bare_twin_of(file) == true
   finished = replace(edit @current, Tail.new(file, name))
   last_name = replace(edit @current_name, name)
   @vanished_first = if @unnumbered > 0 { finished?.first_sample } else { none }
