@@ -78,14 +78,13 @@
 - A line that isn't a sample is skipped with a warning. So is one of 64 KiB or more, and half a line
   at the end of a rotated file. Blank lines are ignored. A correction can be at most a billion ppb.
 - Other names, links and subfolders are ignored.
-- A file that turns up after a later one has been started on, which includes the `servo.log` being read, is skipped
-  with a warning. The
-  numbers may start over, if the file being read is the one that gets the lower number, even onto
-  names that are still in the folder.
+- A file that turns up after a later one has been started on, which includes the `servo.log` being
+  read, is skipped with a warning. The numbers may start over, if the file being read is the one
+  that gets the lower number, even onto names that are still in the folder.
 - A rotated file that's changed afterwards counts as a new one, unless it was only touched or added
-  to. So does one that had no sample and is added to, unless it's the one that was read just before,
-  or it was skipped and `servo.log` is still being read. So an empty file that's filled too late is
-  skipped as out of sequence.
+  to. One that had no sample counts as new even if it's added to, so an empty file that's filled too
+  late is skipped as out of sequence. The exceptions are the file that was read just before, and a
+  skipped one while `servo.log` is still being read.
 - Rotation has to be by renaming. A copy under a numbered name is skipped like a late file while
   `servo.log` is being read. At other times its number counts like any other.
 - A file or folder that can't be read is logged as an error, and tried again each second. Later

@@ -208,9 +208,10 @@ thin. The holdover uses the larger of that and `--aging`, or `--aging` if it's `
 - After any check, an alert is up if the deadline is within the notice, or if there's no locked
   sample to project from. Once the deadline has passed, the alert says so, even if the near one was
   up. Neither is raised any sooner.
-- An alert that was written isn't repeated until the alerts start afresh. That happens just when a check finds the
-  deadline further off than the notice, a whole notice or more after the last alert. So a deadline
-  that the checks find far off for a whole notice always gets a new alert when it comes near.
+- Unless one couldn't be written, an alert isn't repeated until the alerts start afresh. That
+  happens just when a check finds the deadline further off than the notice, a whole notice or more
+  after the last alert. So a deadline that the checks find far off for a whole notice always gets a
+  new alert when it comes near.
 - A return to lock ends the holdover and clears its alert. No other sample, and no check, clears it.
 - A holdover ends as `exceeded` just if the modeled error was over budget at some nanosecond up to
   the lock, or up to its highest timestamp. Otherwise it's `kept`, unless it has no start or its
@@ -239,7 +240,7 @@ file or a skipped line can misdate a holdover, or let it end as `kept`.
 - Every check refreshes the deadline. Each alert, clearing of an alert and step back is passed to
   the code that words it, whatever `--since` is.
 - If that code says that an alert wasn't written, it's passed again at each check, until it is or
-  there's a lock. Finding out whether it was written is only tested.
+  there's a lock.
 - A holdover's start, baseline, end and new deadlines are passed to that code just if it isn't old,
   to the nanosecond, by the `--since` that was parsed. Without the option, none is old.
 
@@ -283,6 +284,7 @@ up at all, and that each look reads what's new in the latest file.
   warnings about files, lines and silence.
 - That the loop keeps going, that a wait ends at a change or after a second, and the warning about
   silence.
+- That an alert which couldn't be written is noticed as lost, and comes on a line of its own.
 - That the longest windows cope with days of samples, and with a servo that flaps.
 - Parsing the samples, the files' names and the command line.
 - A file that's rewritten, with random contents and between any two reads.

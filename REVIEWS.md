@@ -1,4 +1,6 @@
 # Reviews
+Each review describes the program as it was at its commit. The three bugs below have since been
+fixed, and so have cases 11 and 13, within the limits that README.md gives.
 
 ## 2027-01-07, at 0ba9cbe
 One bug was found. Times are whole seconds, the budget is 1000, the aging and the offsets are 0, and
