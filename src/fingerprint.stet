@@ -53,12 +53,16 @@ pub fn Fingerprint.change_to(self, found: Stat, folder: io.Folder, name: Str) ->
   }
 
   ends = ends_of(folder, name, known) catch io.Error { reason: :denied, .. } { none }
-  (some(before), some(now)) = (@ends, ends) else {
-    return if found == known { :touched } else { :unclear }
-  }
-
+  now = ends else return if found == known { :touched } else { :unclear }
+  before = @ends else return :unclear
   if now != before { return :replaced }
   if found.size == known.size { :touched } else if before.has_sample { :grown } else { :unclear }
+}
+
+// A file that has only been closed off is still known by the ends that it had.
+pub fn Fingerprint.after(self, earlier: Fingerprint?) -> Fingerprint {
+  if earlier?.stat() != @stat() { return self }
+  Fingerprint { ..self, ends: @ends else earlier?.ends }
 }
 
 fn version_of(folder: io.Folder, name: Str) -> Version? {

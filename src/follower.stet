@@ -175,7 +175,11 @@ fn Follower.reconsider(edit self, folder: io.Folder, name: Str) {
   // Reading it could repeat old samples, but it may be a new file, so it can't go unmentioned.
   is_late = change == :grown and (is_previous or (may_be_new and not @is_current(print.stat())))
   if is_late and not is_previous and not known.grew_too_late { warn_of_growth(name) }
-  @handled[name] = Handled { ..known, print, grew_too_late: known.grew_too_late or is_late }
+  @handled[name] = Handled {
+    ..known,
+    print: print.after(known.print),
+    grew_too_late: known.grew_too_late or is_late,
+  }
 }
 
 fn Follower.check_previous(edit self, folder: io.Folder) {

@@ -879,3 +879,32 @@ test "a look opens no old file, even one that has been touched, and reads no old
   // It opens the folder and servo.log. It reads the new line, and finds the end twice.
   expect Disk.open.calls.size - opens <= 2 and Disk.read_at_yielding.calls.size - reads == 3
 }
+
+test "a file is read if it has the name, inode, size and time of one that couldn't be opened" {
+  var follower = under_way()
+  log_time("servo-3.log", 0)
+  touch("servo-3.log", 0)
+  forbid("servo-3.log")
+  expect follower.new_times() == []
+
+  rotate_to("servo-2.log")
+  file_details.chmod("logs/servo-3.log", 0o644)
+  reuse_inode_of("servo-3.log")
+  log_time("servo.log", 3)
+  touch("servo.log", 0)
+  rotate_to("servo-3.log")
+  expect follower.new_times() == [3]
+}
+
+test "a file that's closed off and opened up again isn't taken for a new one" {
+  log_time("servo-0.log", 0)
+  var follower = Follower.new("logs")
+  log_time("servo-1.log", 1)
+  log_time("servo.log", 2)
+  expect follower.new_times() == [0, 1, 2]
+  for mode in [0, 0o644] {
+    _ = tasks.sleep(1s)
+    file_details.chmod("logs/servo-0.log", mode)
+    expect follower.new_times() == [] and Log.lines.is_empty()
+  }
+}
