@@ -16,6 +16,12 @@ deadline nears. Build it with `stet build`, which writes tmp/main.
 | `--silence` | How long to go without a sample before warning of it |
 | `--since` | Leave out holdovers that started before this time. One that's still on keeps its alerts |
 
+`unlocked` counts as holdover. The deadline is logged at first, and whenever it moves. It's `over
+budget from the start` if the last locked offset was. A holdover has two alerts: that the deadline
+is near, and that it has passed. If no locked sample comes before it, its start is `unknown`, and an
+alert is raised at once. A line that isn't a sample, a file that's out of sequence, a timestamp that
+goes back and silence each get a warning, and a file that can't be read is logged as an error.
+
 If the deadline moves away, and is still further off than the notice a whole notice after the last
 alert, the alerts come again when it nears. Only a lock clears an alert.
 
@@ -52,7 +58,8 @@ decimals in the seconds:
 A holdover is **old** if its start is before that time, or if its start is `unknown` and its first
 sample is. So if you paste in a holdover's start, that one is still logged. The old files are read
 as usual, so they still count for the baseline and the aging, and the warnings about files, lines,
-timestamps and silence still come.
+timestamps and silence still come. A holdover that isn't old gets just the messages that it would
+get without `--since`.
 
 **An old holdover that's still on gets its alerts,** and the `alert cleared` after them, since its
 budget can still run out. Its start, baseline, projections and end are left out. To see those too,
