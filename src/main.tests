@@ -3,6 +3,7 @@ import file_details
 import io
 import sim
 import system
+import tasks
 import time
 import server/scenarios { HostProcess, main_host, run_command, start_command, wait }
 import ./sample { Ppb }
@@ -1290,4 +1291,129 @@ test "a missing file gets its warning after servo.log was replaced by a copy of 
       ]
     },
   )
+}
+
+test "the file that was read just before gets its warning even once it has left the folder"
+    with scenarios {
+  at_midnight("--budget 1000", [("servo.log", locks([0]))], process => {
+    rotate_to(1)
+    settle()
+    append(locks([2]))
+    settle()
+    main_host().run_function(() => {
+      held = io.open_to_write("logs/servo-1.log")
+      io.remove("logs/servo-1.log")
+      _ = tasks.sleep(100ms)
+      held.add(locks([1]))
+    })
+
+    wait(2.1s)
+    expect said(process)
+      == ["warn file grew too late, so its new lines are skipped file=servo-1.log"]
+  })
+}
+
+test "the warning that a file grew too late has its present name" with scenarios {
+  at_midnight("--budget 1000", [("servo.log", locks([0]))], process => {
+    rotate_to(1)
+    settle()
+    append(locks([2]))
+    settle()
+    rename("logs/servo-1.log", "logs/kept.txt")
+    settle()
+    append(locks([1]), "kept.txt")
+    wait(2.1s)
+    expect said(process) == ["warn file grew too late, so its new lines are skipped file=kept.txt"]
+  })
+}
+
+test "empty files have their numbers, and the gap between two of them gets a warning"
+    with scenarios {
+  files: List<(Text, Text)> = [
+    ("servo-1.log", locks([0])),
+    ("servo-2.log", ""),
+    ("servo-5.log", ""),
+    ("servo.log", line(1, "holdover", 4002)),
+  ]
+  at_midnight("--budget 1000", files, process => {
+    expect said(process) == ["warn files are missing before=servo-5.log count=2"] + near_holdover(0)
+    rotate_to(6)
+    settle()
+    append(locks([2]))
+    settle()
+    expect said(process)[4..] == [
+      "info holdover ended start=2100-01-01T00:00:00Z end=2100-01-01T00:00:02Z budget=kept",
+      "info alert cleared",
+    ]
+  })
+}
+
+test "a file that's missing just before servo.log gets its warning only at the next rotation"
+    with scenarios {
+  files: List<(Text, Text)> = [
+    ("servo-1.log", locks([0]) + line(1, "holdover", 4002)),
+    ("servo.log", locks([5])),
+  ]
+  at_midnight("--budget 1000", files, process => {
+    expect said(process) == [
+      started_at_midnight,
+      "info holdover ended start=2100-01-01T00:00:00Z end=2100-01-01T00:00:05Z budget=kept",
+    ]
+    rotate_to(3)
+    settle()
+    expect said(process)[2..] == ["warn files are missing before=servo-3.log count=1"]
+  })
+}
+
+test "a servo.log that's copied and then emptied is read on, and isn't taken for a copy"
+    with scenarios {
+  at_midnight("--budget 1000", [("servo.log", locks([0, 1]))], process => {
+    replace_by(locks([0, 1]), "servo-1.log")
+    settle()
+    cut_to(0)
+    settle()
+    expect said(process) == [
+      "warn file came out of sequence, and is skipped file=servo-1.log",
+      "warn file was rewritten, so it's read from its start file=servo.log",
+    ]
+    append(line(2, "holdover", 4002))
+    settle()
+    expect said(process)[2..] == near_holdover(1)
+  })
+}
+
+test "a skipped line's warning has the name that its file had when it was started on"
+    with scenarios {
+  at_midnight("--budget 1000", [("servo.log", locks([0]))], process => {
+    rotate_to(1)
+    settle()
+    append("junk\n", "servo-1.log")
+    settle()
+    reason = "reason=expected a timestamp, a state, an offset and a correction"
+    expect said(process) == ["warn line skipped file=servo.log {reason} line=2"]
+
+    restarted = start_command("logs --budget 1000 --aging 0")
+    settle()
+    expect said(restarted) == ["warn line skipped file=servo-1.log {reason} line=2"]
+    restarted.signal(:term)
+  })
+}
+
+test "with no notice, there's no alert until the deadline, and then one that it has passed"
+    with scenarios {
+  log = locks([0]) + line(1, "holdover", 4400)
+  at_midnight("--budget 1000 --notice 0s", [("servo.log", log)], process => {
+    expect projected(process) == "3" and times_said(process, "alert") == 0
+    wait_until(4)
+    expect times_said(process, "the deadline has passed deadline=2100-01-01T00:00:03Z") == 1
+  })
+}
+
+test "a negative notice, or a silence of zero, is refused by name" with scenarios {
+  scenarios.run(main, autostart: false, () => {
+    for (option, value) in [("--notice", "-1s"), ("--silence", "0s")] {
+      refused = run_command("{arguments} {option}={value}")
+      expect refused.exit_code == 2 and refused.stderr.lines()[0].contains(option)
+    }
+  })
 }

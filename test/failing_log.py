@@ -14,11 +14,11 @@ NEAR = ("alert: the deadline is near", "2100-01-01T00:08:21Z")
 
 
 class Watchdog:
-    def __init__(self, folder):
+    def __init__(self, folder, *more_options):
         self.folder, self.log = folder, f"{folder}.said"
         os.mkdir(folder)
         self.add(0, "locked")
-        command = [os.environ["PROGRAM"], folder, "--budget", "1000", "--aging", "0"]
+        command = [os.environ["PROGRAM"], folder, "--budget", "1000", "--aging", "0", *more_options]
         with open(self.log, "w") as log:
             self.process = subprocess.Popen(command, stderr=log, restore_signals=False)
 
@@ -80,11 +80,47 @@ def cleared_alert_never_comes():
         assert watchdog.alerts() == [], watchdog.said()
 
 
+def alert_has_the_deadline_as_it_stands():
+    with contextlib.closing(Watchdog("moved")) as watchdog:
+        watchdog.wait_for("watching")
+        watchdog.leave_room_for(0)
+        watchdog.add(1, "holdover", 4002)
+        time.sleep(2)
+        watchdog.add(2, "holdover")
+        time.sleep(2)
+        watchdog.leave_room_for(None)
+        watchdog.wait_for("alert:")
+        time.sleep(1.5)
+        watchdog.add(6, "locked")
+        watchdog.wait_for("alert cleared")
+        assert watchdog.alerts() == [("alert: the deadline is near", "none")], watchdog.said()
+        assert watchdog.said()[-2]["budget"] == "kept", watchdog.said()
+
+
+def old_holdover_gets_its_alert():
+    with contextlib.closing(Watchdog("old", "--since", "2100-01-01T00:00:01Z")) as watchdog:
+        watchdog.wait_for("watching")
+        watchdog.leave_room_for(0)
+        watchdog.add(1, "holdover", 4002)
+        time.sleep(2)
+        watchdog.leave_room_for(None)
+        watchdog.wait_for("alert:")
+        time.sleep(1.5)
+        watchdog.add(6, "locked")
+        watchdog.wait_for("alert cleared")
+        assert watchdog.alerts() == [NEAR], watchdog.said()
+        messages = [line["msg"] for line in watchdog.said() if "weren't written" not in line["msg"]]
+        assert messages == ["watching", NEAR[0], "alert cleared"], watchdog.said()
+
+
 # A write past the limit then fails, as on a full disk, and doesn't end the program.
 signal.signal(signal.SIGXFSZ, signal.SIG_IGN)
 
 # The log fills up before the start, or in the middle of the start, the projection or the alert.
-with ThreadPoolExecutor(5) as pool:
+with ThreadPoolExecutor(7) as pool:
     runs = [pool.submit(alert_comes_once, room) for room in (0, 50, 150, 300)]
-    for run in runs + [pool.submit(cleared_alert_never_comes)]:
+    runs.append(pool.submit(cleared_alert_never_comes))
+    runs.append(pool.submit(alert_has_the_deadline_as_it_stands))
+    runs.append(pool.submit(old_holdover_gets_its_alert))
+    for run in runs:
         run.result()
