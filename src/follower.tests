@@ -864,6 +864,52 @@ test "a servo.log with no sample yet shares its number only with a file of the s
   expect Log.lines == ["warn: files are missing before=\"servo-5.log\" count={count}"]
 }
 
+test "a rewrite doesn't change whether a servo.log shares its number with the one it replaced" {
+  var follower = under_way()
+  (first, rewritten, count) = each((2, 7, 2), (7, 2, 1))
+  io.save("logs/servo.log", "{first} locked 0 0\n")
+  expect follower.new_times() == [first]
+  io.open_to_write("logs/servo.log").write_at(0, "{rewritten} locked 0 0\n")
+  expect follower.new_times() == [rewritten]
+
+  rotate_to("servo-4.log")
+  expect follower.new_times() == []
+  expect Log.lines[1..] == ["warn: files are missing before=\"servo-4.log\" count={count}"]
+}
+
+test "a file that grew too late is only warned of again if it had no sample to be known by" {
+  var follower = under_way()
+  rotate_to("servo-2.log")
+  (contents, warnings) = each(("3 locked 0 0\n", 1), ("\n", 2))
+  append("servo-3.log", contents)
+  for number in 4..=6 {
+    log_time("servo-{number}.log", number)
+    _ = follower.new_times()
+    log_time("servo-3.log", 0)
+    expect follower.new_times() == []
+  }
+
+  warning = `warn: file grew too late, so its new lines are skipped file="servo-3.log"`
+  expect Log.lines == List<Text>.filled(warnings, warning)
+}
+
+test "a new file that grows too late gets a warning, though the last of its name had one" {
+  var follower = under_way()
+  for round in 1..=2 {
+    rotate_to("servo-2.log")
+    log_time("servo-3.log", 10 * round)
+    log_time("servo-4.log", 10 * round + 1)
+    expect follower.new_times() == [10 * round, 10 * round + 1]
+    log_time("servo-2.log", 0)
+    expect follower.new_times() == []
+    expect Log.lines.size == round and Log.lines.all(line => line.contains("grew too late"))
+
+    log_time("servo.log", 10 * round + 2)
+    for number in each(3, 2)..=4 { io.remove("logs/servo-{number}.log") }
+    expect follower.new_times() == [10 * round + 2]
+  }
+}
+
 test "a look opens no old file, even one that has been touched, and reads no old chunk again" {
   for number in 1..=20 { log_time("servo-{number}.log", number) }
   append("servo.log", "21 locked 0 0\n".repeat(10_000))
