@@ -6,13 +6,16 @@ import io
 import logging
 import system { Stat }
 import ./fingerprint { Change, Fingerprint }
-import ./sample { Sample }
+import ./numbering { Numbering }
 import ./tail { Found, Tail, open_log }
 
 const live_name = "servo.log"
 
 type Numbered { number: Size, name: Text }
   claim @name != live_name
+
+// Where a numbered file stands in the sequence.
+type Place = out_of_sequence | current | empty | next
 
 // What a name stood for when it was dealt with.
 type Handled {
@@ -29,14 +32,7 @@ pub type Follower {
   current: Tail? = none,
   current_name: Text = "",  // The last one that it was seen to have
   previous: Finished? = none,
-  // It's too late to read the files up to this number.
-  passed_number: Size? = none,
-  // The files up to this one have been accounted for. It's higher if the latest ones are empty.
-  last_number: Size? = none,
-  // How many numbers the files that have been started on since then will have used up.
-  unnumbered: Size = 0,
-  // The first sample of a servo.log that vanished, until it's known whether the next is its copy.
-  vanished_first: Sample? = none,
+  numbering: Numbering = Numbering.new(),
   // The numbered files that have been dealt with, and are still in the folder.
   handled: Map<Text, Handled> = Map(),
 }
@@ -51,7 +47,7 @@ pub fn Follower.catch_up(edit self, handle: fn(Found)) {
   claim before Follower.move_to { last Follower.is_current returned false }
 
   // No file that's listed is passed over for a later one, or for servo.log.
-  claim before Follower.deal_with(follower, _, log, _, _) {
+  claim before Follower.read_or_skip(follower, _, log, _, _) {
     last Follower.list_unread returned listed and every other in listed {
       other.number >= log.number or follower.handled.has(other.name)
     }
@@ -86,7 +82,7 @@ pub fn Follower.catch_up(edit self, handle: fn(Found)) {
 
       if is_begun and take live is some(file) and not @is_current(file.stat()) {
         @move_to(file, live_name, handle)
-        @passed_number = @last_number
+        @numbering.pass_empty_files()
       }
 
       return @read_current(handle)
@@ -97,7 +93,7 @@ pub fn Follower.catch_up(edit self, handle: fn(Found)) {
       for index, log in unread {
         invariant every done in unread[..index] { @handled.has(done.name) }
 
-        @deal_with(folder, log, is_behind: true, handle)
+        @read_or_skip(folder, log, is_behind: true, handle)
       }
 
       continue
@@ -113,7 +109,7 @@ pub fn Follower.catch_up(edit self, handle: fn(Found)) {
       invariant every done in relisted[..index] { @handled.has(done.name) }
 
       if log.number > newest { break }
-      @deal_with(folder, log, is_behind: index < behind, handle)
+      @read_or_skip(folder, log, is_behind: index < behind, handle)
     }
   }
 }
@@ -196,11 +192,12 @@ fn warn_of_growth(name: Str) {
 
 // How many of these come before the number that the current file has just been given.
 fn Follower.count_behind(self, folder: io.Folder, logs: [Numbered]) -> Size {
-  if @unnumbered == 0 { return 0 }
+  if not @numbering.awaits_number() { return 0 }
   logs.find_where(log => @is_reading(folder, log.name)) else 0
 }
 
-fn Follower.deal_with(
+// Either way, it's remembered, so that later listings leave it out.
+fn Follower.read_or_skip(
   edit self,
   folder: io.Folder,
   log: Numbered,
@@ -213,7 +210,7 @@ fn Follower.deal_with(
   }
 
   claim if succeeds {
-    Follower.visit returned _
+    Follower.read_in_turn returned _
       or any Fingerprint.of(_, _) returned found { found?.stat().kind != :file }
   }
 
@@ -222,12 +219,12 @@ fn Follower.deal_with(
   print = Fingerprint.of(folder, log.name)
   is_read = print?.stat() is some(stat)
     and stat.kind == :file
-    and @visit(folder, log, stat, is_behind, handle)
+    and @read_in_turn(folder, log, stat, is_behind, handle)
   @handled[log.name] = Handled { print, is_skipped: not is_read }
 }
 
 // Reads what the file has and returns true, unless it's out of sequence or has gone.
-fn Follower.visit(
+fn Follower.read_in_turn(
   edit self,
   folder: io.Folder,
   log: Numbered,
@@ -240,47 +237,47 @@ fn Follower.visit(
     (Follower.move_to called)
       == (Follower.is_current returned false
         and not is_behind
-        and log.number > (old @passed_number else -1)
+        and log.number > (old @numbering.passed else -1)
         and stat.size > 0
         and not open_log returned none)
   }
 
   claim if succeeds { Follower.is_current returned _ }
-  claim if succeeds and Follower.move_to called { @passed_number == log.number }
+  claim if succeeds and Follower.move_to called { @numbering.passed == log.number }
 
-  is_current = @is_current(stat)
-  if not is_current {
-    if is_behind or log.number <= (@passed_number else -1) {
+  match @place_of(log, stat, is_behind) {
+    :out_of_sequence => {
       logging.warn("file came out of sequence, and is skipped", [("file", "{log.name}")])
       return false
     }
-
     // The daemon may still be writing to the file before an empty one.
-    if stat.size > 0 {
+    :empty => warn_of_gap(log, @numbering.count_empty(log.number, @current))
+    :next => {
       file = open_log(folder, log.name) else return false
       @move_to(file, log.name, handle)
+      @give_current_its_number(log)
     }
-  }
-
-  is_passed = is_current or stat.size > 0
-  @count_copy_once()
-  numbers_used = @unnumbered + if is_passed { 0 } else { 1 }
-  if @last_number is some(last) and log.number - last > numbers_used {
-    lost = log.number - last - numbers_used
-    logging.log(:warn, "files are missing", [("before", "{log.name}")], [("count", lost)])
-  }
-
-  starts_over = log.number < (@passed_number else 0)
-  @last_number = if starts_over { log.number } else { max(log.number, @last_number else 0) }
-  @unnumbered = 0
-  @vanished_first = none
-  if is_passed {
-    @passed_number = log.number
-    @current_name = log.name
+    :current => @give_current_its_number(log)
   }
 
   @read_current(handle)
   true
+}
+
+fn Follower.place_of(self, log: Numbered, stat: Stat, is_behind: Bool) -> Place {
+  if @is_current(stat) { return :current }
+  if is_behind or @numbering.has_passed(log.number) { return :out_of_sequence }
+  if stat.size == 0 { :empty } else { :next }
+}
+
+fn Follower.give_current_its_number(edit self, log: Numbered) {
+  warn_of_gap(log, @numbering.count_current(log.number, @current))
+  @current_name = log.name
+}
+
+fn warn_of_gap(log: Numbered, missing: Size) {
+  if missing == 0 { return }
+  logging.log(:warn, "files are missing", [("before", "{log.name}")], [("count", missing)])
 }
 
 // The current file is held open, so no other file can have been given its inode.
@@ -297,26 +294,14 @@ fn Follower.move_to(edit self, take file: io.File, name: Str, handle: fn(Found))
   claim before Tail.new { old @current is none or Tail.finish returned _ }
 
   size = if edit @current is some(tail) { tail.finish(handle) } else { 0 }
-  is_twin = @unnumbered > 0 and @current?.is_bare_twin_of(file) == true
+  @numbering.start_on(file, @current)
   finished = replace(edit @current, Tail.new(file, name))
   last_name = replace(edit @current_name, name)
-  @vanished_first = if @unnumbered > 0 { finished?.first_sample } else { none }
-  if not is_twin { @unnumbered += 1 }
   if take finished is some(tail) { @previous = Finished { tail, size, last_name } }
 }
 
 fn Follower.read_current(edit self, handle: fn(Found)) {
   if edit @current is some(tail) { tail.read_new(handle) }
-  @count_copy_once()
-}
-
-// A servo.log and the copy that replaced it have one number between them. Any other that vanished
-// may have been rotated and removed, so it has its own.
-fn Follower.count_copy_once(edit self) {
-  original = @vanished_first else return
-  first = @current?.peek_first_sample() else return
-  if first == original { @unnumbered -= 1 }
-  @vanished_first = none
 }
 
 fn parse_name(name: Str) -> Numbered? {

@@ -56,6 +56,7 @@ pub type Tail {
   offset: Size = 0,
   lines_read: Size = 0,
   pub readonly first_sample: Sample? = none,
+  earliest_sample: Sample? = none,  // This is the first that it ever had, so a rewrite keeps it.
   is_in_long_line: Bool = false,
   // A rewrite shows in one of these. The ending is the last line read, and a little before it,
   // since that line may be blank.
@@ -146,13 +147,12 @@ pub fn Tail.has_grown_past(self, size: Size) -> Bool {
 }
 
 // It looks a chunk ahead if no sample has been read yet.
-pub fn Tail.peek_first_sample(self) -> Sample? {
-  if @first_sample is not none { @first_sample } else { first_sample_in(first_chunk_of(@file)) }
+pub fn Tail.peek_earliest_sample(self) -> Sample? {
+  @earliest_sample else first_sample_in(first_chunk_of(@file))
 }
 
-// This is how a copy is known if there's no first sample to know it by.
-pub fn Tail.is_bare_twin_of(self, other: io.File) -> Bool {
-  @first_sample is none and first_chunk_of(@file) == first_chunk_of(other)
+pub fn Tail.has_same_first_chunk(self, other: io.File) -> Bool {
+  first_chunk_of(@file) == first_chunk_of(other)
 }
 
 fn first_chunk_of(file: io.File) -> List<u8> {
@@ -223,7 +223,11 @@ fn Tail.read_line(edit self, line: [u8], handle: fn(Found)) {
   // A proof can't see a call of `handle`, so this is the only one, and `passed` is its record.
   if @parse_next(line) is some(parsed) {
     handle(Found { sample: parsed, file: @name, is_first: @first_sample is none })
-    if @first_sample is none { @first_sample = parsed }
+    if @first_sample is none {
+      @first_sample = parsed
+      @earliest_sample = @earliest_sample else parsed
+    }
+
     @passed = proof_only(@passed + [parsed])
   }
 
