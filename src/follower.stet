@@ -5,11 +5,10 @@
 import io
 import logging
 import system { Stat }
-import ./fingerprint { Change, Fingerprint }
+import ./fingerprint { Fingerprint }
+import ./handled { Handled }
 import ./numbering { Numbering }
-import ./tail { Found, Tail, open_log }
-
-const live_name = "servo.log"
+import ./tail { Found, Tail, live_name, open_log }
 
 type Numbered { number: Size, name: Text }
   claim @name != live_name
@@ -17,24 +16,12 @@ type Numbered { number: Size, name: Text }
 // Where a numbered file stands in the sequence.
 type Place = out_of_sequence | current | empty | next
 
-// What a name stood for when it was dealt with.
-type Handled {
-  print: Fingerprint?,  // This is none if it had gone since the listing.
-  is_skipped: Bool,
-  grew_too_late: Bool = false,
-}
-
-// A file that has been read to its end. It's held open, so that it's known if it grows.
-type Finished { tail: Tail, size: Size, last_name: Text, grew_too_late: Bool = false }
-
 pub type Follower {
   folder: Path,
   current: Tail? = none,
   current_name: Text = "",  // The last one that it was seen to have
-  previous: Finished? = none,
   numbering: Numbering = Numbering.new(),
-  // The numbered files that have been dealt with, and are still in the folder.
-  handled: Map<Text, Handled> = Map(),
+  handled: Handled = Handled.new(),
 }
 
 pub fn Follower.new(folder: Path) -> Follower { Follower { folder } }
@@ -74,8 +61,7 @@ pub fn Follower.catch_up(edit self, handle: fn(Found)) {
 
     // Until it has something in it, the daemon may still be writing to any of those.
     is_begun = live is some(file) and file.size() > 0
-    @forget_replaced(folder)
-    @check_previous(folder)
+    @handled.check_for_changes(folder, @current)
     unread = @list_unread(folder)
     if unread.is_empty() {
       if failure is some(e) and not @is_reading(folder, live_name) { fail e }
@@ -102,7 +88,7 @@ pub fn Follower.catch_up(edit self, handle: fn(Found)) {
     // A listing that overlaps two rotations may have the later file and not the earlier. A second
     // one is complete as far as the first one went.
     newest = unread[unread.size - 1].number
-    @forget_replaced(folder)
+    @handled.check_for_changes(folder, @current)
     relisted = @list_unread(folder)
     behind = @count_behind(folder, relisted)
     for index, log in relisted {
@@ -115,7 +101,7 @@ pub fn Follower.catch_up(edit self, handle: fn(Found)) {
 }
 
 fn Follower.list_unread(edit self, folder: io.Folder) -> List<Numbered> {
-  // Of the numbered files in the listing, it has just those that haven't been dealt with, in order.
+  // Of the numbered files in the listing, it has just those that haven't been handled, in order.
   claim if succeeds {
     any io.Folder.list_names(_, _) returned names {
       every name in names {
@@ -132,62 +118,9 @@ fn Follower.list_unread(edit self, folder: io.Folder) -> List<Numbered> {
   listed = Set.of(logs.map(log => log.name))
 
   spec before = @handled
-  @handled.retain((name, _) => listed.has(name))
+  @handled.keep_only(listed)
   prove every log in logs { @handled.has(log.name) == before.has(log.name) }
   logs.filter(log => not @handled.has(log.name)).sorted_by(log => log.number)
-}
-
-// If the numbers start over, a rotation can put a new file under a name that has been dealt with.
-// So can a copy, which has to be noticed before the next rotation makes it look like a new log.
-fn Follower.forget_replaced(edit self, folder: io.Folder) {
-  var stale = List<Text>()
-  for name, known in @handled {
-    if known.print is not some(print) or print.is_stale(folder, name) { stale.push(name) }
-  }
-
-  for name in stale { @reconsider(folder, name) }
-}
-
-fn Follower.reconsider(edit self, folder: io.Folder, name: Str) {
-  known = @handled.get(name) else panic("it has been dealt with")
-  print = Fingerprint.of(folder, name) else return
-  change = known.print?.change_to(print.stat(), folder, name) else Change.replaced
-
-  // No new file can have been rotated in if the one that's being read is still servo.log.
-  may_be_new = not @is_reading(folder, live_name)
-  is_previous = @previous is some(previous) and previous.tail.is_reading(print.stat())
-  is_new = match change {
-    :touched | :grown => false
-    // One that was skipped may have been half written.
-    :unclear => not is_previous and (may_be_new or not known.is_skipped)
-    :replaced => true
-  }
-
-  if is_new {
-    _ = @handled.swap_remove(name)
-    return
-  }
-
-  // Reading it could repeat old samples, but it may be a new file, so it can't go unmentioned.
-  is_late = change == :grown and (is_previous or (may_be_new and not @is_current(print.stat())))
-  if is_late and not is_previous and not known.grew_too_late { warn_of_growth(name) }
-  @handled[name] = Handled {
-    ..known,
-    print: print.after(known.print),
-    grew_too_late: known.grew_too_late or is_late,
-  }
-}
-
-fn Follower.check_previous(edit self, folder: io.Folder) {
-  edit previous = @previous else return
-  if previous.grew_too_late or not previous.tail.has_grown_past(previous.size) { return }
-  entry = folder.list().first_where(entry => previous.tail.is_reading(entry.stat))
-  warn_of_growth(entry?.name else previous.last_name)
-  previous.grew_too_late = true
-}
-
-fn warn_of_growth(name: Str) {
-  logging.warn("file grew too late, so its new lines are skipped", [("file", "{name}")])
 }
 
 // How many of these come before the number that the current file has just been given.
@@ -216,11 +149,11 @@ fn Follower.read_or_skip(
 
   // This comes first, so that a file which takes the name meanwhile isn't taken for one that was
   // read.
-  print = Fingerprint.of(folder, log.name)
-  is_read = print?.stat() is some(stat)
+  fingerprint = Fingerprint.of(folder, log.name)
+  is_read = fingerprint?.stat() is some(stat)
     and stat.kind == :file
     and @read_in_turn(folder, log, stat, is_behind, handle)
-  @handled[log.name] = Handled { print, is_skipped: not is_read }
+  @handled.add(log.name, fingerprint, is_skipped: not is_read)
 }
 
 // Reads what the file has and returns true, unless it's out of sequence or has gone.
@@ -267,7 +200,7 @@ fn Follower.read_in_turn(
 fn Follower.place_of(self, log: Numbered, stat: Stat, is_behind: Bool) -> Place {
   if @is_current(stat) { return :current }
   if is_behind or @numbering.has_passed(log.number) { return :out_of_sequence }
-  if stat.size == 0 { :empty } else { :next }
+  if stat.size > 0 { :next } else { :empty }
 }
 
 fn Follower.give_current_its_number(edit self, log: Numbered) {
@@ -286,7 +219,7 @@ fn Follower.is_current(self, stat: Stat) -> Bool {
 }
 
 fn Follower.is_reading(self, folder: io.Folder, name: Str) -> Bool {
-  folder.stat(name) is some(stat) and @is_current(stat)
+  @current is some(tail) and tail.is_named(folder, name)
 }
 
 // Now that a later file has something in it, nothing more should be added to the current one.
@@ -297,7 +230,7 @@ fn Follower.move_to(edit self, take file: io.File, name: Str, handle: fn(Found))
   @numbering.start_on(file, @current)
   finished = replace(edit @current, Tail.new(file, name))
   last_name = replace(edit @current_name, name)
-  if take finished is some(tail) { @previous = Finished { tail, size, last_name } }
+  if take finished is some(tail) { @handled.hold_previous(tail, size, last_name) }
 }
 
 fn Follower.read_current(edit self, handle: fn(Found)) {

@@ -549,13 +549,13 @@ test "a listing that has a later file and misses an earlier one loses no sample"
 }
 
 test "no sample is lost if rotations replace old files and go on to new names, all in one look" {
-  _ = race(Map.of_pairs([(each(0..24), 20)]), each(0, 0b01), starts_over: true)
+  _ = race(Map.of_pairs([(each(0..26), 20)]), each(0, 0b01), starts_over: true)
 }
 
 test "no sample is lost, wherever two bursts of rotations fall and whatever a listing misses" {
   set_time_limit(120s)
   first = each(0..14)
-  bursts = Map.of_pairs([(first, each(1, 2, 3, 4, 9)), (first + each(1..26), each(1, 4, 9))])
+  bursts = Map.of_pairs([(first, each(1, 2, 3, 4, 9)), (first + each(1..28), each(1, 4, 9))])
   _ = race(bursts, each(0, 0b001, 0b011))
 }
 

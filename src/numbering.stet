@@ -40,6 +40,8 @@ pub fn Numbering.start_on(edit self, next: io.File, current: Tail?) {
 
 // The current file has been seen with this number. Returns how many are missing before it.
 pub fn Numbering.count_current(edit self, number: Size, current: Tail?) -> Size {
+  claim if succeeds { @passed == number }
+
   missing = @account_for(number, @numbers_used(current))
   @passed = number
   missing

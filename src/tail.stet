@@ -7,6 +7,9 @@ import ./sample { Sample }
 
 part proofs/tail
 
+// The file that the daemon writes to.
+pub const live_name = "servo.log"
+
 // A sample takes well under 100 bytes, so a line that fills a whole chunk isn't one.
 const chunk_bytes = 1 << 16
 
@@ -162,6 +165,10 @@ fn first_chunk_of(file: io.File) -> List<u8> {
 }
 
 pub fn Tail.is_reading(self, stat: Stat) -> Bool { @file.stat().is_same_file(stat) }
+
+pub fn Tail.is_named(self, folder: io.Folder, name: Str) -> Bool {
+  folder.stat(name) is some(stat) and @is_reading(stat)
+}
 
 // Returns none if there's no regular file of that name.
 pub fn open_log(folder: io.Folder, name: Str) -> io.File? {
