@@ -7,10 +7,10 @@ import xxh
 import ./tail
 
 // The start alone won't do, since every file may begin with the same heading.
-const end_bytes = 4096
+const digest_bytes = 4096
 
-// A file's first and last bytes.
-data Ends { hash: u64, has_sample: Bool }
+// What's kept of a file's first and last bytes.
+data Digest { hash: u64, has_sample: Bool }
 
 // What can be known without opening a file. Its time of modification can be set, but `changed`
 // can't.
@@ -18,7 +18,7 @@ data Version { stat: Stat, changed: FileTime }
 
 pub type Fingerprint {
   version: Version,
-  ends: Ends?,  // This is none if they couldn't be read.
+  digest: Digest?,  // This is none if the file couldn't be read.
 }
 
 pub type Change =
@@ -34,8 +34,8 @@ pub fn Fingerprint.of(folder: io.Folder, name: Str) -> Fingerprint? {
   version = try version_of(folder, name)
 
   // A file that's only going to be skipped mustn't hold things up.
-  ends = ends_of(folder, name, version.stat) catch _ { none }
-  Fingerprint { version, ends }
+  digest = digest_of(folder, name, version.stat) catch _ { none }
+  Fingerprint { version, digest }
 }
 
 pub fn Fingerprint.stat(self) -> Stat { @version.stat }
@@ -52,17 +52,17 @@ pub fn Fingerprint.change_to(self, found: Stat, folder: io.Folder, name: Str) ->
     return :replaced
   }
 
-  ends = ends_of(folder, name, known) catch io.Error { reason: :denied, .. } { none }
-  now = ends else return if found == known { :touched } else { :unclear }
-  before = @ends else return :unclear
+  digest = digest_of(folder, name, known) catch io.Error { reason: :denied, .. } { none }
+  now = digest else return if found == known { :touched } else { :unclear }
+  before = @digest else return :unclear
   if now != before { return :replaced }
   if found.size == known.size { :touched } else if before.has_sample { :grown } else { :unclear }
 }
 
-// A file that has only been closed off is still known by the ends that it had.
+// A file that has only been closed off is still known by the digest that it had.
 pub fn Fingerprint.after(self, earlier: Fingerprint?) -> Fingerprint {
   if earlier?.stat() != @stat() { return self }
-  Fingerprint { ..self, ends: @ends else earlier?.ends }
+  Fingerprint { ..self, digest: @digest else earlier?.digest }
 }
 
 fn version_of(folder: io.Folder, name: Str) -> Version? {
@@ -78,15 +78,15 @@ fn version_of(folder: io.Folder, name: Str) -> Version? {
   Version { stat, changed: found.changed }
 }
 
-// The ends of as much of the file as it had at the time of `stat`.
-fn ends_of(folder: io.Folder, name: Str, stat: Stat) -> Ends? {
-  if stat.kind != :file or stat.size == 0 { return Ends { hash: 0, has_sample: false } }
+// The digest of as much of the file as it had at the time of `stat`.
+fn digest_of(folder: io.Folder, name: Str, stat: Stat) -> Digest? {
+  if stat.kind != :file or stat.size == 0 { return Digest { hash: 0, has_sample: false } }
 
   file = try tail.open_log(folder, name)
-  size = min(stat.size, end_bytes)
+  size = min(stat.size, digest_bytes)
   first = try file.read_exact(0, size)
   last = try file.read_exact(stat.size - size, size)
-  Ends {
+  Digest {
     hash: xxh.xxh64(last, xxh.xxh64(first)),
     has_sample: [first, last].any(bytes => tail.first_sample_in(bytes) is not none),
   }

@@ -16,6 +16,9 @@ const chunk_bytes = 1 << 16
 // This is enough of a line to hold its timestamp.
 const opening_bytes = 64
 
+// The last line may be blank, so this much of what came before it is compared too.
+const lead_in_bytes = 64
+
 // The samples in a file, as README.md and NOTES.md give them. A line counts once it has its
 // newline.
 pub spec fn samples_in(bytes: [u8]) -> [Sample] {
@@ -61,8 +64,8 @@ pub type Tail {
   pub readonly first_sample: Sample? = none,
   earliest_sample: Sample? = none,  // This is the first that it ever had, so a rewrite keeps it.
   is_in_long_line: Bool = false,
-  // A rewrite shows in one of these. The ending is the last line read, and a little before it,
-  // since that line may be blank.
+  // A rewrite shows in one of these ends of what has been read. The ending is the last line, with
+  // its lead-in.
   opening: List<u8> = [],
   ending: List<u8> = [],
   // The bytes before the offset, all the samples that were ever passed on, and those of them that
@@ -207,24 +210,27 @@ fn Tail.read_lines(edit self, chunk: [u8], handle: fn(Found)) {
     return
   }
 
-  spec var at = 0
+  var at = 0
   for line in lines.split('\n') {
     invariant 0 <= at <= lines.size + 1
       and @consumed == before + chunk[..at]
       and @superseded == superseded
     invariant _rest.remaining() == if at <= lines.size { lines[at..].parts('\n') } else { [] }
 
-    @read_line(line, handle)
-    spec at += line.size + 1
+    end = at + line.size + 1
+    @read_line(chunk[at..end], handle)
+    at = end
   }
 
   proof add_part_of_line(@consumed, unfinished)
 }
 
-fn Tail.read_line(edit self, line: [u8], handle: fn(Found)) {
-  proved require line.size < chunk_bytes and not line.has('\n')
-  claim @consumed == old @consumed + line + ['\n'] and @superseded == old @superseded
+fn Tail.read_line(edit self, with_newline: [u8], handle: fn(Found)) {
+  proved require with_newline.size <= chunk_bytes and with_newline.last() == '\n'
+  proved require not with_newline[..with_newline.size - 1].has('\n')
+  claim @consumed == old @consumed + with_newline and @superseded == old @superseded
 
+  line = with_newline[..with_newline.size - 1]
   proof end_line(@consumed, line)
 
   // A proof can't see a call of `handle`, so this is the only one, and `passed` is its record.
@@ -238,11 +244,9 @@ fn Tail.read_line(edit self, line: [u8], handle: fn(Found)) {
     @passed = proof_only(@passed + [parsed])
   }
 
-  @offset += line.size + 1
+  @offset += with_newline.size
   @consumed = proof_only(@consumed + line + ['\n'])
-  add_to_ends(edit @opening, edit @ending, line)
-  if @opening.size < opening_bytes { @opening.push('\n') }
-  @ending.push('\n')
+  add_to_ends(edit @opening, edit @ending, with_newline)
   @lines_read += 1
   @is_in_long_line = false
 }
@@ -265,9 +269,10 @@ fn Tail.report_skipped(self, reason: LogLine) {
   logging.log(:warn, "line skipped", fields, [("line", @lines_read + 1)])
 }
 
+// `more` is a whole line, or a chunk of one that's too long. What came before becomes its lead-in.
 fn add_to_ends(edit opening: List<u8>, edit ending: List<u8>, more: [u8]) {
   opening.extend(more.first_items(opening_bytes - opening.size))
-  ending.remove_range(0, max(ending.size - opening_bytes, 0))
+  ending.remove_range(0, max(ending.size - lead_in_bytes, 0))
   ending.extend(more)
 }
 
