@@ -49,8 +49,8 @@ claim before monitor.run(settings) {
 
 // Samples and checks each have one way in, so the claims of these two cover them all.
 claim never uses Watchdog.observe except [monitor.Monitor.take_in]
-claim never uses Watchdog.escalate except [monitor.Monitor.review]
-claim never uses Watchdog.restate except [monitor.Monitor.review]
+claim never uses Watchdog.escalate except [monitor.Monitor.check]
+claim never uses Watchdog.restate except [monitor.Monitor.check]
 
 fn main() -> u8 {
   options = cli.read<Options>("lock-loss-watchdog") catch e { return cli.report(e) }

@@ -10,7 +10,8 @@ import ./follower { Follower }
 import ./learning { Averaging }
 import ./projection { Model }
 import ./report
-import ./sample { Instant, Sample }
+import ./sample { Sample }
+import ./servo_clock { Reading, ServoClock, moment_of }
 import ./tail { Found }
 import ./watchdog { Watchdog, last_locked_in }
 
@@ -33,25 +34,15 @@ type Monitor {
   copies: Copies,
   watchdog: Watchdog,
   started_at: MonotonicTime,
-  latest: Reading? = none,
-  // The readings from the last locked sample on, and the one that puts the time furthest ahead.
-  since_lock: ProofOnly<List<Reading>> = proof_only([]),
-  leading: Reading? = none,
+  clock: ServoClock = ServoClock.new(),
   is_holdover_old: Bool = false,  // This is of the latest one, even once it has ended.
   is_alert_owed: Bool = false,    // The alert that's up couldn't be written.
   is_silent: Bool = false,
   read_failure: io.Error? = none,  // This is kept so that a lasting one is logged only once.
 }
   claim @watchdog.model == @settings.model and @watchdog.learner?.averaging == @settings.averaging
-  claim @latest?.time == @watchdog.seen.last()?.time
-  claim @latest == @since_lock.last()
+  claim @clock.latest?.time == @watchdog.seen.last()?.time
   claim if @is_alert_owed { @watchdog.alert() is not none }
-  claim if @leading is some(leading) {
-    @since_lock.has(leading) and every reading in @since_lock { not reading.is_ahead_of(leading) }
-  } else {
-    @since_lock.is_empty()
-  }
-
   claim if @watchdog.is_in_holdover() {
     @is_holdover_old == ends_in_old_holdover(@watchdog.seen, @settings.since)
   }
@@ -63,14 +54,6 @@ spec fn ends_in_old_holdover(samples: [Sample], since: Cutoff?) -> Bool {
   dated_by.time < cutoff.nanos()
 }
 
-// A sample's timestamp, and when it was read.
-type Reading { time: Instant, read_at: MonotonicTime }
-
-// Whether its timestamp has gained on the other's by more than the time between the two reads.
-fn Reading.is_ahead_of(self, other: Reading) -> Bool {
-  moment_of(@time) - moment_of(other.time) > @read_at - other.read_at
-}
-
 pub fn run(settings: Settings) {
   claim never uses Monitor.take_in except [Monitor.take_in_unless_copied]
   claim before Watchdog.escalate(checked, _, notice) {
@@ -80,14 +63,12 @@ pub fn run(settings: Settings) {
   }
 
   claim before Monitor.take_in(monitor, _) { monitor.settings.since == settings.since }
-  claim before Monitor.review(monitor) { monitor.settings.since == settings.since }
+  claim before Monitor.check(monitor) { monitor.settings.since == settings.since }
 
   // There's a read and then a check before every wait, even if the read fails.
-  claim before Monitor.review {
-    Monitor.read_from.calls.size == Monitor.review.calls.size + 1
-  }
+  claim before Monitor.check { Monitor.read_from.calls.size == Monitor.check.calls.size + 1 }
 
-  claim before wait_for_change { Monitor.review.calls.size == wait_for_change.calls.size + 1 }
+  claim before wait_for_change { Monitor.check.calls.size == wait_for_change.calls.size + 1 }
 
   // It can only fail before it has begun to read.
   claim if fails { Monitor.read_from never called }
@@ -110,8 +91,8 @@ pub fn run(settings: Settings) {
   while not tasks.is_canceled() {
     // The backlog is read first, so that a holdover that's long over raises no alert.
     monitor.read_from(edit logs)
-    monitor.review()
-    monitor.check_for_silence()
+    monitor.check()
+    monitor.warn_of_silence()
     wait_for_change(edit watch, settings.folder)
   }
 }
@@ -177,16 +158,16 @@ fn Monitor.take_in_unless_copied(edit self, found: Found) {
     report.log_copy(found.file)
   }
 
-  if @copies.admit(found.sample, @latest?.time) { @take_in(found.sample) }
+  if @copies.admit(found.sample, @clock.latest?.time) { @take_in(found.sample) }
 }
 
 fn Monitor.take_in(edit self, sample: Sample) {
   claim @watchdog.seen == old @watchdog.seen + [sample]
   claim any Clock.monotonic returned read_at {
     reading = Reading { time: sample.time, read_at }
-    @latest == reading
-      and @since_lock
-        == if sample.state == :locked { [reading] } else { old @since_lock + [reading] }
+    @clock.latest == reading
+      and @clock.since_lock
+        == if sample.state == :locked { [reading] } else { old @clock.since_lock + [reading] }
   }
 
   // A start or an end is reported just if its holdover isn't old.
@@ -214,22 +195,14 @@ fn Monitor.take_in(edit self, sample: Sample) {
   claim (report.log_step_back called)
     == (old @watchdog.seen.last() is some(previous) and sample.time < previous.time)
 
-  if @latest is some(previous) and sample.time < previous.time {
+  if @clock.latest is some(previous) and sample.time < previous.time {
     report.log_step_back(moment_of(previous.time), moment_of(sample.time))
   }
 
   if replace(edit @is_silent, false) { logging.info("samples are arriving again") }
   event = @watchdog.observe(sample)
-  reading = Reading { time: sample.time, read_at: Clock.monotonic() }
-  @latest = reading
-  if sample.state == :locked {
-    @since_lock = proof_only([])
-    @leading = none
-    @is_alert_owed = false
-  }
-
-  @since_lock = proof_only(@since_lock + [reading])
-  if @leading is not some(leading) or reading.is_ahead_of(leading) { @leading = reading }
+  @clock.add(sample)
+  if sample.state == :locked { @is_alert_owed = false }
   if event is some(:started(start, _)) {
     @is_holdover_old = @settings.since is some(cutoff) and cutoff.is_after(start else sample.time)
   }
@@ -238,10 +211,10 @@ fn Monitor.take_in(edit self, sample: Sample) {
   if event is some(:ended(ending)) and ending.cleared is not none { report.log_alert_cleared() }
 }
 
-fn Monitor.review(edit self) {
+fn Monitor.check(edit self) {
   // There's one check, and it goes by the time that was just read.
   claim Watchdog.refresh.calls.size == 1 and Watchdog.escalate.calls.size == 1
-  claim before Watchdog.escalate(_, now, _) { last Monitor.now returned time and now == time }
+  claim before Watchdog.escalate(_, now, _) { last ServoClock.now returned time and now == time }
 
   // A new deadline is reported just if its holdover isn't old.
   spec is_old = ends_in_old_holdover((old @watchdog).seen, (old @settings).since)
@@ -265,9 +238,9 @@ fn Monitor.review(edit self) {
   // An alert is owed for as long as it can't be written, and each check tries it once.
   claim @is_alert_owed == (report.log_alert returned false)
   claim report.log_alert.calls.size <= 1 and if old @is_alert_owed { report.log_alert called }
-  claim before Watchdog.restate(_, now) { last Monitor.now returned time and now == time }
+  claim before Watchdog.restate(_, now) { last ServoClock.now returned time and now == time }
 
-  now = @now()
+  now = @clock.now()
   if @watchdog.refresh() is some(deadline) and not @is_holdover_old {
     report.log_projection(deadline, now)
   }
@@ -281,36 +254,9 @@ fn Monitor.review(edit self) {
 }
 
 // A daemon that dies while it's locked logs no holdover, so silence mustn't pass for health.
-fn Monitor.check_for_silence(edit self) {
-  quiet_for = Clock.monotonic() - (@latest?.read_at else @started_at)
+fn Monitor.warn_of_silence(edit self) {
+  quiet_for = Clock.monotonic() - (@clock.latest?.read_at else @started_at)
   if @is_silent or quiet_for < @settings.silence { return }
   @is_silent = true
   logging.log(:warn, "no samples are arriving", numbers: [("seconds", quiet_for.seconds())])
 }
-
-// The host's clock may be behind the servo's, and the logs may be stale. Either would delay an
-// alert, so this goes by whichever is later. So would a servo's clock that's stepped back or stuck,
-// so the latest sample isn't the only one that counts.
-fn Monitor.now(self) -> Moment {
-  claim any Clock.now returned host { result >= host }
-
-  // Whatever comes after a sample, short of a lock, the time since it was read still counts.
-  claim every reading in @since_lock {
-    any Clock.monotonic returned now { result.micros() >= reading.servo_micros(now) }
-  }
-
-  // Nor is it ahead of all of those.
-  claim (any Clock.now returned host { result == host }) or any reading in @since_lock {
-    any Clock.monotonic returned now { result.micros() == reading.servo_micros(now) }
-  }
-
-  leading = @leading else return Clock.now()
-  max(Clock.now(), moment_of(leading.time) + (Clock.monotonic() - leading.read_at))
-}
-
-// What the servo's clock has come to since. A Moment stops at 2^59 microseconds.
-spec fn Reading.servo_micros(self, now: MonotonicTime) -> Int {
-  min(@time / 1000 + (now - @read_at).micros(), 1 << 59)
-}
-
-fn moment_of(instant: Instant) -> Moment { Moment.epoch() + (instant / 1000) * 1us }

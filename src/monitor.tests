@@ -69,8 +69,8 @@ test "whenever the log fails, an alert that's still up comes once, as things the
     }
 
     (written, lost) = (Log.written.size, Log.lost.size)
-    now = monitor.now()
-    monitor.review()
+    now = monitor.clock.now()
+    monitor.check()
     if Log.is_failing {
       if not is_owed and alerts_in(Log.lost[lost..]).size > 0 { (is_owed, raised_at) = (true, now) }
       continue
