@@ -6,18 +6,19 @@ import ./cutoff { Cutoff }
 import ./learning { Averaging }
 import ./monitor
 import ./projection { Aging, Budget, Model }
+import ./silence
 import ./watchdog { Watchdog }
 
 // Follows a servo daemon's logs, and warns before a holdover exceeds its time error budget.
 data Options {
   folder: cli.File,
-  budget: Budget,                 // the largest time error that's allowed, in nanoseconds
-  aging: Aging,                   // how fast the oscillator's frequency may age, in ppb a day
-  average: learning.Length?,      // take the frequency from this long a window of locked samples
-  learn_aging: Bool,              // measure the aging over a day, and use it if it's the larger
-  notice: Notice = 10m,           // how long before the deadline to raise the alert
-  silence: monitor.Silence = 1m,  // how long to go without a sample before warning of it
-  since: Cutoff?,                 // leave out holdovers that started before this, but not alerts
+  budget: Budget,               // the largest time error that's allowed, in nanoseconds
+  aging: Aging,                 // how fast the oscillator's frequency may age, in ppb a day
+  average: learning.Length?,    // take the frequency from this long a window of locked samples
+  learn_aging: Bool,            // measure the aging over a day, and use it if it's the larger
+  notice: Notice = 10m,         // how long before the deadline to raise the alert
+  silence: silence.Limit = 1m,  // how long to go without a sample before warning of it
+  since: Cutoff?,               // leave out holdovers that started before this, but not alerts
 }
 
 Options is cli.Cli {

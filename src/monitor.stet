@@ -4,6 +4,7 @@ import io
 import logging
 import tasks
 import ./alert { Notice }
+import ./announcer { Announcer }
 import ./copies { Copies }
 import ./cutoff { Cutoff }
 import ./follower { Follower }
@@ -11,21 +12,20 @@ import ./learning { Averaging }
 import ./projection { Model }
 import ./report
 import ./sample { Sample }
-import ./servo_clock { Reading, ServoClock, moment_of }
+import ./servo_clock { Reading, ServoClock }
+import ./silence { Silence }
 import ./tail { Found }
 import ./watchdog { Watchdog, last_locked_in }
 
 // A deadline nears even when nothing is written, so no wait is longer than this.
 const tick = 1s
 
-pub type Silence = Duration where it > 0s, "has to be more than zero"
-
 pub data Settings {
   folder: Path,
   model: Model,
   averaging: Averaging?,
   notice: Notice,
-  silence: Silence,
+  silence: silence.Limit,
   since: Cutoff?,
 }
 
@@ -33,18 +33,17 @@ type Monitor {
   settings: Settings,
   copies: Copies,
   watchdog: Watchdog,
-  started_at: MonotonicTime,
+  announcer: Announcer,
+  silence: Silence,
   clock: ServoClock = ServoClock.new(),
-  is_holdover_old: Bool = false,  // This is of the latest one, even once it has ended.
-  is_alert_owed: Bool = false,    // The alert that's up couldn't be written.
-  is_silent: Bool = false,
   read_failure: io.Error? = none,  // This is kept so that a lasting one is logged only once.
 }
   claim @watchdog.model == @settings.model and @watchdog.learner?.averaging == @settings.averaging
+  claim @announcer.since == @settings.since
   claim @clock.latest?.time == @watchdog.seen.last()?.time
-  claim if @is_alert_owed { @watchdog.alert() is not none }
+  claim if @announcer.is_alert_owed { @watchdog.alert() is not none }
   claim if @watchdog.is_in_holdover() {
-    @is_holdover_old == ends_in_old_holdover(@watchdog.seen, @settings.since)
+    @announcer.is_holdover_old == ends_in_old_holdover(@watchdog.seen, @settings.since)
   }
 
 // A holdover with no lock before it began with the first sample of all.
@@ -52,6 +51,16 @@ spec fn ends_in_old_holdover(samples: [Sample], since: Cutoff?) -> Bool {
   cutoff = since else return false
   dated_by = (last_locked_in(samples) else samples.first()) else return false
   dated_by.time < cutoff.nanos()
+}
+
+fn Monitor.new(settings: Settings) -> Monitor {
+  Monitor {
+    settings,
+    copies: Copies.new(),
+    watchdog: Watchdog.new(settings.model, settings.averaging),
+    announcer: Announcer.new(settings.since),
+    silence: Silence.new(settings.silence),
+  }
 }
 
 pub fn run(settings: Settings) {
@@ -79,20 +88,16 @@ pub fn run(settings: Settings) {
   // The watch begins before the first read, so that no write can fall between the two.
   var watch: TreeWatch? = watch_folder(settings.folder)
   var logs = Follower.new(settings.folder)
-  var monitor = Monitor {
-    settings,
-    copies: Copies.new(),
-    watchdog: Watchdog.new(settings.model, settings.averaging),
-    started_at: Clock.monotonic(),
-  }
-
+  var monitor = Monitor.new(settings)
   logging.info("watching", [("folder", "{settings.folder.display()}")])
 
   while not tasks.is_canceled() {
+    invariant identical(monitor.settings, settings)
+
     // The backlog is read first, so that a holdover that's long over raises no alert.
     monitor.read_from(edit logs)
     monitor.check()
-    monitor.warn_of_silence()
+    monitor.silence.warn_if_due(monitor.clock.latest?.read_at)
     wait_for_change(edit watch, settings.folder)
   }
 }
@@ -122,6 +127,8 @@ fn is_subfolder(_name: [u8], is_folder: Bool) -> Bool { is_folder }
 // come.
 fn Monitor.read_from(edit self, edit logs: Follower) {
   claim Follower.catch_up called
+  claim identical(@settings, old @settings)
+  claim before Monitor.take_in(monitor, _) { monitor.settings.since == (old @settings).since }
 
   logs.catch_up(found => @take_in_unless_copied(found)) catch e {
     if @read_failure != e { logging.error("can't read the logs", [("reason", "{e}")]) }
@@ -187,7 +194,7 @@ fn Monitor.take_in(edit self, sample: Sample) {
     == if sample.state == :locked and old @watchdog.alert() is not none { 1 } else { 0 }
 
   // Only a lock lets off an alert that's owed.
-  claim @is_alert_owed == (old @is_alert_owed and sample.state != :locked)
+  claim @announcer.is_alert_owed == (old @announcer.is_alert_owed and sample.state != :locked)
 
   claim report.log_event.calls.size <= 1
   claim before report.log_event(event) { last Watchdog.observe returned found and found == event }
@@ -196,25 +203,23 @@ fn Monitor.take_in(edit self, sample: Sample) {
     == (old @watchdog.seen.last() is some(previous) and sample.time < previous.time)
 
   if @clock.latest is some(previous) and sample.time < previous.time {
-    report.log_step_back(moment_of(previous.time), moment_of(sample.time))
+    report.log_step_back(previous.time, sample.time)
   }
 
-  if replace(edit @is_silent, false) { logging.info("samples are arriving again") }
-  event = @watchdog.observe(sample)
+  @silence.end()
   @clock.add(sample)
-  if sample.state == :locked { @is_alert_owed = false }
-  if event is some(:started(start, _)) {
-    @is_holdover_old = @settings.since is some(cutoff) and cutoff.is_after(start else sample.time)
-  }
-
-  if event is some(found) and not @is_holdover_old { report.log_event(found) }
-  if event is some(:ended(ending)) and ending.cleared is not none { report.log_alert_cleared() }
+  if @watchdog.observe(sample) is some(event) { @announcer.announce_event(event, sample) }
 }
 
 fn Monitor.check(edit self) {
-  // There's one check, and it goes by the time that was just read.
+  // There's one check, and it goes by the settings and the time that was just read.
   claim Watchdog.refresh.calls.size == 1 and Watchdog.escalate.calls.size == 1
   claim before Watchdog.escalate(_, now, _) { last ServoClock.now returned time and now == time }
+  claim before Watchdog.escalate(checked, _, notice) {
+    checked.model == (old @settings).model
+      and checked.learner?.averaging == (old @settings).averaging
+      and notice == (old @settings).notice
+  }
 
   // A new deadline is reported just if its holdover isn't old.
   spec is_old = ends_in_old_holdover((old @watchdog).seen, (old @settings).since)
@@ -231,32 +236,20 @@ fn Monitor.check(edit self) {
 
   claim before report.log_alert(raised, deadline, _) {
     ((last Watchdog.escalate returned found and found == raised)
-        or (old @is_alert_owed and (last Watchdog.restate returned up and up == raised)))
+        or (old @announcer.is_alert_owed and (last Watchdog.restate returned up and up == raised)))
       and (last Watchdog.deadline returned current and current == deadline)
   }
 
   // An alert is owed for as long as it can't be written, and each check tries it once.
-  claim @is_alert_owed == (report.log_alert returned false)
-  claim report.log_alert.calls.size <= 1 and if old @is_alert_owed { report.log_alert called }
+  claim @announcer.is_alert_owed == (report.log_alert returned false)
+  claim report.log_alert.calls.size <= 1
+    and if old @announcer.is_alert_owed { report.log_alert called }
   claim before Watchdog.restate(_, now) { last ServoClock.now returned time and now == time }
 
   now = @clock.now()
-  if @watchdog.refresh() is some(deadline) and not @is_holdover_old {
-    report.log_projection(deadline, now)
-  }
+  if @watchdog.refresh() is some(deadline) { @announcer.announce_deadline(deadline, now) }
 
-  // A holdover that's still on can run out of budget, so even an old one gets its alerts.
   var raised = @watchdog.escalate(now, @settings.notice)
-  if raised is none and @is_alert_owed { raised = @watchdog.restate(now) }
-  if raised is some(up) {
-    @is_alert_owed = not report.log_alert(up, @watchdog.deadline(), now)
-  }
-}
-
-// A daemon that dies while it's locked logs no holdover, so silence mustn't pass for health.
-fn Monitor.warn_of_silence(edit self) {
-  quiet_for = Clock.monotonic() - (@clock.latest?.read_at else @started_at)
-  if @is_silent or quiet_for < @settings.silence { return }
-  @is_silent = true
-  logging.log(:warn, "no samples are arriving", numbers: [("seconds", quiet_for.seconds())])
+  if raised is none and @announcer.is_alert_owed { raised = @watchdog.restate(now) }
+  if raised is some(up) { @announcer.announce_alert(up, @watchdog.deadline(), now) }
 }

@@ -42,8 +42,7 @@ test "whenever the log fails, an alert that's still up comes once, as things the
     since: none,
   }
 
-  watchdog = Watchdog.new(settings.model)
-  var monitor = Monitor { settings, copies: Copies.new(), watchdog, started_at: Clock.monotonic() }
+  var monitor = Monitor.new(settings)
   var is_owed = false, last_heard = "", raised_at = Clock.now()
   opening: List<Step> = if starts_locked { [:lock] } else { [] }
   for step in opening + steps + [:allow_writes] {

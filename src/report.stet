@@ -5,7 +5,7 @@ import time
 import ./alert { Alert }
 import ./learning { Learned }
 import ./projection { Deadline }
-import ./sample { Instant }
+import ./sample { Instant, moment_of }
 import ./watchdog { Ending, Event }
 
 // `Log` doesn't say whether a line was written, but the runtime counts those that weren't.
@@ -68,8 +68,11 @@ pub fn log_copy(file: Str) {
   logging.warn("file is a copy, so its old samples are skipped", [("file", "{file}")])
 }
 
-pub fn log_step_back(from: Moment, to: Moment) {
-  logging.warn("the timestamps went back", [("from", "{from}"), ("to", "{to}")])
+pub fn log_step_back(from: Instant, to: Instant) {
+  logging.warn("the timestamps went back", [
+    ("from", "{moment_of(from)}"),
+    ("to", "{moment_of(to)}"),
+  ])
 }
 
 // Returns whether it was written.

@@ -3,6 +3,8 @@
 // Nanoseconds since 1970 began.
 pub type Instant = Int where it >= 0
 
+pub fn moment_of(instant: Instant) -> Moment { Moment.epoch() + (instant / 1000) * 1us }
+
 pub type State = locked | holdover | unlocked
 
 // Parts per billion, which is nanoseconds per second.

@@ -1,5 +1,5 @@
 // Works out the time that a check goes by, from the host's clock and the samples' timestamps.
-import ./sample { Instant, Sample }
+import ./sample { Instant, Sample, moment_of }
 
 // A sample's timestamp, and when it was read.
 pub data Reading { time: Instant, read_at: MonotonicTime }
@@ -61,5 +61,3 @@ pub fn ServoClock.now(self) -> Moment {
 spec fn Reading.servo_micros(self, now: MonotonicTime) -> Int {
   min(@time / 1000 + (now - @read_at).micros(), 1 << 59)
 }
-
-pub fn moment_of(instant: Instant) -> Moment { Moment.epoch() + (instant / 1000) * 1us }
