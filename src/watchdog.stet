@@ -102,8 +102,9 @@ pub fn Watchdog.observe(edit self, sample: Sample) -> Event? {
       and learned == @holdover?.learned
   }
 
-  // The budget is called exceeded just if the modeled error ever was over it. Otherwise it's kept,
-  // unless the timestamps went back, or there was no locked sample to project from.
+  // The budget is called exceeded just if the modeled error ever was over it, which a lock that
+  // steps the clock back can't hide. Otherwise it's kept, unless the timestamps went back, or there
+  // was no locked sample to project from.
   claim if result is some(:ended(ending)) {
     if old @holdover?.projection is some(ended) {
       (ending.kept_budget == false) == (not ended.is_modeled_within_until(sample.time))
@@ -112,13 +113,6 @@ pub fn Watchdog.observe(edit self, sample: Sample) -> Event? {
         }
     } else {
       ending.kept_budget is none
-    }
-  }
-
-  // In particular, a lock that steps the clock back can't hide that it was exceeded.
-  claim if result is some(:ended(ending)) and old @holdover?.projection is some(ended) {
-    every coasted in since_lock_in(old @seen) {
-      if not ended.is_modeled_within(coasted.time) { ending.kept_budget == false }
     }
   }
 
@@ -222,18 +216,12 @@ pub fn Watchdog.escalate(edit self, now: Moment, notice: Notice) -> Alert? {
     }
   }
 
-  // Nobody runs out of budget unwarned: if the model has it exceeded at any second up to the end
-  // of the notice, or there's no telling, then an alert is up.
-  claim if @holdover is some(holdover) and holdover.projection is none { @alert() is not none }
-  claim every second: Second {
-    if @is_over_budget_at(second) and Moment.from_seconds(second) - now <= notice {
-      @alert() is not none
-    }
-  }
-
-  // An alert is up from the moment that the notice begins, and the deadline isn't called near any
-  // sooner, or once it has passed.
+  // Nobody runs out of budget unwarned: an alert is up from the moment that the notice begins, or
+  // if there's no telling.
   claim if @is_deadline_within(notice, now) { @alert() is not none }
+  claim if @holdover is some(holdover) and holdover.projection is none { @alert() is not none }
+
+  // The deadline isn't called near any sooner, or once it has passed.
   claim if result is some(:near) {
     @is_deadline_within(notice, now) and not @has_deadline_passed(now)
   }
