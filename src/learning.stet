@@ -1,10 +1,7 @@
 // Learns a holdover's baseline, and the oscillator's aging, from the locked samples before it.
 import ./history { History, Window, window_in }
-import ./projection { Aging, Baseline }
+import ./projection { Aging, Baseline, ns_per_day }
 import ./sample { Sample }
-
-// The two windows end this far apart, so that daily temperature swings cancel.
-const ns_per_day = 86_400_000_000_000
 
 pub type Length = Duration where 0s < it <= 12h, "has to be more than zero, and at most 12 hours"
 
@@ -81,6 +78,7 @@ pub fn Learner.learn(self, own: Aging) -> Learned {
   window = @history.window(end, @averaging.length_ns()) else panic("it holds the last lock")
   baseline = Baseline { frequency: window.mean_correction, lag_ns: end - window.mean_time }
   measurement: Measurement = if @averaging.learns_aging {
+    // The two windows end a day apart, so that daily temperature swings cancel.
     measure(window, @history.window(end - ns_per_day, @averaging.length_ns()))
   } else {
     :not_asked

@@ -8,7 +8,7 @@ import ./sample { Correction, Instant, Ppb, Sample }
 part proofs/projection
 
 const ns_per_second = 1_000_000_000
-const ns_per_day = 86_400 * ns_per_second
+pub const ns_per_day = 86_400 * ns_per_second
 const units_per_ns = 1_000_000_000_000_000
 
 // The last whole second that a timestamp can name, in the year 2262.
