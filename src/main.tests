@@ -4,67 +4,24 @@ import io
 import sim
 import system
 import tasks
-import time
 import server/scenarios { HostProcess, main_host, run_command, start_command, wait }
 import ./sample { Ppb }
-
-// Aging alone uses up this budget in 864 s, so the alert is due 264 s into a holdover.
-const arguments = "logs --budget 432 --aging 100"
-
-// 2100-01-01T00:00:00Z, which is ahead of the simulated machine's clock.
-const midnight = 4_102_444_800
-
-fn line(second: Int, state: Str, correction: Ppb = 4000) -> Text {
-  "{midnight + second}000000000 {state} 0 {correction}\n"
+import ./scenes/helpers {
+  append, cut_to, fast_aging, line, locks, midnight, near_holdover, projected, remove, rename,
+  replace_by, rotate_to, said, servo_log, settle, stamp, started_at_midnight, times_said,
+  wait_until, while_paused, with_watchdog,
 }
 
-fn append(text: Str, name: Str = "servo.log") {
-  main_host().run_function(() => {
-    file_details.append("logs/{name}", text, 0o644) catch e { panic("can't append: {e}") }
-  })
-}
-
-fn rename(from: Str, to: Str) {
-  main_host().run_function(() => {
-    io.rename(system.any_path(from), system.any_path(to)) catch e { panic("can't rename: {e}") }
-  })
-}
-
-// This is enough for the fake disk's calls, and too short for the watchdog to have looked unasked.
-fn settle() { wait(100ms) }
-
-fn with_log(log: Str, scene: fn(HostProcess)) { with_command(arguments, log, scene) }
-
-fn with_command(command: Str, log: Str, scene: fn(HostProcess)) {
-  scenarios.run(main, autostart: false, files: [("logs/servo.log", log)], () => {
-    process = start_command(command)
-    settle()
-    scene(process)
-    process.signal(:term)
-    expect process.wait_for_exit(1s) == 143
-  })
-}
-
-// What has been logged since "watching", without the times and JSON's punctuation.
-fn said(process: HostProcess) -> List<Text> {
-  process.stderr().lines()[1..].map(logged => {
-    rest = logged.cut_text(`"level":`).1 else panic("every line has a level")
-    rest
-      .replace(`"msg":`, "")
-      .replace(`":`, "=")
-      .replace(`,"`, " ")
-      .replace(`"`, "")
-      .replace("}", "")
-  })
-}
-
-fn times_said(process: HostProcess, words: Str) -> Int {
-  said(process).count(each => each.contains(words))
+// Runs the scene on a simulated machine that has the real main, and these files in logs/.
+pub fn with_machine(logs: [(Text, Text)], scene: fn()) {
+  by_path = logs.map(((name, log)) => ("logs/{name}", log))
+  files = by_path.map(((path, log)) => (path[..], log.bytes))
+  scenarios.run(main, autostart: false, files: files, scene)
 }
 
 test "a holdover, from its start to the next lock" with scenarios {
   sim.set_max_delay(0ms)  // The seconds left are exact only if reading takes no time.
-  with_log(line(0, "locked"), process => {
+  with_watchdog(fast_aging, servo_log(locks([0])), host: :behind, process => {
     // The file changes long after the last locked sample, and the change is seen at once.
     wait(20.3s)
     append(line(20, "holdover"))
@@ -76,7 +33,7 @@ test "a holdover, from its start to the next lock" with scenarios {
     settle()
     append(line(400, "holdover", 4001))
     settle()
-    append(line(401, "locked"))
+    append(locks([401]))
     settle()
     expect said(process) == [
       "warn holdover started start=2100-01-01T00:00:00Z",
@@ -91,7 +48,7 @@ test "a holdover, from its start to the next lock" with scenarios {
 }
 
 test "the alerts come on time even if the daemon stops logging" with scenarios {
-  with_log(line(0, "locked") + line(1, "holdover"), process => {
+  with_watchdog(fast_aging, servo_log(locks([0]) + line(1, "holdover")), host: :behind, process => {
     wait(262s)
     expect times_said(process, "alert") == 0
     wait(2s)
@@ -104,8 +61,9 @@ test "the alerts come on time even if the daemon stops logging" with scenarios {
 }
 
 test "the notice and the silence are the ones that were given" with scenarios {
-  log = line(0, "locked") + line(1, "holdover")
-  with_command("{arguments} --notice 800s --silence 30s", log, process => {
+  log = locks([0]) + line(1, "holdover")
+  options = "{fast_aging} --notice 800s --silence 30s"
+  with_watchdog(options, servo_log(log), host: :behind, process => {
     wait(29s)
     expect said(process).size == 2
     wait(33s)
@@ -116,7 +74,7 @@ test "the notice and the silence are the ones that were given" with scenarios {
 }
 
 test "the alerts come on time if the servo's clock is behind the host's" with scenarios {
-  with_log("", process => {
+  with_watchdog(fast_aging, servo_log(""), host: :behind, process => {
     // By the host's clock, which keeps running, the holdover is 200 s old.
     start = Clock.now().seconds() - 200
     append("{start}000000000 locked 0 0\n{start + 1}000000000 holdover 0 0\n")
@@ -128,7 +86,8 @@ test "the alerts come on time if the servo's clock is behind the host's" with sc
 }
 
 test "stale logs are judged by the host's clock" with scenarios {
-  with_log("1000000007 locked 0 0\n2000000000 holdover 0 0\n", process => {
+  log = "1000000007 locked 0 0\n2000000000 holdover 0 0\n"
+  with_watchdog(fast_aging, servo_log(log), host: :behind, process => {
     expect said(process)[0] == "warn holdover started start=1970-01-01T00:00:01.000000007Z"
     expect times_said(process, "the deadline has passed deadline=1970-01-01T00:14:25Z") == 1
   })
@@ -136,7 +95,8 @@ test "stale logs are judged by the host's clock" with scenarios {
 
 test "a holdover that ended before the watchdog began is logged, but raises no alert"
     with scenarios {
-  with_log(line(0, "locked") + line(900, "holdover") + line(901, "locked"), process => {
+  log = locks([0]) + line(900, "holdover") + locks([901])
+  with_watchdog(fast_aging, servo_log(log), host: :behind, process => {
     expect said(process) == [
       "warn holdover started start=2100-01-01T00:00:00Z",
       "info holdover ended start=2100-01-01T00:00:00Z end=2100-01-01T00:15:01Z budget=exceeded",
@@ -145,8 +105,8 @@ test "a holdover that ended before the watchdog began is logged, but raises no a
 }
 
 test "a holdover with no locked sample before it raises an alert" with scenarios {
-  with_log(line(0, "holdover"), process => {
-    append(line(1, "locked"))
+  with_watchdog(fast_aging, servo_log(line(0, "holdover")), host: :behind, process => {
+    append(locks([1]))
     settle()
     expect said(process) == [
       "warn holdover started start=unknown",
@@ -158,20 +118,20 @@ test "a holdover with no locked sample before it raises an alert" with scenarios
 }
 
 test "a wrong command line or a missing folder is refused" with scenarios {
-  scenarios.run(main, autostart: false, () => {
+  with_machine([], () => {
     for options in ["--budget 1", "--aging 1", "--budget=-1 --aging 1", "--budget 1 --aging=-1"] {
       expect run_command("logs {options}").exit_code == 2
     }
 
-    missing = run_command(arguments)
+    missing = run_command("logs {fast_aging}")
     expect missing.exit_code == 1 and missing.stderr.contains("no such file or folder")
   })
 }
 
 test "a holdover that begins in a new file is dated from the old one" with scenarios {
-  with_log(line(0, "locked"), process => {
-    append(line(1, "locked"))
-    rename("logs/servo.log", "logs/servo-1.log")
+  with_watchdog(fast_aging, servo_log(locks([0])), host: :behind, process => {
+    append(locks([1]))
+    rotate_to(1)
     wait(30s)
     append(line(31, "holdover"))
     settle()
@@ -180,7 +140,7 @@ test "a holdover that begins in a new file is dated from the old one" with scena
 }
 
 test "the alert still comes while the folder is gone, and a new folder is watched" with scenarios {
-  with_log(line(0, "locked") + line(1, "holdover"), process => {
+  with_watchdog(fast_aging, servo_log(locks([0]) + line(1, "holdover")), host: :behind, process => {
     rename("logs", "old")
     wait(5m)
     expect times_said(process, "can't read the logs") == 1
@@ -191,17 +151,17 @@ test "the alert still comes while the folder is gone, and a new folder is watche
     rename("new", "logs")
     wait(1.1s)
     expect times_said(process, "can be read again") == 1
-    append(line(302, "locked"))
+    append(locks([302]))
     settle()
     expect times_said(process, "alert cleared") == 1
   })
 }
 
 test "a file that can't be opened is waited for, and not skipped" with scenarios {
-  with_log(line(0, "locked"), process => {
-    rename("logs/servo.log", "logs/servo-1.log")
+  with_watchdog(fast_aging, servo_log(locks([0])), host: :behind, process => {
+    rotate_to(1)
     main_host().edit_disk(disk => {
-      disk.files["logs/servo-2.log"] = line(1, "locked").bytes
+      disk.files["logs/servo-2.log"] = locks([1]).bytes
       disk.denied = ["logs/servo-2.log"]
     })
 
@@ -216,11 +176,11 @@ test "a file that can't be opened is waited for, and not skipped" with scenarios
 }
 
 test "a daemon that goes quiet is reported once, and isn't taken for a holdover" with scenarios {
-  with_log(each("", line(0, "locked")), process => {
+  with_watchdog(fast_aging, servo_log(each("", locks([0]))), host: :behind, process => {
     wait(58s)
     expect said(process) == []
     wait(5m)
-    append(line(400, "locked"))
+    append(locks([400]))
     settle()
     expect said(process)
       == ["warn no samples are arriving seconds=60", "info samples are arriving again"]
@@ -228,12 +188,12 @@ test "a daemon that goes quiet is reported once, and isn't taken for a holdover"
 }
 
 test "a second silence, or a second failure to read, is reported like the first" with scenarios {
-  with_log(line(0, "locked"), process => {
+  with_watchdog(fast_aging, servo_log(locks([0])), host: :behind, process => {
     for round in 1..=2 {
       rename("logs", "away")
       wait(2m)
       rename("away", "logs")
-      append(line(round * 200, "locked"))
+      append(locks([round * 200]))
       wait(5s)
       for words in ["no samples", "arriving again", "can't read the logs", "can be read again"] {
         expect times_said(process, words) == round
@@ -243,7 +203,8 @@ test "a second silence, or a second failure to read, is reported like the first"
 }
 
 test "a clock that's stepped back is reported, and its samples still count" with scenarios {
-  with_log(line(50, "locked") + line(20, "locked") + line(21, "holdover"), process => {
+  log = locks([50, 20]) + line(21, "holdover")
+  with_watchdog(fast_aging, servo_log(log), host: :behind, process => {
     expect said(process)[..2] == [
       "warn the timestamps went back from=2100-01-01T00:00:50.000Z to=2100-01-01T00:00:20.000Z",
       "warn holdover started start=2100-01-01T00:00:20Z",
@@ -252,15 +213,17 @@ test "a clock that's stepped back is reported, and its samples still count" with
 }
 
 test "a step back of one nanosecond is reported, and a repeated timestamp isn't" with scenarios {
-  with_log("7 locked 0 0\n7 locked 0 0\n6 locked 0 0\n", process => {
+  log = "7 locked 0 0\n7 locked 0 0\n6 locked 0 0\n"
+  with_watchdog(fast_aging, servo_log(log), host: :behind, process => {
     expect said(process).size == 1 and times_said(process, "the timestamps went back") == 1
   })
 }
 
 test "a step back neither gives back a spent budget nor hides its alert" with scenarios {
   // These are read together, so there's no check while the clock is at 500 s.
-  log = line(0, "locked") + line(0, "holdover", 4001) + line(500, "holdover", 4001)
-  with_log(log + line(10, "holdover", each(4000, 4002)), process => {
+  log = locks([0]) + line(0, "holdover", 4001) + line(500, "holdover", 4001)
+  stepped = line(10, "holdover", each(4000, 4002))
+  with_watchdog(fast_aging, servo_log(log + stepped), host: :behind, process => {
     expect said(process)[2..] == [
       "info deadline projected deadline=2100-01-01T00:05:57Z seconds_left=-143",
       "error alert: the deadline has passed deadline=2100-01-01T00:05:57Z seconds_left=-143",
@@ -271,7 +234,7 @@ test "a step back neither gives back a spent budget nor hides its alert" with sc
 test "the alerts come on time even if the servo's clock is stepped back, or sticks" with scenarios {
   // A step of 100 s is made up before either alert is due, and one of an hour isn't.
   (step, rate) = each((100, 1), (3600, 1), (0, 0))
-  with_log(line(0, "locked") + line(0, "holdover"), process => {
+  with_watchdog(fast_aging, servo_log(locks([0]) + line(0, "holdover")), host: :behind, process => {
     began = Clock.monotonic()
     for (second, alerts) in [(1, 0), (150, 0), (262, 0), (266, 1), (862, 1), (866, 2)] {
       wait(began + second * 1s - Clock.monotonic())
@@ -284,7 +247,7 @@ test "the alerts come on time even if the servo's clock is stepped back, or stic
 
 test "a budget that's already spent, or never will be, is said to be so" with scenarios {
   log = "{midnight}000000000 locked 500 4000\n" + line(1, "holdover")
-  scenarios.run(main, autostart: false, files: [("logs/servo.log", log)], () => {
+  with_machine(servo_log(log), () => {
     spent = start_command("logs --budget 499 --aging 0")
     ample = start_command("logs --budget 500 --aging 0")
     settle()
@@ -321,7 +284,7 @@ type PlainWatchdog {
   alerted_at: Int? = none,
 }
 
-fn clock(half: Int) -> Text {
+fn half_stamp(half: Int) -> Text {
   fraction = if half % 2 == 1 { ".5" } else { "" }
   whole = "{Moment.from_seconds(midnight + half / 2)}".trim_suffix(".000Z")
   "{whole}{fraction}Z"
@@ -336,7 +299,7 @@ fn PlainWatchdog.say_unless_old(edit self, words: Str) {
 }
 
 fn PlainWatchdog.begin_holdover(edit self) {
-  @say_unless_old("warn holdover started start={clock(@start)}")
+  @say_unless_old("warn holdover started start={half_stamp(@start)}")
   @baseline = Ppb(@locked_correction)
   if @average is some(seconds) {
     window = @locks.filter(lock => lock.0 > @start - 2 * seconds)
@@ -362,7 +325,9 @@ fn PlainWatchdog.see(edit self, half: Int, is_locked: Bool, correction: Int) {
   if @growth is not none {
     within = if @went_back { "unknown" } else { "kept" }
     budget = if @errors.all(error => error <= plain_budget) { within } else { "exceeded" }
-    @say_unless_old("info holdover ended start={clock(@start)} end={clock(half)} budget={budget}")
+    @say_unless_old(
+      "info holdover ended start={half_stamp(@start)} end={half_stamp(half)} budget={budget}"
+    )
     if @alerted_at is not none { @said.push("info alert cleared") }
   }
 
@@ -393,8 +358,8 @@ fn PlainWatchdog.check(edit self) {
   }
 
   deadline = (@start + over - 1) / 2 * 2
-  details = "deadline={clock(deadline)} seconds_left={(deadline - now).floor_div(2)}"
-  if replace(edit @announced, clock(deadline)) != clock(deadline) {
+  details = "deadline={half_stamp(deadline)} seconds_left={(deadline - now).floor_div(2)}"
+  if replace(edit @announced, half_stamp(deadline)) != half_stamp(deadline) {
     @say_unless_old("info deadline projected {details}")
   }
 
@@ -458,69 +423,65 @@ fn compare_with_plain_version(happenings: [Happening], average: Int? = none, cut
   // The plain version has no clock, so the whole history has to take under a quarter of a second.
   sim.set_max_delay(0ms)
   opening: List<Line> = [Line { second: 600, state: :locked, correction: 0 }]
-  options = (average.map(seconds => "--average {seconds}s ") else "")
-    + (cutoff.map(half => "--since {clock(half)}") else "")
-  with_command(
-    "logs --budget 20 --aging 0 --notice 4750ms {options}",
-    text_of(opening),
-    process => {
-      var plain = PlainReader {
-        watchdog: PlainWatchdog { average, cutoff },
-        first_lines: opening,
-        lines: opening,
-        last_second: 600,
+  optional = (average.map(seconds => "--average {seconds}s ") else "")
+    + (cutoff.map(half => "--since {half_stamp(half)}") else "")
+  options = "--budget 20 --aging 0 --notice 4750ms {optional}"
+  with_watchdog(options, servo_log(text_of(opening)), host: :behind, process => {
+    var plain = PlainReader {
+      watchdog: PlainWatchdog { average, cutoff },
+      first_lines: opening,
+      lines: opening,
+      last_second: 600,
+    }
+
+    var live = copy opening, versions: List<List<Line>> = [opening], second = 600, number = 0
+    for happening in happenings {
+      if happening is :log(Logged { rotates: true, .. }) | :back_up(_) {
+        number += 1
+        rotate_to(number)
+        append("")
+        live = []
       }
 
-      var live = copy opening, versions: List<List<Line>> = [opening], second = 600, number = 0
-      for happening in happenings {
-        if happening is :log(Logged { rotates: true, .. }) | :back_up(_) {
+      earlier = copy plain.watchdog
+      match happening {
+        :log(logged) => {
+          second += logged.seconds_later
+          next = Line { second, state: logged.state, correction: logged.half * 2 }
+          append(text_of([next]))
+          if live.is_empty() { plain.read_file([next]) } else { plain.read_line(next) }
+          live.push(next)
+          versions.push(live)
+        }
+        :cut(draw) => if not live.is_empty() {
+          live.truncate(Int(draw) % live.size)
+          cut_to(text_of(live).size)
+          plain.read_file(live)
+        }
+        :restore(draw) => {
+          live = versions[Int(draw) % versions.size]
+          replace_by(text_of(live))
+          plain.read_file(live)
+        }
+        :back_up(draw) => {
           number += 1
-          rename("logs/servo.log", "logs/servo-{number}.log")
-          append("")
-          live = []
+          backup = versions[Int(draw) % versions.size]
+          replace_by(text_of(backup), "servo-{number}.log")
+          plain.read_file(backup)
         }
-
-        earlier = copy plain.watchdog
-        match happening {
-          :log(logged) => {
-            second += logged.seconds_later
-            next = Line { second, state: logged.state, correction: logged.half * 2 }
-            append(text_of([next]))
-            if live.is_empty() { plain.read_file([next]) } else { plain.read_line(next) }
-            live.push(next)
-            versions.push(live)
-          }
-          :cut(draw) => if not live.is_empty() {
-            live.truncate(Int(draw) % live.size)
-            cut_to(text_of(live).size)
-            plain.read_file(live)
-          }
-          :restore(draw) => {
-            live = versions[Int(draw) % versions.size]
-            replace_by(text_of(live))
-            plain.read_file(live)
-          }
-          :back_up(draw) => {
-            number += 1
-            backup = versions[Int(draw) % versions.size]
-            replace_by(text_of(backup), "servo-{number}.log")
-            plain.read_file(backup)
-          }
-        }
-
-        wait(5ms)
-        plain.watchdog.check()
-        heard =
-          said(process).filter(each => not each.contains("went back") and not is_of_copy(each))
-        expect heard == plain.watchdog.said
-
-        // Whatever the rule, a copy with nothing new in it has no say in a holdover that's on.
-        if happening is not :log(_) and earlier.growth is not none { expect heard == earlier.said }
       }
 
-      expect times_said(process, "went back") == plain.steps_back
-    },
-  )
+      wait(5ms)
+      plain.watchdog.check()
+      heard = said(process).filter(each => not each.contains("went back") and not is_of_copy(each))
+      expect heard == plain.watchdog.said
+
+      // Whatever the rule, a copy with nothing new in it has no say in a holdover that's on.
+      if happening is not :log(_) and earlier.growth is not none { expect heard == earlier.said }
+    }
+
+    expect times_said(process, "went back") == plain.steps_back
+  })
 }
 
 fn is_of_copy(words: Str) -> Bool { words.contains("is a copy") or words.contains("rewritten") }
@@ -559,44 +520,10 @@ test "with --since, just the old holdovers are left out, whatever the clock and 
   compare_with_plain_version((logged + happenings).first_items(24), average, cutoff)
 }
 
-// Starts the watchdog on these files when the host's clock is at midnight, so that it agrees with
-// the servo's.
-fn at_midnight(options: Str, files: [(Text, Text)], scene: fn(HostProcess)) {
-  at_midnight_with_aging(0, options, files, scene)
-}
-
-fn at_midnight_with_aging(aging: Ppb, options: Str, files: [(Text, Text)], scene: fn(HostProcess)) {
-  sim.set_max_delay(0ms)
-  scenarios.run(main, autostart: false, () => {
-    wait_until(0)
-    for (name, log) in files { main_host().write_file("logs/{name}", log) }
-    process = start_command("logs --aging {aging} {options}")
-    settle()
-    scene(process)
-    process.signal(:term)
-  })
-}
-
-// A wait is rounded down to a millisecond, which would end it in the second before.
-fn wait_until(second: Int) {
-  wait(Moment.from_seconds(midnight + second) - Clock.now() + 1ms)
-}
-
-fn cut_to(size: Size) {
-  main_host().run_function(() => {
-    io.open_to_write("logs/servo.log").resize(size) catch e { panic("can't cut it: {e}") }
-  })
-}
-
-fn replace_by(log: Str, name: Str = "servo.log") {
-  main_host().write_file("incoming", log)
-  rename("incoming", "logs/{name}")
-}
-
 test "a servo.log that's cut short doesn't end the holdover" with scenarios {
-  log = line(-101, "locked") + line(-100, "locked") + line(-99, "holdover", 4005)
-  at_midnight("--budget 1500", [("servo.log", log)], process => {
-    cut_to(line(-101, "locked").size)
+  log = locks([-101, -100]) + line(-99, "holdover", 4005)
+  with_watchdog("--budget 1500 --aging 0", servo_log(log), process => {
+    cut_to(locks([-101]).size)
     if each(true, false) { settle() }
     append(line(0, "holdover", 4010))
     settle()
@@ -612,9 +539,9 @@ test "a servo.log that's cut short doesn't end the holdover" with scenarios {
 }
 
 test "a copy that replaces servo.log ends the holdover only by a new lock" with scenarios {
-  log = line(-100, "locked") + line(-99, "holdover", 4005)
-  at_midnight("--budget 1500", [("servo.log", log)], process => {
-    replace_by(log + line(0, "locked"))
+  log = locks([-100]) + line(-99, "holdover", 4005)
+  with_watchdog("--budget 1500 --aging 0", servo_log(log), process => {
+    replace_by(log + locks([0]))
     settle()
     expect times_said(process, "holdover started start=2099-12-31T23:58:20Z") == 1
     expect said(process)[3..] == [
@@ -626,16 +553,16 @@ test "a copy that replaces servo.log ends the holdover only by a new lock" with 
 }
 
 test "a high-numbered copy that's there at the start doesn't end the holdover" with scenarios {
-  oldest = line(-200, "locked") + line(-199, "locked")
+  oldest = locks([-200, -199])
   files: List<(Text, Text)> = [
     ("servo-1.log", oldest),
-    ("servo-2.log", line(-100, "locked") + line(-99, "holdover", 4005)),
+    ("servo-2.log", locks([-100]) + line(-99, "holdover", 4005)),
     ("servo-99.log", oldest),
     ("servo.log", line(-98, "holdover", 4005)),
   ]
-  at_midnight("--budget 1500", files, process => {
-    rename("logs/servo.log", "logs/servo-3.log")
-    append(line(0, "locked"))
+  with_watchdog("--budget 1500 --aging 0", files, process => {
+    rotate_to(3)
+    append(locks([0]))
     settle()
     expect said(process) == [
       "warn holdover started start=2099-12-31T23:58:20Z",
@@ -651,26 +578,26 @@ test "a high-numbered copy that's there at the start doesn't end the holdover" w
 
 test "a copy doesn't end the holdover even if the clock has stepped back past its lock"
     with scenarios {
-  log = line(-100, "locked") + line(-99, "holdover", 4005) + line(-3600, "holdover", 4005)
-  at_midnight("--budget 1500", [("servo.log", log)], process => {
-    if each(true, false) { replace_by(log) } else { cut_to(line(-100, "locked").size) }
+  log = locks([-100]) + line(-99, "holdover", 4005) + line(-3600, "holdover", 4005)
+  with_watchdog("--budget 1500 --aging 0", servo_log(log), process => {
+    if each(true, false) { replace_by(log) } else { cut_to(locks([-100]).size) }
     settle()
     expect times_said(process, "is a copy") == 1 and times_said(process, "holdover ended") == 0
 
-    append(line(-3599, "locked"))
+    append(locks([-3599]))
     settle()
     expect times_said(process, "ended start=2099-12-31T23:58:20Z end=2099-12-31T23:00:01Z") == 1
   })
 }
 
 test "a backup that's read out of turn doesn't hide the holdover in servo.log" with scenarios {
-  log = line(-100, "locked") + line(-99, "holdover", 4005)
+  log = locks([-100]) + line(-99, "holdover", 4005)
   files: List<(Text, Text)> = [
     ("servo-0.log", log),
-    ("servo-1.log", line(-200, "locked")),
+    ("servo-1.log", locks([-200])),
     ("servo.log", log),
   ]
-  at_midnight("--budget 1500", files, process => {
+  with_watchdog("--budget 1500 --aging 0", files, process => {
     expect said(process).last_items(3) == [
       "warn holdover started start=2099-12-31T23:58:20Z",
       "info deadline projected deadline=2100-01-01T00:03:21Z seconds_left=200",
@@ -680,9 +607,9 @@ test "a backup that's read out of turn doesn't hide the holdover in servo.log" w
 }
 
 test "a copy doesn't end a silence" with scenarios {
-  with_log(line(0, "locked"), process => {
+  with_watchdog(fast_aging, servo_log(locks([0])), host: :behind, process => {
     wait(2m)
-    replace_by(line(0, "locked"))
+    replace_by(locks([0]))
     wait(2m)
     expect said(process) == [
       "warn no samples are arriving seconds=60",
@@ -693,8 +620,8 @@ test "a copy doesn't end a silence" with scenarios {
 
 // A stray correction raises the near alert at once, for a deadline at 2 s.
 fn after_stray_correction(scene: fn(HostProcess)) {
-  log = line(-1, "locked") + line(0, "holdover", 4400)
-  at_midnight("--budget 1000 --notice 3s", [("servo.log", log)], process => {
+  log = locks([-1]) + line(0, "holdover", 4400)
+  with_watchdog("--budget 1000 --aging 0 --notice 3s", servo_log(log), process => {
     expect times_said(process, "is near deadline=2100-01-01T00:00:02Z") == 1
     wait_until(1)
     scene(process)
@@ -711,7 +638,7 @@ test "the near alert comes again for a deadline that moved away" with scenarios 
 
     expect times_said(process, "is near deadline=2100-01-01T00:00:11Z") == 1
     expect times_said(process, "cleared") == 0
-    append(line(60, "locked"))
+    append(locks([60]))
     settle()
     expect times_said(process, "alert cleared") == 1
   })
@@ -737,7 +664,7 @@ test "a budget isn't called kept after the clock stepped back" with scenarios {
   after_stray_correction(process => {
     append(line(-3599, "holdover", 4400))
     wait_until(5)
-    append(line(-3595, "locked"))
+    append(locks([-3595]))
     settle()
     expect said(process)[3..] == [
       "warn the timestamps went back from=2100-01-01T00:00:00.000Z to=2099-12-31T23:00:01.000Z",
@@ -750,10 +677,10 @@ test "a budget isn't called kept after the clock stepped back" with scenarios {
 
 test "a file whose clock started over is no copy, and its lock ends the holdover" with scenarios {
   files: List<(Text, Text)> = [
-    ("servo-1.log", line(-100, "locked") + line(-99, "holdover", 4005)),
-    ("servo.log", line(-500, "locked")),
+    ("servo-1.log", locks([-100]) + line(-99, "holdover", 4005)),
+    ("servo.log", locks([-500])),
   ]
-  at_midnight("--budget 1500", files, process => {
+  with_watchdog("--budget 1500 --aging 0", files, process => {
     expect said(process)[2..]
       == ["info holdover ended start=2099-12-31T23:58:20Z end=2099-12-31T23:51:40Z budget=unknown"]
   })
@@ -761,22 +688,11 @@ test "a file whose clock started over is no copy, and its lock ends the holdover
 
 test "a budget that was exceeded is still said to be so after a step back" with scenarios {
   coasted = line(-9, "holdover", 4400) + line(-1, "holdover", 4400)
-  log = line(-10, "locked") + coasted + line(-3600, "locked")
-  at_midnight("--budget 1000 --notice 3s", [("servo.log", log)], process => {
+  log = locks([-10]) + coasted + locks([-3600])
+  with_watchdog("--budget 1000 --aging 0 --notice 3s", servo_log(log), process => {
     expect said(process)[2..]
       == ["info holdover ended start=2099-12-31T23:59:50Z end=2099-12-31T23:00:00Z budget=exceeded"]
   })
-}
-
-const started_at_midnight = "warn holdover started start=2100-01-01T00:00:00Z"
-
-// The first deadline that was projected, in seconds from midnight, or else in the words it was
-// given.
-fn projected(process: HostProcess) -> Text {
-  words = said(process).filter_map(each => each.strip_prefix("info deadline projected deadline="))
-  deadline = words[0].cut_text(" seconds_left").0
-  moment = time.parse(deadline) else return deadline
-  "{moment.seconds() - midnight}"
 }
 
 fn noisy_locks() -> Text {
@@ -790,7 +706,7 @@ fn noisy_locks() -> Text {
 test "with a mean, one noisy lock doesn't decide the deadline" with scenarios {
   files: List<(Text, Text)> = [("servo.log", noisy_locks() + line(1, "holdover"))]
   (budget, deadline) = each((1000, "none"), (1, "0"))
-  at_midnight("--budget {budget} --average 4s", files, process => {
+  with_watchdog("--budget {budget} --aging 0 --average 4s", files, process => {
     expect said(process)[0] == started_at_midnight and projected(process) == deadline
     expect process.stderr()
       .lines()[2]
@@ -803,9 +719,9 @@ test "with a mean, one noisy lock doesn't decide the deadline" with scenarios {
 test "without a mean, the last lock decides the deadline and the verdict" with scenarios {
   (held, deadline) = each((4000, "501"), (4002, "none"))
   files: List<(Text, Text)> = [("servo.log", noisy_locks() + line(1, "holdover", Ppb(held)))]
-  at_midnight("--budget 1000", files, process => {
+  with_watchdog("--budget 1000 --aging 0", files, process => {
     expect projected(process) == deadline and times_said(process, "baseline") == 0
-    append(line(501, "locked"))
+    append(locks([501]))
     settle()
     expect times_said(process, "budget=kept") == 1
   })
@@ -813,8 +729,8 @@ test "without a mean, the last lock decides the deadline and the verdict" with s
 
 test "a servo that freezes a noisy lock strays from the baseline" with scenarios {
   files: List<(Text, Text)> = [("servo.log", noisy_locks() + line(1, "holdover", 4002))]
-  at_midnight("--budget 1000 --average 4s", files, process => {
-    append(line(501, "locked"))
+  with_watchdog("--budget 1000 --aging 0 --average 4s", files, process => {
+    append(locks([501]))
     settle()
     expect said(process)[2..] == [
       "info deadline projected deadline=2100-01-01T00:08:20Z seconds_left=499",
@@ -826,9 +742,9 @@ test "a servo that freezes a noisy lock strays from the baseline" with scenarios
 }
 
 test "the aging counts from the window's mean time" with scenarios {
-  log = line(-100, "locked") + line(0, "locked") + line(1, "holdover")
+  log = locks([-100, 0]) + line(1, "holdover")
   (average, baselines, deadline) = each(("--average 200s", 1, "20"), ("", 0, "48"))
-  at_midnight_with_aging(86_400, "--budget 1200 {average}", [("servo.log", log)], process => {
+  with_watchdog("--budget 1200 --aging 86400 {average}", servo_log(log), process => {
     expect projected(process) == deadline
     expect times_said(process, "info holdover baseline frequency=4000.000000 aging=86400.000000")
       == baselines
@@ -840,7 +756,7 @@ test "a window reaches past an earlier holdover, and a thin one gets a warning" 
     + line(-3, "holdover", 5)
     + line(0, "locked", -0.000003)
     + line(1, "holdover", -0.000003)
-  at_midnight("--budget 1000 --average 10s", [("servo.log", log)], process => {
+  with_watchdog("--budget 1000 --aging 0 --average 10s", servo_log(log), process => {
     expect said(process) == [
       "warn holdover started start=2099-12-31T23:59:56Z",
       "warn holdover baseline frequency=-0.000002 aging=0.000000 samples=1",
@@ -856,9 +772,9 @@ test "a step back cuts a window short only if it came by the last lock" with sce
   log = line(-3, "locked", 5000)
     + line(-1, "locked", 5000)
     + line(-2, "locked", 4004)
-    + line(0, "locked")
+    + locks([0])
     + line(-50, "holdover", 4004)
-  at_midnight("--budget 1000 --average 10s", [("servo.log", log)], process => {
+  with_watchdog("--budget 1000 --aging 0 --average 10s", servo_log(log), process => {
     expect said(process)[2..4] == [
       started_at_midnight,
       "warn holdover baseline frequency=4002.000000 aging=0.000000 samples=2",
@@ -873,27 +789,27 @@ test "a step back cuts a window short only if it came by the last lock" with sce
 }
 
 test "a window reaches across rotations, and a copy's skipped samples don't count" with scenarios {
-  repeated = line(-2, "locked") + line(-1, "locked")
+  repeated = locks([-2, -1])
   files: List<(Text, Text)> = [
     ("servo-1.log", line(-3, "locked", 4006)),
     ("servo-2.log", repeated),
-    ("servo.log", repeated + line(0, "locked") + line(1, "holdover")),
+    ("servo.log", repeated + locks([0]) + line(1, "holdover")),
   ]
-  at_midnight("--budget 1000 --average 10s", files, process => {
+  with_watchdog("--budget 1000 --aging 0 --average 10s", files, process => {
     expect times_said(process, "baseline frequency=4001.500000 aging=0.000000 samples=4") == 1
     expect projected(process) == "666"
   })
 }
 
 test "a window is more than zero and at most 12 hours long" with scenarios {
-  scenarios.run(main, autostart: false, () => {
+  with_machine([], () => {
     for length in ["0s", "-1s", "13h", "43200001ms"] {
-      expect run_command("{arguments} --average={length}").exit_code == 2
+      expect run_command("logs {fast_aging} --average={length}").exit_code == 2
     }
 
     // These get as far as the folder, which is missing.
     for length in ["1us", "12h"] {
-      expect run_command("{arguments} --average={length}").exit_code == 1
+      expect run_command("logs {fast_aging} --average={length}").exit_code == 1
     }
   })
 }
@@ -907,11 +823,10 @@ test "the larger of the measured aging and the given one is used" with scenarios
   )
   log = (first_lock.map(second => line(second, "locked", 4002)) else "")
     + line(-86_400, "locked", 4002)
-    + line(-100, "locked")
-    + line(0, "locked")
+    + locks([-100, 0])
     + line(1, "holdover")
-  options = "--budget 1000 --average 200s --learn-aging"
-  at_midnight_with_aging(own, options, [("servo.log", log)], process => {
+  options = "--budget 1000 --aging {own} --average 200s --learn-aging"
+  with_watchdog(options, servo_log(log), process => {
     expect said(process)[1]
       == "info holdover baseline frequency=4000.000000 aging={aging} measured_aging={measured} samples=2"
     expect projected(process) == deadline
@@ -919,24 +834,25 @@ test "the larger of the measured aging and the given one is used" with scenarios
 }
 
 test "learning the aging needs a window" with scenarios {
-  scenarios.run(main, autostart: false, () => {
-    refused = run_command("{arguments} --learn-aging")
+  with_machine([], () => {
+    refused = run_command("logs {fast_aging} --learn-aging")
     expect refused.exit_code == 2 and refused.stderr.contains("--learn-aging needs --average")
   })
 }
 
 test "a holdover with no locked sample before it has no baseline" with scenarios {
-  with_command("{arguments} --average 12h --learn-aging", line(0, "holdover"), process => {
+  options = "{fast_aging} --average 12h --learn-aging"
+  with_watchdog(options, servo_log(line(0, "holdover")), host: :behind, process => {
     expect said(process)
       == ["warn holdover started start=unknown", "error alert: no locked sample to project from"]
   })
 }
 
-fn since(second: Int) -> Text { "--since {clock(2 * second)}" }
+fn since(second: Int) -> Text { "--since {stamp(second)}" }
 
 fn two_past_holdovers() -> List<(Text, Text)> {
-  first = line(-100, "locked") + line(-99, "holdover") + line(-90, "locked")
-  [("servo.log", first + line(-50, "locked") + line(-49, "holdover") + line(-40, "locked"))]
+  first = locks([-100]) + line(-99, "holdover") + locks([-90])
+  [("servo.log", first + locks([-50]) + line(-49, "holdover") + locks([-40]))]
 }
 
 test "a holdover is left out if it started before --since, even by a nanosecond" with scenarios {
@@ -953,7 +869,7 @@ test "a holdover is left out if it started before --since, even by a nanosecond"
     ("--since 2099-12-31T23:59:10.000000001Z", 2),
     (since(-30), 2),
   )
-  at_midnight("--budget 1000 {option}", two_past_holdovers(), process => {
+  with_watchdog("--budget 1000 --aging 0 {option}", two_past_holdovers(), process => {
     expect said(process) == both[2 * left_out..]
   })
 }
@@ -961,11 +877,11 @@ test "a holdover is left out if it started before --since, even by a nanosecond"
 test "an old holdover is left out even if it was exceeded, and the next is logged in full"
     with scenarios {
   files: List<(Text, Text)> = [
-    ("servo-1.log", line(-1000, "locked") + line(-999, "holdover", 4010)),
-    ("servo.log", line(-500, "locked") + line(0, "locked") + line(1, "holdover", 4002)),
+    ("servo-1.log", locks([-1000]) + line(-999, "holdover", 4010)),
+    ("servo.log", locks([-500, 0]) + line(1, "holdover", 4002)),
   ]
-  at_midnight("--budget 1000 {since(-400)}", files, process => {
-    append(line(2, "locked"))
+  with_watchdog("--budget 1000 --aging 0 {since(-400)}", files, process => {
+    append(locks([2]))
     settle()
     expect said(process) == [
       started_at_midnight,
@@ -979,11 +895,8 @@ test "an old holdover is left out even if it was exceeded, and the next is logge
 
 test "an old holdover's baseline is left out, and its lock still counts in a window"
     with scenarios {
-  log = line(-100, "locked", 4004)
-    + line(-99, "holdover", 4004)
-    + line(0, "locked")
-    + line(1, "holdover")
-  at_midnight("--budget 1000 --average 200s {since(-50)}", [("servo.log", log)], process => {
+  log = line(-100, "locked", 4004) + line(-99, "holdover", 4004) + locks([0]) + line(1, "holdover")
+  with_watchdog("--budget 1000 --aging 0 --average 200s {since(-50)}", servo_log(log), process => {
     expect said(process) == [
       started_at_midnight,
       "info holdover baseline frequency=4002.000000 aging=0.000000 samples=2",
@@ -995,7 +908,7 @@ test "an old holdover's baseline is left out, and its lock still counts in a win
 
 test "a holdover with no start is old by its first sample, and no later one" with scenarios {
   later = each("", line(-95, "holdover"))
-  log = line(-100, "holdover") + later + line(-90, "locked")
+  log = line(-100, "holdover") + later + locks([-90])
   (second, expected) = each<(Int, List<Text>)>(
     (
       -100,
@@ -1006,7 +919,7 @@ test "a holdover with no start is old by its first sample, and no later one" wit
     ),
     (-99, []),
   )
-  at_midnight("--budget 1000 {since(second)}", [("servo.log", log)], process => {
+  with_watchdog("--budget 1000 --aging 0 {since(second)}", servo_log(log), process => {
     expect said(process) == expected
   })
 }
@@ -1015,11 +928,10 @@ test "the aging is still learned from the locks before --since" with scenarios {
   log = line(-86_500, "locked", 4002)
     + line(-86_499, "holdover", 4002)
     + line(-86_400, "locked", 4002)
-    + line(-100, "locked")
-    + line(0, "locked")
+    + locks([-100, 0])
     + line(1, "holdover")
-  options = "--budget 1000 --average 200s --learn-aging {since(0)}"
-  at_midnight(options, [("servo.log", log)], process => {
+  options = "--budget 1000 --aging 0 --average 200s --learn-aging {since(0)}"
+  with_watchdog(options, servo_log(log), process => {
     expect said(process) == [
       started_at_midnight,
       "info holdover baseline frequency=4000.000000 aging=2.000000 measured_aging=2.000000 samples=2",
@@ -1029,21 +941,17 @@ test "the aging is still learned from the locks before --since" with scenarios {
 }
 
 test "the warnings about lines and timestamps come even in an old holdover" with scenarios {
-  log = line(-100, "locked")
-    + "junk\n"
-    + line(-99, "holdover")
-    + line(-120, "locked")
-    + line(0, "locked")
-  at_midnight("--budget 1000 {since(-50)}", [("servo.log", log)], process => {
+  log = locks([-100]) + "junk\n" + line(-99, "holdover") + locks([-120, 0])
+  with_watchdog("--budget 1000 --aging 0 {since(-50)}", servo_log(log), process => {
     expect said(process).size == 2
     expect times_said(process, "skipped") == 1 and times_said(process, "timestamps went back") == 1
   })
 }
 
 test "the warnings about files come even in an old holdover" with scenarios {
-  log = line(-100, "locked") + line(-99, "holdover")
+  log = locks([-100]) + line(-99, "holdover")
   files: List<(Text, Text)> = [("servo-1.log", log), ("servo-3.log", log)]
-  at_midnight("--budget 1000 {since(0)}", files, process => {
+  with_watchdog("--budget 1000 --aging 0 {since(0)}", files, process => {
     expect said(process) == [
       "warn files are missing before=servo-3.log count=1",
       "warn file is a copy, so its old samples are skipped file=servo-3.log",
@@ -1053,14 +961,14 @@ test "the warnings about files come even in an old holdover" with scenarios {
 
 test "an old holdover that's still on gets its alerts and their clearing, and nothing else"
     with scenarios {
-  log = line(-100, "locked") + line(-99, "holdover", 4001)
-  options = "--budget 1000 --average 10s --silence 1h {since(0)}"
-  at_midnight(options, [("servo.log", log)], process => {
+  log = locks([-100]) + line(-99, "holdover", 4001)
+  options = "--budget 1000 --aging 0 --average 10s --silence 1h {since(0)}"
+  with_watchdog(options, servo_log(log), process => {
     wait_until(300)
     expect said(process) == []
     wait_until(900)  // A long wait goes by in jumps, which would make the next alert late.
     wait_until(903)
-    append(line(903, "locked"))
+    append(locks([903]))
     settle()
     expect said(process) == [
       "error alert: the deadline is near deadline=2100-01-01T00:15:01Z seconds_left=599",
@@ -1071,8 +979,9 @@ test "an old holdover that's still on gets its alerts and their clearing, and no
 }
 
 test "an old holdover that's still on, and can't be projected, gets its alert" with scenarios {
-  at_midnight("--budget 1000 {since(0)}", [("servo.log", line(-100, "holdover"))], process => {
-    append(line(0, "locked"))
+  log = line(-100, "holdover")
+  with_watchdog("--budget 1000 --aging 0 {since(0)}", servo_log(log), process => {
+    append(locks([0]))
     settle()
     expect said(process) == ["error alert: no locked sample to project from", "info alert cleared"]
   })
@@ -1080,10 +989,10 @@ test "an old holdover that's still on, and can't be projected, gets its alert" w
 
 test "an old holdover that's never near its deadline logs nothing, but silence is warned of"
     with scenarios {
-  log = line(-100, "locked") + line(-99, "holdover")
-  at_midnight("--budget 1000 {since(0)}", [("servo.log", log)], process => {
+  log = locks([-100]) + line(-99, "holdover")
+  with_watchdog("--budget 1000 --aging 0 {since(0)}", servo_log(log), process => {
     wait_until(100)
-    append(line(100, "locked"))
+    append(locks([100]))
     settle()
     expect said(process)
       == ["warn no samples are arriving seconds=60", "info samples are arriving again"]
@@ -1091,32 +1000,19 @@ test "an old holdover that's never near its deadline logs nothing, but silence i
 }
 
 test "--since needs a time" with scenarios {
-  scenarios.run(main, autostart: false, () => {
+  with_machine([], () => {
     for value in ["yesterday", "2027-02-30T00:00:00Z", ""] {
-      refused = run_command("{arguments} --since {value}")
+      refused = run_command("logs {fast_aging} --since {value}")
       expect refused.exit_code == 2 and refused.stderr.contains("--since")
     }
   })
 }
-
-fn locks(seconds: [Int]) -> Text { seconds.map(second => line(second, "locked")).join("") }
 
 // The file isn't emptied first.
 fn overwrite(log: Str) {
   main_host().run_function(() => {
     io.open_to_write("logs/servo.log").write_at(0, log) catch e { panic("can't overwrite: {e}") }
   })
-}
-
-// What's said of a holdover that strays by 2 ppb from the second after its start, if it's read
-// then.
-fn near_holdover(start: Int) -> List<Text> {
-  details = "deadline={clock(2 * (start + 501))} seconds_left=500"
-  [
-    "warn holdover started start={clock(2 * start)}",
-    "info deadline projected {details}",
-    "error alert: the deadline is near {details}",
-  ]
 }
 
 const rewritten_as_copy: List<Text> = [
@@ -1128,7 +1024,7 @@ test "a servo.log that's overwritten is read again, though it begins the same an
     with scenarios {
   (before, after) =
     each((locks([0, 1, 2, 3]), locks([0, 1, 3, 4])), (locks([0, 1, 2, 3, 4]), locks([0, 1, 2, 3])))
-  at_midnight("--budget 1000", [("servo.log", before)], process => {
+  with_watchdog("--budget 1000 --aging 0", servo_log(before), process => {
     overwrite(after + line(5, "holdover", 4002))
     settle()
     expect said(process) == rewritten_as_copy + near_holdover(4)
@@ -1136,26 +1032,14 @@ test "a servo.log that's overwritten is read again, though it begins the same an
 }
 
 test "part of a line in an overwritten servo.log isn't taken for a lock" with scenarios {
-  at_midnight("--budget 1000", [("servo.log", locks([0, 1]) + "junk\n" + locks([2]))], process => {
+  log = locks([0, 1]) + "junk\n" + locks([2])
+  with_watchdog("--budget 1000 --aging 0", servo_log(log), process => {
     expect said(process).size == 1 and times_said(process, "line skipped") == 1
     overwrite(locks([0, 1, 2, 3]) + line(4, "holdover", 4002))
     settle()
     expect said(process)[1..] == rewritten_as_copy + near_holdover(3)
   })
 }
-
-// The watchdog doesn't look until all the steps have been taken.
-fn while_paused(process: HostProcess, steps: fn()) {
-  process.signal(:stop)
-  settle()
-  steps()
-  process.signal(:cont)
-  wait(1.1s)
-}
-
-fn rotate_to(number: Int) { rename("logs/servo.log", "logs/servo-{number}.log") }
-
-fn remove(number: Int) { rename("logs/servo-{number}.log", "removed-{number}") }
 
 // Removes a rotated file and starts servo.log, which gets its inode.
 fn reuse_inode_of(number: Int) {
@@ -1171,7 +1055,7 @@ test "a rotated file is read though it has a removed one's name, inode and first
     ("servo-3.log", top + locks([1])),
     ("servo.log", top + locks([2])),
   ]
-  at_midnight("--budget 1000", files, process => {
+  with_watchdog("--budget 1000 --aging 0", files, process => {
     while_paused(process, () => {
       rotate_to(1)
       reuse_inode_of(2)
@@ -1190,31 +1074,28 @@ test "a rotated file is read though it has a removed one's name, inode and first
 }
 
 test "a rotated file is read though it has a skipped copy's name and inode" with scenarios {
-  at_midnight(
-    "--budget 1000",
-    [("servo-1.log", locks([0])), ("servo.log", locks([1]))],
-    process => {
-      replace_by(locks([1]), "servo-3.log")
-      settle()
-      while_paused(process, () => {
-        rotate_to(2)
-        reuse_inode_of(3)
-        append(locks([2]) + line(3, "holdover", 5000) + locks([6]))
-        rotate_to(3)
-        append(locks([7]))
-      })
+  files: List<(Text, Text)> = [("servo-1.log", locks([0])), ("servo.log", locks([1]))]
+  with_watchdog("--budget 1000 --aging 0", files, process => {
+    replace_by(locks([1]), "servo-3.log")
+    settle()
+    while_paused(process, () => {
+      rotate_to(2)
+      reuse_inode_of(3)
+      append(locks([2]) + line(3, "holdover", 5000) + locks([6]))
+      rotate_to(3)
+      append(locks([7]))
+    })
 
-      expect said(process) == [
-        "warn file came out of sequence, and is skipped file=servo-3.log",
-        "warn holdover started start=2100-01-01T00:00:02Z",
-        "info holdover ended start=2100-01-01T00:00:02Z end=2100-01-01T00:00:06Z budget=exceeded",
-      ]
-    },
-  )
+    expect said(process) == [
+      "warn file came out of sequence, and is skipped file=servo-3.log",
+      "warn holdover started start=2100-01-01T00:00:02Z",
+      "info holdover ended start=2100-01-01T00:00:02Z end=2100-01-01T00:00:06Z budget=exceeded",
+    ]
+  })
 }
 
 test "empty files don't end the reading of the one before them" with scenarios {
-  at_midnight("--budget 1000", [("servo.log", locks([0]))], process => {
+  with_watchdog("--budget 1000 --aging 0", servo_log(locks([0])), process => {
     looks_between = each(true, false)
     for number in 1..=2 {
       rotate_to(number)
@@ -1240,7 +1121,7 @@ test "empty files don't end the reading of the one before them" with scenarios {
 }
 
 test "the file that was read just before gets one warning if it grows" with scenarios {
-  at_midnight("--budget 1000", [("servo.log", locks([0]))], process => {
+  with_watchdog("--budget 1000 --aging 0", servo_log(locks([0])), process => {
     rotate_to(1)
     append(line(3, "holdover", 4002))
     settle()
@@ -1269,33 +1150,30 @@ test "the file that was read just before gets one warning if it grows" with scen
 
 test "a missing file gets its warning after servo.log was replaced by a copy of itself"
     with scenarios {
-  at_midnight(
-    "--budget 1000",
-    [("servo-1.log", locks([0])), ("servo.log", locks([1]))],
-    process => {
-      replace_by(locks([1]))
-      settle()
-      while_paused(process, () => {
-        rotate_to(2)
-        append(locks([2]) + line(3, "holdover", 5000) + locks([6]))
-        rotate_to(3)
-        append(locks([7]))
-        rotate_to(4)
-        append(locks([8]))
-        for number in [2, 3] { remove(number) }
-      })
+  files: List<(Text, Text)> = [("servo-1.log", locks([0])), ("servo.log", locks([1]))]
+  with_watchdog("--budget 1000 --aging 0", files, process => {
+    replace_by(locks([1]))
+    settle()
+    while_paused(process, () => {
+      rotate_to(2)
+      append(locks([2]) + line(3, "holdover", 5000) + locks([6]))
+      rotate_to(3)
+      append(locks([7]))
+      rotate_to(4)
+      append(locks([8]))
+      for number in [2, 3] { remove(number) }
+    })
 
-      expect said(process) == [
-        "warn file is a copy, so its old samples are skipped file=servo.log",
-        "warn files are missing before=servo-4.log count=1",
-      ]
-    },
-  )
+    expect said(process) == [
+      "warn file is a copy, so its old samples are skipped file=servo.log",
+      "warn files are missing before=servo-4.log count=1",
+    ]
+  })
 }
 
 test "the file that was read just before gets its warning even once it has left the folder"
     with scenarios {
-  at_midnight("--budget 1000", [("servo.log", locks([0]))], process => {
+  with_watchdog("--budget 1000 --aging 0", servo_log(locks([0])), process => {
     rotate_to(1)
     settle()
     append(locks([2]))
@@ -1314,7 +1192,7 @@ test "the file that was read just before gets its warning even once it has left 
 }
 
 test "the warning that a file grew too late has its present name" with scenarios {
-  at_midnight("--budget 1000", [("servo.log", locks([0]))], process => {
+  with_watchdog("--budget 1000 --aging 0", servo_log(locks([0])), process => {
     rotate_to(1)
     settle()
     append(locks([2]))
@@ -1335,7 +1213,7 @@ test "empty files have their numbers, and the gap between two of them gets a war
     ("servo-5.log", ""),
     ("servo.log", line(1, "holdover", 4002)),
   ]
-  at_midnight("--budget 1000", files, process => {
+  with_watchdog("--budget 1000 --aging 0", files, process => {
     expect said(process) == ["warn files are missing before=servo-5.log count=2"] + near_holdover(0)
     rotate_to(6)
     settle()
@@ -1354,7 +1232,7 @@ test "a file that's missing just before servo.log gets its warning only at the n
     ("servo-1.log", locks([0]) + line(1, "holdover", 4002)),
     ("servo.log", locks([5])),
   ]
-  at_midnight("--budget 1000", files, process => {
+  with_watchdog("--budget 1000 --aging 0", files, process => {
     expect said(process) == [
       started_at_midnight,
       "info holdover ended start=2100-01-01T00:00:00Z end=2100-01-01T00:00:05Z budget=kept",
@@ -1367,7 +1245,7 @@ test "a file that's missing just before servo.log gets its warning only at the n
 
 test "a servo.log that's copied and then emptied is read on, and isn't taken for a copy"
     with scenarios {
-  at_midnight("--budget 1000", [("servo.log", locks([0, 1]))], process => {
+  with_watchdog("--budget 1000 --aging 0", servo_log(locks([0, 1])), process => {
     replace_by(locks([0, 1]), "servo-1.log")
     settle()
     cut_to(0)
@@ -1384,7 +1262,7 @@ test "a servo.log that's copied and then emptied is read on, and isn't taken for
 
 test "a skipped line's warning has the name that its file had when it was started on"
     with scenarios {
-  at_midnight("--budget 1000", [("servo.log", locks([0]))], process => {
+  with_watchdog("--budget 1000 --aging 0", servo_log(locks([0])), process => {
     rotate_to(1)
     settle()
     append("junk\n", "servo-1.log")
@@ -1402,7 +1280,7 @@ test "a skipped line's warning has the name that its file had when it was starte
 test "with no notice, there's no alert until the deadline, and then one that it has passed"
     with scenarios {
   log = locks([0]) + line(1, "holdover", 4400)
-  at_midnight("--budget 1000 --notice 0s", [("servo.log", log)], process => {
+  with_watchdog("--budget 1000 --aging 0 --notice 0s", servo_log(log), process => {
     expect projected(process) == "3" and times_said(process, "alert") == 0
     wait_until(4)
     expect times_said(process, "the deadline has passed deadline=2100-01-01T00:00:03Z") == 1
@@ -1410,9 +1288,9 @@ test "with no notice, there's no alert until the deadline, and then one that it 
 }
 
 test "a negative notice, or a silence of zero, is refused by name" with scenarios {
-  scenarios.run(main, autostart: false, () => {
+  with_machine([], () => {
     for (option, value) in [("--notice", "-1s"), ("--silence", "0s")] {
-      refused = run_command("{arguments} {option}={value}")
+      refused = run_command("logs {fast_aging} {option}={value}")
       expect refused.exit_code == 2 and refused.stderr.lines()[0].contains(option)
     }
   })
