@@ -1,10 +1,9 @@
 // These tests run the real main on a simulated machine.
 import file_details
 import io
-import sim
 import system
 import tasks
-import server/scenarios { HostProcess, main_host, run_command, start_command, wait }
+import server/scenarios { main_host, run_command, start_command, wait }
 import ./sample { Ppb }
 import ./scenes/helpers {
   append, cut_to, fast_aging, line, locks, midnight, near_holdover, projected, remove, rename,
@@ -19,104 +18,6 @@ pub fn with_machine(logs: [(Text, Text)], scene: fn()) {
   scenarios.run(main, autostart: false, files: files, scene)
 }
 
-test "a holdover, from its start to the next lock" with scenarios {
-  sim.set_max_delay(0ms)  // The seconds left are exact only if reading takes no time.
-  with_watchdog(fast_aging, servo_log(locks([0])), host: :behind, process => {
-    // The file changes long after the last locked sample, and the change is seen at once.
-    wait(20.3s)
-    append(line(20, "holdover"))
-    settle()
-    expect said(process).size == 2
-
-    // Straying by 1 ppb from 22 s on, the error at 373 s is 351 + 80.5 ns.
-    append(line(21, "holdover") + line(22, "holdover", 4001))
-    settle()
-    append(line(400, "holdover", 4001))
-    settle()
-    append(locks([401]))
-    settle()
-    expect said(process) == [
-      "warn holdover started start=2100-01-01T00:00:00Z",
-      "info deadline projected deadline=2100-01-01T00:14:24Z seconds_left=843",
-      "info deadline projected deadline=2100-01-01T00:06:13Z seconds_left=351",
-      "error alert: the deadline is near deadline=2100-01-01T00:06:13Z seconds_left=351",
-      "error alert: the deadline has passed deadline=2100-01-01T00:06:13Z seconds_left=-27",
-      "info holdover ended start=2100-01-01T00:00:00Z end=2100-01-01T00:06:41Z budget=exceeded",
-      "info alert cleared",
-    ]
-  })
-}
-
-test "the alerts come on time even if the daemon stops logging" with scenarios {
-  with_watchdog(fast_aging, servo_log(locks([0]) + line(1, "holdover")), host: :behind, process => {
-    wait(262s)
-    expect times_said(process, "alert") == 0
-    wait(2s)
-    expect times_said(process, "the deadline is near") == 1
-    wait(598s)
-    expect times_said(process, "alert") == 1
-    wait(3s)
-    expect times_said(process, "the deadline has passed") == 1 and times_said(process, "alert") == 2
-  })
-}
-
-test "the notice and the silence are the ones that were given" with scenarios {
-  log = locks([0]) + line(1, "holdover")
-  options = "{fast_aging} --notice 800s --silence 30s"
-  with_watchdog(options, servo_log(log), host: :behind, process => {
-    wait(29s)
-    expect said(process).size == 2
-    wait(33s)
-    expect said(process)[2..] == ["warn no samples are arriving seconds=30"]
-    wait(2s)
-    expect times_said(process, "the deadline is near") == 1
-  })
-}
-
-test "the alerts come on time if the servo's clock is behind the host's" with scenarios {
-  with_watchdog(fast_aging, servo_log(""), host: :behind, process => {
-    // By the host's clock, which keeps running, the holdover is 200 s old.
-    start = Clock.now().seconds() - 200
-    append("{start}000000000 locked 0 0\n{start + 1}000000000 holdover 0 0\n")
-    wait(62s)
-    expect times_said(process, "alert") == 0
-    wait(3s)
-    expect times_said(process, "the deadline is near") == 1
-  })
-}
-
-test "stale logs are judged by the host's clock" with scenarios {
-  log = "1000000007 locked 0 0\n2000000000 holdover 0 0\n"
-  with_watchdog(fast_aging, servo_log(log), host: :behind, process => {
-    expect said(process)[0] == "warn holdover started start=1970-01-01T00:00:01.000000007Z"
-    expect times_said(process, "the deadline has passed deadline=1970-01-01T00:14:25Z") == 1
-  })
-}
-
-test "a holdover that ended before the watchdog began is logged, but raises no alert"
-    with scenarios {
-  log = locks([0]) + line(900, "holdover") + locks([901])
-  with_watchdog(fast_aging, servo_log(log), host: :behind, process => {
-    expect said(process) == [
-      "warn holdover started start=2100-01-01T00:00:00Z",
-      "info holdover ended start=2100-01-01T00:00:00Z end=2100-01-01T00:15:01Z budget=exceeded",
-    ]
-  })
-}
-
-test "a holdover with no locked sample before it raises an alert" with scenarios {
-  with_watchdog(fast_aging, servo_log(line(0, "holdover")), host: :behind, process => {
-    append(locks([1]))
-    settle()
-    expect said(process) == [
-      "warn holdover started start=unknown",
-      "error alert: no locked sample to project from",
-      "info holdover ended start=unknown end=2100-01-01T00:00:01Z budget=unknown",
-      "info alert cleared",
-    ]
-  })
-}
-
 test "a wrong command line or a missing folder is refused" with scenarios {
   with_machine([], () => {
     for options in ["--budget 1", "--aging 1", "--budget=-1 --aging 1", "--budget 1 --aging=-1"] {
@@ -125,138 +26,6 @@ test "a wrong command line or a missing folder is refused" with scenarios {
 
     missing = run_command("logs {fast_aging}")
     expect missing.exit_code == 1 and missing.stderr.contains("no such file or folder")
-  })
-}
-
-test "a holdover that begins in a new file is dated from the old one" with scenarios {
-  with_watchdog(fast_aging, servo_log(locks([0])), host: :behind, process => {
-    append(locks([1]))
-    rotate_to(1)
-    wait(30s)
-    append(line(31, "holdover"))
-    settle()
-    expect said(process)[0] == "warn holdover started start=2100-01-01T00:00:01Z"
-  })
-}
-
-test "the alert still comes while the folder is gone, and a new folder is watched" with scenarios {
-  with_watchdog(fast_aging, servo_log(locks([0]) + line(1, "holdover")), host: :behind, process => {
-    rename("logs", "old")
-    wait(5m)
-    expect times_said(process, "can't read the logs") == 1
-    expect times_said(process, "lost the watch") == 1
-    expect times_said(process, "the deadline is near") == 1
-
-    main_host().write_file("new/servo.log", line(300, "holdover"))
-    rename("new", "logs")
-    wait(1.1s)
-    expect times_said(process, "can be read again") == 1
-    append(locks([302]))
-    settle()
-    expect times_said(process, "alert cleared") == 1
-  })
-}
-
-test "a file that can't be opened is waited for, and not skipped" with scenarios {
-  with_watchdog(fast_aging, servo_log(locks([0])), host: :behind, process => {
-    rotate_to(1)
-    main_host().edit_disk(disk => {
-      disk.files["logs/servo-2.log"] = locks([1]).bytes
-      disk.denied = ["logs/servo-2.log"]
-    })
-
-    append(line(2, "holdover"))
-    wait(10s)
-    expect said(process).size == 1 and times_said(process, "can't read the logs") == 1
-
-    main_host().edit_disk(disk => disk.denied.clear())
-    wait(1.1s)
-    expect times_said(process, "holdover started start=2100-01-01T00:00:01Z") == 1
-  })
-}
-
-test "a daemon that goes quiet is reported once, and isn't taken for a holdover" with scenarios {
-  with_watchdog(fast_aging, servo_log(each("", locks([0]))), host: :behind, process => {
-    wait(58s)
-    expect said(process) == []
-    wait(5m)
-    append(locks([400]))
-    settle()
-    expect said(process)
-      == ["warn no samples are arriving seconds=60", "info samples are arriving again"]
-  })
-}
-
-test "a second silence, or a second failure to read, is reported like the first" with scenarios {
-  with_watchdog(fast_aging, servo_log(locks([0])), host: :behind, process => {
-    for round in 1..=2 {
-      rename("logs", "away")
-      wait(2m)
-      rename("away", "logs")
-      append(locks([round * 200]))
-      wait(5s)
-      for words in ["no samples", "arriving again", "can't read the logs", "can be read again"] {
-        expect times_said(process, words) == round
-      }
-    }
-  })
-}
-
-test "a clock that's stepped back is reported, and its samples still count" with scenarios {
-  log = locks([50, 20]) + line(21, "holdover")
-  with_watchdog(fast_aging, servo_log(log), host: :behind, process => {
-    expect said(process)[..2] == [
-      "warn the timestamps went back from=2100-01-01T00:00:50.000Z to=2100-01-01T00:00:20.000Z",
-      "warn holdover started start=2100-01-01T00:00:20Z",
-    ]
-  })
-}
-
-test "a step back of one nanosecond is reported, and a repeated timestamp isn't" with scenarios {
-  log = "7 locked 0 0\n7 locked 0 0\n6 locked 0 0\n"
-  with_watchdog(fast_aging, servo_log(log), host: :behind, process => {
-    expect said(process).size == 1 and times_said(process, "the timestamps went back") == 1
-  })
-}
-
-test "a step back neither gives back a spent budget nor hides its alert" with scenarios {
-  // These are read together, so there's no check while the clock is at 500 s.
-  log = locks([0]) + line(0, "holdover", 4001) + line(500, "holdover", 4001)
-  stepped = line(10, "holdover", each(4000, 4002))
-  with_watchdog(fast_aging, servo_log(log + stepped), host: :behind, process => {
-    expect said(process)[2..] == [
-      "info deadline projected deadline=2100-01-01T00:05:57Z seconds_left=-143",
-      "error alert: the deadline has passed deadline=2100-01-01T00:05:57Z seconds_left=-143",
-    ]
-  })
-}
-
-test "the alerts come on time even if the servo's clock is stepped back, or sticks" with scenarios {
-  // A step of 100 s is made up before either alert is due, and one of an hour isn't.
-  (step, rate) = each((100, 1), (3600, 1), (0, 0))
-  with_watchdog(fast_aging, servo_log(locks([0]) + line(0, "holdover")), host: :behind, process => {
-    began = Clock.monotonic()
-    for (second, alerts) in [(1, 0), (150, 0), (262, 0), (266, 1), (862, 1), (866, 2)] {
-      wait(began + second * 1s - Clock.monotonic())
-      append(line(second * rate - step, "holdover"))
-      settle()
-      expect times_said(process, "alert") == alerts
-    }
-  })
-}
-
-test "a budget that's already spent, or never will be, is said to be so" with scenarios {
-  log = "{midnight}000000000 locked 500 4000\n" + line(1, "holdover")
-  with_machine(servo_log(log), () => {
-    spent = start_command("logs --budget 499 --aging 0")
-    ample = start_command("logs --budget 500 --aging 0")
-    settle()
-    expect said(spent)[1..] == [
-      "info deadline projected deadline=over budget from the start",
-      "error alert: the deadline has passed deadline=over budget from the start",
-    ]
-    expect said(ample)[1..] == ["info deadline projected deadline=none"]
-    for process in [spent, ample] { process.signal(:term) }
   })
 }
 
@@ -358,63 +127,6 @@ test "a copy doesn't end a silence" with scenarios {
   })
 }
 
-// A stray correction raises the near alert at once, for a deadline at 2 s.
-fn after_stray_correction(scene: fn(HostProcess)) {
-  log = locks([-1]) + line(0, "holdover", 4400)
-  with_watchdog("--budget 1000 --aging 0 --notice 3s", servo_log(log), process => {
-    expect times_said(process, "is near deadline=2100-01-01T00:00:02Z") == 1
-    wait_until(1)
-    scene(process)
-  })
-}
-
-test "the near alert comes again for a deadline that moved away" with scenarios {
-  after_stray_correction(process => {
-    append(line(1, "holdover", 4060))
-    for (second, near, passed) in [(7, 1, 0), (9, 2, 0), (10, 2, 0), (13, 2, 1), (60, 2, 1)] {
-      wait_until(second)
-      expect times_said(process, "is near") == near and times_said(process, "has passed") == passed
-    }
-
-    expect times_said(process, "is near deadline=2100-01-01T00:00:11Z") == 1
-    expect times_said(process, "cleared") == 0
-    append(locks([60]))
-    settle()
-    expect times_said(process, "alert cleared") == 1
-  })
-}
-
-test "a deadline that comes back within a notice doesn't repeat the near alert" with scenarios {
-  after_stray_correction(process => {
-    append(line(1, "holdover", 4000))
-    wait_until(2)
-    append(line(2, "holdover", 4300))
-    wait_until(3)
-    expect said(process)[3..] == [
-      "info deadline projected deadline=none",
-      "info deadline projected deadline=2100-01-01T00:00:04Z seconds_left=1",
-    ]
-    wait_until(20)
-    expect said(process)[5..]
-      == ["error alert: the deadline has passed deadline=2100-01-01T00:00:04Z seconds_left=-1"]
-  })
-}
-
-test "a budget isn't called kept after the clock stepped back" with scenarios {
-  after_stray_correction(process => {
-    append(line(-3599, "holdover", 4400))
-    wait_until(5)
-    append(locks([-3595]))
-    settle()
-    expect said(process)[3..] == [
-      "warn the timestamps went back from=2100-01-01T00:00:00.000Z to=2099-12-31T23:00:01.000Z",
-      "error alert: the deadline has passed deadline=2100-01-01T00:00:02Z seconds_left=-1",
-      "info holdover ended start=2099-12-31T23:59:59Z end=2099-12-31T23:00:05Z budget=unknown",
-      "info alert cleared",
-    ]
-  })
-}
-
 test "a file whose clock started over is no copy, and its lock ends the holdover" with scenarios {
   files: List<(Text, Text)> = [
     ("servo-1.log", locks([-100]) + line(-99, "holdover", 4005)),
@@ -423,15 +135,6 @@ test "a file whose clock started over is no copy, and its lock ends the holdover
   with_watchdog("--budget 1500 --aging 0", files, process => {
     expect said(process)[2..]
       == ["info holdover ended start=2099-12-31T23:58:20Z end=2099-12-31T23:51:40Z budget=unknown"]
-  })
-}
-
-test "a budget that was exceeded is still said to be so after a step back" with scenarios {
-  coasted = line(-9, "holdover", 4400) + line(-1, "holdover", 4400)
-  log = locks([-10]) + coasted + locks([-3600])
-  with_watchdog("--budget 1000 --aging 0 --notice 3s", servo_log(log), process => {
-    expect said(process)[2..]
-      == ["info holdover ended start=2099-12-31T23:59:50Z end=2099-12-31T23:00:00Z budget=exceeded"]
   })
 }
 
@@ -1014,16 +717,6 @@ test "a skipped line's warning has the name that its file had when it was starte
     settle()
     expect said(restarted) == ["warn line skipped file=servo-1.log {reason} line=2"]
     restarted.signal(:term)
-  })
-}
-
-test "with no notice, there's no alert until the deadline, and then one that it has passed"
-    with scenarios {
-  log = locks([0]) + line(1, "holdover", 4400)
-  with_watchdog("--budget 1000 --aging 0 --notice 0s", servo_log(log), process => {
-    expect projected(process) == "3" and times_said(process, "alert") == 0
-    wait_until(4)
-    expect times_said(process, "the deadline has passed deadline=2100-01-01T00:00:03Z") == 1
   })
 }
 

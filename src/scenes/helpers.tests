@@ -40,6 +40,16 @@ pub fn with_watchdog(
   })
 }
 
+// A stray correction raises the near alert at once, for a deadline at 2 s.
+pub fn after_stray_correction(scene: fn(HostProcess)) {
+  log = locks([-1]) + line(0, "holdover", 4400)
+  with_watchdog("--budget 1000 --aging 0 --notice 3s", servo_log(log), process => {
+    expect times_said(process, "is near deadline=2100-01-01T00:00:02Z") == 1
+    wait_until(1)
+    scene(process)
+  })
+}
+
 // A folder that only has servo.log.
 pub fn servo_log(log: Str) -> List<(Text, Text)> { [("servo.log", log)] }
 
