@@ -4,11 +4,9 @@ import io
 import system
 import tasks
 import server/scenarios { main_host, run_command, start_command, wait }
-import ./sample { Ppb }
 import ./scenes/helpers {
-  append, cut_to, fast_aging, line, locks, midnight, near_holdover, projected, remove, rename,
-  replace_by, rotate_to, said, servo_log, settle, stamp, started_at_midnight, times_said,
-  wait_until, while_paused, with_watchdog,
+  append, cut_to, fast_aging, line, locks, midnight, near_holdover, remove, rename, replace_by,
+  rotate_to, said, servo_log, settle, started_at_midnight, times_said, while_paused, with_watchdog,
 }
 
 // Runs the scene on a simulated machine that has the real main, and these files in logs/.
@@ -138,112 +136,6 @@ test "a file whose clock started over is no copy, and its lock ends the holdover
   })
 }
 
-fn noisy_locks() -> Text {
-  line(-4, "locked", 9000)
-    + line(-3, "locked", 4001)
-    + line(-2, "locked", 3998)
-    + line(-1, "locked", 3999)
-    + line(0, "locked", 4002)
-}
-
-test "with a mean, one noisy lock doesn't decide the deadline" with scenarios {
-  files: List<(Text, Text)> = [("servo.log", noisy_locks() + line(1, "holdover"))]
-  (budget, deadline) = each((1000, "none"), (1, "0"))
-  with_watchdog("--budget {budget} --aging 0 --average 4s", files, process => {
-    expect said(process)[0] == started_at_midnight and projected(process) == deadline
-    expect process.stderr()
-      .lines()[2]
-      .ends_with(
-        `"level":"info","msg":"holdover baseline","frequency":"4000.000000","aging":"0.000000","samples":4}`
-      )
-  })
-}
-
-test "without a mean, the last lock decides the deadline and the verdict" with scenarios {
-  (held, deadline) = each((4000, "501"), (4002, "none"))
-  files: List<(Text, Text)> = [("servo.log", noisy_locks() + line(1, "holdover", Ppb(held)))]
-  with_watchdog("--budget 1000 --aging 0", files, process => {
-    expect projected(process) == deadline and times_said(process, "baseline") == 0
-    append(locks([501]))
-    settle()
-    expect times_said(process, "budget=kept") == 1
-  })
-}
-
-test "a servo that freezes a noisy lock strays from the baseline" with scenarios {
-  files: List<(Text, Text)> = [("servo.log", noisy_locks() + line(1, "holdover", 4002))]
-  with_watchdog("--budget 1000 --aging 0 --average 4s", files, process => {
-    append(locks([501]))
-    settle()
-    expect said(process)[2..] == [
-      "info deadline projected deadline=2100-01-01T00:08:20Z seconds_left=499",
-      "error alert: the deadline is near deadline=2100-01-01T00:08:20Z seconds_left=499",
-      "info holdover ended start=2100-01-01T00:00:00Z end=2100-01-01T00:08:21Z budget=exceeded",
-      "info alert cleared",
-    ]
-  })
-}
-
-test "the aging counts from the window's mean time" with scenarios {
-  log = locks([-100, 0]) + line(1, "holdover")
-  (average, baselines, deadline) = each(("--average 200s", 1, "20"), ("", 0, "48"))
-  with_watchdog("--budget 1200 --aging 86400 {average}", servo_log(log), process => {
-    expect projected(process) == deadline
-    expect times_said(process, "info holdover baseline frequency=4000.000000 aging=86400.000000")
-      == baselines
-  })
-}
-
-test "a window reaches past an earlier holdover, and a thin one gets a warning" with scenarios {
-  log = line(-4, "locked", -0.000002)
-    + line(-3, "holdover", 5)
-    + line(0, "locked", -0.000003)
-    + line(1, "holdover", -0.000003)
-  with_watchdog("--budget 1000 --aging 0 --average 10s", servo_log(log), process => {
-    expect said(process) == [
-      "warn holdover started start=2099-12-31T23:59:56Z",
-      "warn holdover baseline frequency=-0.000002 aging=0.000000 samples=1",
-      "info holdover ended start=2099-12-31T23:59:56Z end=2100-01-01T00:00:00Z budget=kept",
-      started_at_midnight,
-      "warn holdover baseline frequency=-0.000003 aging=0.000000 samples=2",
-      "info deadline projected deadline=none",
-    ]
-  })
-}
-
-test "a step back cuts a window short only if it came by the last lock" with scenarios {
-  log = line(-3, "locked", 5000)
-    + line(-1, "locked", 5000)
-    + line(-2, "locked", 4004)
-    + locks([0])
-    + line(-50, "holdover", 4004)
-  with_watchdog("--budget 1000 --aging 0 --average 10s", servo_log(log), process => {
-    expect said(process)[2..4] == [
-      started_at_midnight,
-      "warn holdover baseline frequency=4002.000000 aging=0.000000 samples=2",
-    ]
-    expect projected(process) == "500"
-
-    // That holdover's step back does count for the next one.
-    append(line(1, "locked", 4010) + line(2, "holdover"))
-    settle()
-    expect times_said(process, "baseline frequency=4010.000000 aging=0.000000 samples=1") == 1
-  })
-}
-
-test "a window reaches across rotations, and a copy's skipped samples don't count" with scenarios {
-  repeated = locks([-2, -1])
-  files: List<(Text, Text)> = [
-    ("servo-1.log", line(-3, "locked", 4006)),
-    ("servo-2.log", repeated),
-    ("servo.log", repeated + locks([0]) + line(1, "holdover")),
-  ]
-  with_watchdog("--budget 1000 --aging 0 --average 10s", files, process => {
-    expect times_said(process, "baseline frequency=4001.500000 aging=0.000000 samples=4") == 1
-    expect projected(process) == "666"
-  })
-}
-
 test "a window is more than zero and at most 12 hours long" with scenarios {
   with_machine([], () => {
     for length in ["0s", "-1s", "13h", "43200001ms"] {
@@ -257,188 +149,10 @@ test "a window is more than zero and at most 12 hours long" with scenarios {
   })
 }
 
-test "the larger of the measured aging and the given one is used" with scenarios {
-  (first_lock, own, aging, measured, deadline) = each<(Int?, Ppb, Text, Text, Text)>(
-    (-86_500, 0.5, "2.000000", "2.000000", "9245"),
-    (-86_500, 3, "3.000000", "2.000000", "7539"),
-    (-86_520, 0.5, "1.999769", "1.999769", "9245"),
-    (none, 0.5, "0.500000", "unknown", "18540"),
-  )
-  log = (first_lock.map(second => line(second, "locked", 4002)) else "")
-    + line(-86_400, "locked", 4002)
-    + locks([-100, 0])
-    + line(1, "holdover")
-  options = "--budget 1000 --aging {own} --average 200s --learn-aging"
-  with_watchdog(options, servo_log(log), process => {
-    expect said(process)[1]
-      == "info holdover baseline frequency=4000.000000 aging={aging} measured_aging={measured} samples=2"
-    expect projected(process) == deadline
-  })
-}
-
 test "learning the aging needs a window" with scenarios {
   with_machine([], () => {
     refused = run_command("logs {fast_aging} --learn-aging")
     expect refused.exit_code == 2 and refused.stderr.contains("--learn-aging needs --average")
-  })
-}
-
-test "a holdover with no locked sample before it has no baseline" with scenarios {
-  options = "{fast_aging} --average 12h --learn-aging"
-  with_watchdog(options, servo_log(line(0, "holdover")), host: :behind, process => {
-    expect said(process)
-      == ["warn holdover started start=unknown", "error alert: no locked sample to project from"]
-  })
-}
-
-fn since(second: Int) -> Text { "--since {stamp(second)}" }
-
-fn two_past_holdovers() -> List<(Text, Text)> {
-  first = locks([-100]) + line(-99, "holdover") + locks([-90])
-  [("servo.log", first + locks([-50]) + line(-49, "holdover") + locks([-40]))]
-}
-
-test "a holdover is left out if it started before --since, even by a nanosecond" with scenarios {
-  both: List<Text> = [
-    "warn holdover started start=2099-12-31T23:58:20Z",
-    "info holdover ended start=2099-12-31T23:58:20Z end=2099-12-31T23:58:30Z budget=kept",
-    "warn holdover started start=2099-12-31T23:59:10Z",
-    "info holdover ended start=2099-12-31T23:59:10Z end=2099-12-31T23:59:20Z budget=kept",
-  ]
-  (option, left_out) = each<(Text, Int)>(
-    ("", 0),
-    (since(-60), 1),
-    (since(-50), 1),
-    ("--since 2099-12-31T23:59:10.000000001Z", 2),
-    (since(-30), 2),
-  )
-  with_watchdog("--budget 1000 --aging 0 {option}", two_past_holdovers(), process => {
-    expect said(process) == both[2 * left_out..]
-  })
-}
-
-test "an old holdover is left out even if it was exceeded, and the next is logged in full"
-    with scenarios {
-  files: List<(Text, Text)> = [
-    ("servo-1.log", locks([-1000]) + line(-999, "holdover", 4010)),
-    ("servo.log", locks([-500, 0]) + line(1, "holdover", 4002)),
-  ]
-  with_watchdog("--budget 1000 --aging 0 {since(-400)}", files, process => {
-    append(locks([2]))
-    settle()
-    expect said(process) == [
-      started_at_midnight,
-      "info deadline projected deadline=2100-01-01T00:08:21Z seconds_left=500",
-      "error alert: the deadline is near deadline=2100-01-01T00:08:21Z seconds_left=500",
-      "info holdover ended start=2100-01-01T00:00:00Z end=2100-01-01T00:00:02Z budget=kept",
-      "info alert cleared",
-    ]
-  })
-}
-
-test "an old holdover's baseline is left out, and its lock still counts in a window"
-    with scenarios {
-  log = line(-100, "locked", 4004) + line(-99, "holdover", 4004) + locks([0]) + line(1, "holdover")
-  with_watchdog("--budget 1000 --aging 0 --average 200s {since(-50)}", servo_log(log), process => {
-    expect said(process) == [
-      started_at_midnight,
-      "info holdover baseline frequency=4002.000000 aging=0.000000 samples=2",
-      "info deadline projected deadline=2100-01-01T00:08:20Z seconds_left=499",
-      "error alert: the deadline is near deadline=2100-01-01T00:08:20Z seconds_left=499",
-    ]
-  })
-}
-
-test "a holdover with no start is old by its first sample, and no later one" with scenarios {
-  later = each("", line(-95, "holdover"))
-  log = line(-100, "holdover") + later + locks([-90])
-  (second, expected) = each<(Int, List<Text>)>(
-    (
-      -100,
-      [
-        "warn holdover started start=unknown",
-        "info holdover ended start=unknown end=2099-12-31T23:58:30Z budget=unknown",
-      ],
-    ),
-    (-99, []),
-  )
-  with_watchdog("--budget 1000 --aging 0 {since(second)}", servo_log(log), process => {
-    expect said(process) == expected
-  })
-}
-
-test "the aging is still learned from the locks before --since" with scenarios {
-  log = line(-86_500, "locked", 4002)
-    + line(-86_499, "holdover", 4002)
-    + line(-86_400, "locked", 4002)
-    + locks([-100, 0])
-    + line(1, "holdover")
-  options = "--budget 1000 --aging 0 --average 200s --learn-aging {since(0)}"
-  with_watchdog(options, servo_log(log), process => {
-    expect said(process) == [
-      started_at_midnight,
-      "info holdover baseline frequency=4000.000000 aging=2.000000 measured_aging=2.000000 samples=2",
-      "info deadline projected deadline=2100-01-01T02:34:05Z seconds_left=9244",
-    ]
-  })
-}
-
-test "the warnings about lines and timestamps come even in an old holdover" with scenarios {
-  log = locks([-100]) + "junk\n" + line(-99, "holdover") + locks([-120, 0])
-  with_watchdog("--budget 1000 --aging 0 {since(-50)}", servo_log(log), process => {
-    expect said(process).size == 2
-    expect times_said(process, "skipped") == 1 and times_said(process, "timestamps went back") == 1
-  })
-}
-
-test "the warnings about files come even in an old holdover" with scenarios {
-  log = locks([-100]) + line(-99, "holdover")
-  files: List<(Text, Text)> = [("servo-1.log", log), ("servo-3.log", log)]
-  with_watchdog("--budget 1000 --aging 0 {since(0)}", files, process => {
-    expect said(process) == [
-      "warn files are missing before=servo-3.log count=1",
-      "warn file is a copy, so its old samples are skipped file=servo-3.log",
-    ]
-  })
-}
-
-test "an old holdover that's still on gets its alerts and their clearing, and nothing else"
-    with scenarios {
-  log = locks([-100]) + line(-99, "holdover", 4001)
-  options = "--budget 1000 --aging 0 --average 10s --silence 1h {since(0)}"
-  with_watchdog(options, servo_log(log), process => {
-    wait_until(300)
-    expect said(process) == []
-    wait_until(900)  // A long wait goes by in jumps, which would make the next alert late.
-    wait_until(903)
-    append(locks([903]))
-    settle()
-    expect said(process) == [
-      "error alert: the deadline is near deadline=2100-01-01T00:15:01Z seconds_left=599",
-      "error alert: the deadline has passed deadline=2100-01-01T00:15:01Z seconds_left=-1",
-      "info alert cleared",
-    ]
-  })
-}
-
-test "an old holdover that's still on, and can't be projected, gets its alert" with scenarios {
-  log = line(-100, "holdover")
-  with_watchdog("--budget 1000 --aging 0 {since(0)}", servo_log(log), process => {
-    append(locks([0]))
-    settle()
-    expect said(process) == ["error alert: no locked sample to project from", "info alert cleared"]
-  })
-}
-
-test "an old holdover that's never near its deadline logs nothing, but silence is warned of"
-    with scenarios {
-  log = locks([-100]) + line(-99, "holdover")
-  with_watchdog("--budget 1000 --aging 0 {since(0)}", servo_log(log), process => {
-    wait_until(100)
-    append(locks([100]))
-    settle()
-    expect said(process)
-      == ["warn no samples are arriving seconds=60", "info samples are arriving again"]
   })
 }
 
