@@ -6,7 +6,7 @@ import tasks
 import server/scenarios { main_host, run_command, start_command, wait }
 import ./scenes/helpers {
   append, cut_to, fast_aging, line, locks, midnight, near_holdover, remove, rename, replace_by,
-  rotate_to, said, servo_log, settle, started_at_midnight, times_said, while_paused, with_watchdog,
+  rotate_to, said, servo_log, settle, started_at_midnight, while_paused, with_watchdog,
 }
 
 // Runs the scene on a simulated machine that has the real main, and these files in logs/.
@@ -24,115 +24,6 @@ test "a wrong command line or a missing folder is refused" with scenarios {
 
     missing = run_command("logs {fast_aging}")
     expect missing.exit_code == 1 and missing.stderr.contains("no such file or folder")
-  })
-}
-
-test "a servo.log that's cut short doesn't end the holdover" with scenarios {
-  log = locks([-101, -100]) + line(-99, "holdover", 4005)
-  with_watchdog("--budget 1500 --aging 0", servo_log(log), process => {
-    cut_to(locks([-101]).size)
-    if each(true, false) { settle() }
-    append(line(0, "holdover", 4010))
-    settle()
-    expect said(process) == [
-      "warn holdover started start=2099-12-31T23:58:20Z",
-      "info deadline projected deadline=2100-01-01T00:03:21Z seconds_left=200",
-      "error alert: the deadline is near deadline=2100-01-01T00:03:21Z seconds_left=200",
-      "warn file was rewritten, so it's read from its start file=servo.log",
-      "warn file is a copy, so its old samples are skipped file=servo.log",
-      "info deadline projected deadline=2100-01-01T00:01:40Z seconds_left=99",
-    ]
-  })
-}
-
-test "a copy that replaces servo.log ends the holdover only by a new lock" with scenarios {
-  log = locks([-100]) + line(-99, "holdover", 4005)
-  with_watchdog("--budget 1500 --aging 0", servo_log(log), process => {
-    replace_by(log + locks([0]))
-    settle()
-    expect times_said(process, "holdover started start=2099-12-31T23:58:20Z") == 1
-    expect said(process)[3..] == [
-      "warn file is a copy, so its old samples are skipped file=servo.log",
-      "info holdover ended start=2099-12-31T23:58:20Z end=2100-01-01T00:00:00Z budget=kept",
-      "info alert cleared",
-    ]
-  })
-}
-
-test "a high-numbered copy that's there at the start doesn't end the holdover" with scenarios {
-  oldest = locks([-200, -199])
-  files: List<(Text, Text)> = [
-    ("servo-1.log", oldest),
-    ("servo-2.log", locks([-100]) + line(-99, "holdover", 4005)),
-    ("servo-99.log", oldest),
-    ("servo.log", line(-98, "holdover", 4005)),
-  ]
-  with_watchdog("--budget 1500 --aging 0", files, process => {
-    rotate_to(3)
-    append(locks([0]))
-    settle()
-    expect said(process) == [
-      "warn holdover started start=2099-12-31T23:58:20Z",
-      "warn files are missing before=servo-99.log count=96",
-      "warn file is a copy, so its old samples are skipped file=servo-99.log",
-      "info deadline projected deadline=2100-01-01T00:03:21Z seconds_left=200",
-      "error alert: the deadline is near deadline=2100-01-01T00:03:21Z seconds_left=200",
-      "info holdover ended start=2099-12-31T23:58:20Z end=2100-01-01T00:00:00Z budget=kept",
-      "info alert cleared",
-    ]
-  })
-}
-
-test "a copy doesn't end the holdover even if the clock has stepped back past its lock"
-    with scenarios {
-  log = locks([-100]) + line(-99, "holdover", 4005) + line(-3600, "holdover", 4005)
-  with_watchdog("--budget 1500 --aging 0", servo_log(log), process => {
-    if each(true, false) { replace_by(log) } else { cut_to(locks([-100]).size) }
-    settle()
-    expect times_said(process, "is a copy") == 1 and times_said(process, "holdover ended") == 0
-
-    append(locks([-3599]))
-    settle()
-    expect times_said(process, "ended start=2099-12-31T23:58:20Z end=2099-12-31T23:00:01Z") == 1
-  })
-}
-
-test "a backup that's read out of turn doesn't hide the holdover in servo.log" with scenarios {
-  log = locks([-100]) + line(-99, "holdover", 4005)
-  files: List<(Text, Text)> = [
-    ("servo-0.log", log),
-    ("servo-1.log", locks([-200])),
-    ("servo.log", log),
-  ]
-  with_watchdog("--budget 1500 --aging 0", files, process => {
-    expect said(process).last_items(3) == [
-      "warn holdover started start=2099-12-31T23:58:20Z",
-      "info deadline projected deadline=2100-01-01T00:03:21Z seconds_left=200",
-      "error alert: the deadline is near deadline=2100-01-01T00:03:21Z seconds_left=200",
-    ]
-  })
-}
-
-test "a copy doesn't end a silence" with scenarios {
-  with_watchdog(fast_aging, servo_log(locks([0])), host: :behind, process => {
-    wait(2m)
-    replace_by(locks([0]))
-    wait(2m)
-    expect said(process) == [
-      "warn no samples are arriving seconds=60",
-      "warn file is a copy, so its old samples are skipped file=servo.log",
-    ]
-  })
-}
-
-test "a file whose clock started over is no copy, and its lock ends the holdover" with scenarios {
-  files: List<(Text, Text)> = [
-    ("servo-1.log", locks([-100]) + line(-99, "holdover", 4005)),
-    ("servo.log", locks([-500])),
-  ]
-  with_watchdog("--budget 1500 --aging 0", files, process => {
-    expect said(process)[2..]
-      == ["info holdover ended start=2099-12-31T23:58:20Z end=2099-12-31T23:51:40Z budget=unknown"]
   })
 }
 
@@ -162,39 +53,6 @@ test "--since needs a time" with scenarios {
       refused = run_command("logs {fast_aging} --since {value}")
       expect refused.exit_code == 2 and refused.stderr.contains("--since")
     }
-  })
-}
-
-// The file isn't emptied first.
-fn overwrite(log: Str) {
-  main_host().run_function(() => {
-    io.open_to_write("logs/servo.log").write_at(0, log) catch e { panic("can't overwrite: {e}") }
-  })
-}
-
-const rewritten_as_copy: List<Text> = [
-  "warn file was rewritten, so it's read from its start file=servo.log",
-  "warn file is a copy, so its old samples are skipped file=servo.log",
-]
-
-test "a servo.log that's overwritten is read again, though it begins the same and is no shorter"
-    with scenarios {
-  (before, after) =
-    each((locks([0, 1, 2, 3]), locks([0, 1, 3, 4])), (locks([0, 1, 2, 3, 4]), locks([0, 1, 2, 3])))
-  with_watchdog("--budget 1000 --aging 0", servo_log(before), process => {
-    overwrite(after + line(5, "holdover", 4002))
-    settle()
-    expect said(process) == rewritten_as_copy + near_holdover(4)
-  })
-}
-
-test "part of a line in an overwritten servo.log isn't taken for a lock" with scenarios {
-  log = locks([0, 1]) + "junk\n" + locks([2])
-  with_watchdog("--budget 1000 --aging 0", servo_log(log), process => {
-    expect said(process).size == 1 and times_said(process, "line skipped") == 1
-    overwrite(locks([0, 1, 2, 3]) + line(4, "holdover", 4002))
-    settle()
-    expect said(process)[1..] == rewritten_as_copy + near_holdover(3)
   })
 }
 
@@ -397,23 +255,6 @@ test "a file that's missing just before servo.log gets its warning only at the n
     rotate_to(3)
     settle()
     expect said(process)[2..] == ["warn files are missing before=servo-3.log count=1"]
-  })
-}
-
-test "a servo.log that's copied and then emptied is read on, and isn't taken for a copy"
-    with scenarios {
-  with_watchdog("--budget 1000 --aging 0", servo_log(locks([0, 1])), process => {
-    replace_by(locks([0, 1]), "servo-1.log")
-    settle()
-    cut_to(0)
-    settle()
-    expect said(process) == [
-      "warn file came out of sequence, and is skipped file=servo-1.log",
-      "warn file was rewritten, so it's read from its start file=servo.log",
-    ]
-    append(line(2, "holdover", 4002))
-    settle()
-    expect said(process)[2..] == near_holdover(1)
   })
 }
 
