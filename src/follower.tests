@@ -399,35 +399,60 @@ test "a daemon that rotates while the folder is being read loses no sample" (pau
 // The daemon gets a turn just before each of the follower's opens, stats and reads, and in the
 // middle of each listing.
 port Daemon {
-  take_turn()
+  take_turn(call: Call)
+}
+
+type Call = listing | other
+
+// A daemon takes its turn inside one of the disk's operations. Some of those mustn't wait, so these
+// helpers only use calls that don't.
+fn open_in_turn(name: Str) -> OpenFile {
+  :ok(file) = Disk.open(:path("logs/{name}"), :open_or_create, :default) else panic("it opens")
+  file
+}
+
+fn append_in_turn(name: Str, text: Str) {
+  file = open_in_turn(name)
+  :ok(end) = Disk.size(file) else panic("it has a size")
+  expect Disk.write_at(file, end, text) is :done
+}
+
+fn overwrite_in_turn(text: Str) {
+  file = open_in_turn("servo.log")
+  expect Disk.write_at(file, 0, text) is :done and Disk.resize(file, text.size) is :done
+}
+
+fn rotate_in_turn(number: Int) {
+  expect Fs.rename(:path("logs/servo.log"), :path("logs/servo-{number}.log")) is :done
 }
 
 // It rotates, and then writes one sample to the new file, in four steps.
 type RacingDaemon {
-  bursts: Map<Int, Int>,  // How many steps it takes in its nth turn
+  bursts: Map<Int, Int> = Map(),  // How many steps it takes in its nth turn
+  first_listing_burst: Int = 0,   // How many more it takes during the first listing
   turns: Int = 0,
   steps: Int = 0,
 }
 
-// Some of the disk's operations mustn't wait, so this only uses calls that don't.
 fn RacingDaemon.step(edit self) {
   number = 2 + @steps / 4
-  if @steps % 4 == 0 {
-    expect Fs.rename(:path("logs/servo.log"), :path("logs/servo-{number}.log")) is :done
-  } else {
-    :ok(file) =
-      Disk.open(:path("logs/servo.log"), :open_or_create, :default) else panic("it can be opened")
-    :ok(end) = Disk.size(file) else panic("it has a size")
-    pieces: List<Text> = ["", "{number + 1} locked 0 1", "5\n"]
-    expect Disk.write_at(file, end, pieces[@steps % 4 - 1]) is :done
+  match @steps % 4 {
+    0 => rotate_in_turn(number)
+    1 => append_in_turn("servo.log", "")
+    2 => append_in_turn("servo.log", "{number + 1} locked 0 1")
+    else => append_in_turn("servo.log", "5\n")
   }
 
   @steps += 1
 }
 
 RacingDaemon is Daemon {
-  fn take_turn(edit self) {
+  fn take_turn(edit self, call: Call) {
     for _ in 0..(@bursts.get(@turns) else 0) { @step() }
+    if call == :listing {
+      for _ in 0..replace(edit @first_listing_burst, 0) { @step() }
+    }
+
     @turns += 1
   }
 }
@@ -439,7 +464,7 @@ BusyDisk is Fs {
   // A real listing only has to have the names that are there from its start to its end.
   fn list(edit self, at: At) -> Fs.list {
     :ok(earlier) = Fs.list(at) else panic("the folder is there")
-    Daemon.take_turn()
+    Daemon.take_turn(:listing)
     :ok(later) = Fs.list(at) else panic("the folder is there")
     var missed = List<Text>()
     for index, name in later.filter(name => not earlier.has(name)) {
@@ -451,7 +476,7 @@ BusyDisk is Fs {
   }
 
   fn stat_path(edit self, at: At) -> Fs.stat_path {
-    Daemon.take_turn()
+    Daemon.take_turn(:other)
     Fs.stat_path(at)
   }
 
@@ -460,7 +485,7 @@ BusyDisk is Fs {
 
 BusyDisk is FileInfo {
   fn stat(edit self, at: At, follow: Bool) -> FileInfo.stat {
-    Daemon.take_turn()
+    Daemon.take_turn(:other)
     FileInfo.stat(at, follow)
   }
 
@@ -483,17 +508,17 @@ BusyDisk is FileInfo {
 
 BusyDisk is Disk {
   fn open(edit self, at: At, mode: OpenMode, access: FileAccess) -> Disk.open {
-    Daemon.take_turn()
+    Daemon.take_turn(:other)
     Disk.open(at, mode, access)
   }
 
   fn size(edit self, f: OpenFile) -> Disk.size {
-    Daemon.take_turn()
+    Daemon.take_turn(:other)
     Disk.size(f)
   }
 
   fn read_at_yielding(edit self, f: OpenFile, at: Int, edit into: [u8]) -> Disk.read_at_yielding {
-    Daemon.take_turn()
+    Daemon.take_turn(:other)
     Disk.read_at_yielding(f, at, edit into)
   }
 
@@ -527,13 +552,13 @@ BusyDisk is Disk {
 
 // Expects each of the daemon's samples once and in order, with no warning. Returns how many names
 // the listings missed. With `starts_over`, its first three rotations replace older files.
-fn race(bursts: Map<Int, Int>, misses: u8, starts_over: Bool = false) -> Int {
+fn race(take racer: RacingDaemon, misses: u8, starts_over: Bool = false) -> Int {
   if starts_over {
     for number in 2..=4 { append("servo-{number}.log", "") }
   }
 
   var follower = under_way(), times = List<Int>()
-  var daemon = RacingDaemon { bursts }, disk = BusyDisk { misses }
+  var daemon = racer, disk = BusyDisk { misses }
   with Daemon = edit daemon, Fs, Disk, FileInfo = edit disk {
     for _ in 0..3 { times += follower.new_times() }
   }
@@ -545,18 +570,19 @@ fn race(bursts: Map<Int, Int>, misses: u8, starts_over: Bool = false) -> Int {
 
 test "a listing that has a later file and misses an earlier one loses no sample" {
   // The daemon rotates three times during the first listing, which only has the last of those.
-  expect race(Map.of_pairs([(7, 12)]), 0b011) == 2
+  expect race(RacingDaemon { first_listing_burst: 12 }, 0b011) == 2
 }
 
 test "no sample is lost if rotations replace old files and go on to new names, all in one look" {
-  _ = race(Map.of_pairs([(each(0..26), 20)]), each(0, 0b01), starts_over: true)
+  bursts = Map.of_pairs([(each(0..26), 20)])
+  _ = race(RacingDaemon { bursts }, each(0, 0b01), starts_over: true)
 }
 
 test "no sample is lost, wherever two bursts of rotations fall and whatever a listing misses" {
   set_time_limit(120s)
   first = each(0..14)
   bursts = Map.of_pairs([(first, each(1, 2, 3, 4, 9)), (first + each(1..28), each(1, 4, 9))])
-  _ = race(bursts, each(0, 0b001, 0b011))
+  _ = race(RacingDaemon { bursts }, each(0, 0b001, 0b011))
 }
 
 test "no sample is lost, however the daemon's steps fall" (
@@ -569,7 +595,7 @@ test "no sample is lost, however the daemon's steps fall" (
     bursts[turn] = if draw % 3 == 0 { draw % 13 } else { 0 }
   }
 
-  _ = race(bursts, misses, starts_over)
+  _ = race(RacingDaemon { bursts }, misses, starts_over)
 }
 
 test "reads that fail lose no sample, and repeat none" {
@@ -593,11 +619,9 @@ test "reads that fail lose no sample, and repeat none" {
 type Overwriter { turns_left: Int, contents: Text }
 
 Overwriter is Daemon {
-  fn take_turn(edit self) {
+  fn take_turn(edit self, _call: Call) {
+    if @turns_left == 0 { overwrite_in_turn(@contents) }
     @turns_left -= 1
-    if @turns_left != -1 { return }
-    :ok(file) = Disk.open(:path("logs/servo.log"), :open_or_create, :default) else panic("it opens")
-    expect Disk.write_at(file, 0, @contents) is :done and Disk.resize(file, @contents.size) is :done
   }
 }
 
@@ -773,15 +797,13 @@ fn LaggingDaemon.step(edit self, step: LaggingStep) {
     :idle => {}
     :write => {
       name: Text = if @open_number > @rotations { "servo.log" } else { "servo-{@open_number}.log" }
-      :ok(file) = Disk.open(:path("logs/{name}"), :open_or_create, :default) else panic("it opens")
-      :ok(end) = Disk.size(file) else panic("it has a size")
-      expect Disk.write_at(file, end, "{@written + 3} locked 0 0\n") is :done
+      append_in_turn(name, "{@written + 3} locked 0 0\n")
       @written += 1
     }
     :rotate => {
       @rotations += 1
-      expect Fs.rename(:path("logs/servo.log"), :path("logs/servo-{@rotations}.log")) is :done
-      expect Disk.open(:path("logs/servo.log"), :open_or_create, :default) is :ok(_)
+      rotate_in_turn(@rotations)
+      _ = open_in_turn("servo.log")
     }
     :reopen => @open_number = @rotations + 1
   }
@@ -789,7 +811,7 @@ fn LaggingDaemon.step(edit self, step: LaggingStep) {
 
 // It takes three steps in a quarter of its turns.
 LaggingDaemon is Daemon {
-  fn take_turn(edit self) {
+  fn take_turn(edit self, _call: Call) {
     if @draws.get(@turns) is some(draw) and draw % 4 == 1 {
       for shift in [2, 4, 6] { @step(LaggingStep.all[(draw >> shift) % 4]) }
     }
