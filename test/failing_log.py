@@ -1,56 +1,42 @@
 #!/usr/bin/env python3
 """Runs the built program, $PROGRAM, with a log that fills up just as a holdover begins."""
-import contextlib
-import json
 import os
 import resource
 import signal
-import subprocess
 import time
 from concurrent.futures import ThreadPoolExecutor
 
-EPOCH = 4_102_444_800  # 2100-01-01, so that this machine's clock plays no part.
-NEAR = ("alert: the deadline is near", "2100-01-01T00:08:21Z")
+from harness import Watchdog, sample, stamp
+
+NEAR = ("alert: the deadline is near", stamp(501))
 
 
-class Watchdog:
+class CrampedWatchdog(Watchdog):
+    """It starts on a lock at 0, and its own log can be made to fill up."""
+
+    whole_line_end = "}\n"  # A line that was cut short is given a newline later.
+    patience_seconds = 20
+
     def __init__(self, folder, *more_options):
-        self.folder, self.log = folder, f"{folder}.said"
         os.mkdir(folder)
+        self.folder = folder
         self.add(0, "locked")
-        command = [os.environ["PROGRAM"], folder, "--budget", "1000", "--aging", "0", *more_options]
-        with open(self.log, "w") as log:
-            self.process = subprocess.Popen(command, stderr=log, restore_signals=False)
-
-    def close(self):
-        self.process.kill()
-        self.process.wait()
+        super().__init__(folder, "--budget", "1000", "--aging", "0", *more_options)
 
     def add(self, second, state, correction=4000):
         with open(f"{self.folder}/servo.log", "a") as log:
-            log.write(f"{EPOCH + second}000000000 {state} 0 {correction}\n")
+            log.write(sample(second, state, correction))
 
     def leave_room_for(self, size):
         limit = resource.RLIM_INFINITY if size is None else os.path.getsize(self.log) + size
         resource.prlimit(self.process.pid, resource.RLIMIT_FSIZE, (limit, resource.RLIM_INFINITY))
 
-    def said(self):
-        """Leaves out the lines that were cut short."""
-        with open(self.log) as log:
-            return [json.loads(line) for line in log if line.endswith("}\n")]
-
     def alerts(self):
         return [(line["msg"], line["deadline"]) for line in self.said() if line["level"] == "error"]
 
-    def wait_for(self, words):
-        give_up = time.monotonic() + 20
-        while not any(words in line["msg"] for line in self.said()):
-            assert time.monotonic() < give_up, f"expected {words!r}, but got {self.said()}"
-            time.sleep(0.05)
-
 
 def alert_comes_once(room):
-    with contextlib.closing(Watchdog(f"room-{room}")) as watchdog:
+    with CrampedWatchdog(f"room-{room}") as watchdog:
         watchdog.wait_for("watching")
         watchdog.leave_room_for(room)
         watchdog.add(1, "holdover", 4002)
@@ -66,7 +52,7 @@ def alert_comes_once(room):
 
 
 def cleared_alert_never_comes():
-    with contextlib.closing(Watchdog("cleared")) as watchdog:
+    with CrampedWatchdog("cleared") as watchdog:
         watchdog.wait_for("watching")
         watchdog.leave_room_for(0)
         watchdog.add(1, "holdover", 4002)
@@ -81,7 +67,7 @@ def cleared_alert_never_comes():
 
 
 def alert_has_the_deadline_as_it_stands():
-    with contextlib.closing(Watchdog("moved")) as watchdog:
+    with CrampedWatchdog("moved") as watchdog:
         watchdog.wait_for("watching")
         watchdog.leave_room_for(0)
         watchdog.add(1, "holdover", 4002)
@@ -98,7 +84,7 @@ def alert_has_the_deadline_as_it_stands():
 
 
 def old_holdover_gets_its_alert():
-    with contextlib.closing(Watchdog("old", "--since", "2100-01-01T00:00:01Z")) as watchdog:
+    with CrampedWatchdog("old", "--since", stamp(1)) as watchdog:
         watchdog.wait_for("watching")
         watchdog.leave_room_for(0)
         watchdog.add(1, "holdover", 4002)

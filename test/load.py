@@ -1,64 +1,29 @@
 #!/usr/bin/env python3
 """Runs the built program, $PROGRAM, against a fast daemon and a large backlog."""
-import contextlib
-import datetime
-import json
 import os
 import shutil
-import subprocess
-import time
 
-EPOCH = 4_102_444_800  # 2100-01-01, so that this machine's clock plays no part.
+from harness import EPOCH, Watchdog, sample, stamp
 
-
-def sample(second, state, correction=4000):
-    return f"{EPOCH + second}000000000 {state} -3 {correction}\n"
-
-
-def stamp(second):
-    moment = datetime.datetime.fromtimestamp(EPOCH + second, datetime.timezone.utc)
-    return moment.strftime("%Y-%m-%dT%H:%M:%SZ")
-
-
-@contextlib.contextmanager
-def watchdog(folder, *more_options):
-    """Gives a function that returns the lines logged up to the first one that passes a test."""
-    path = f"{folder}.said"
-    with open(path, "w") as log:
-        options = ["--budget", "1000000", "--aging", "0.01", "--silence", "1h", *more_options]
-        process = subprocess.Popen([os.environ["PROGRAM"], folder, *options], stderr=log)
-
-    def read_until(is_last):
-        lines, give_up = [], time.monotonic() + 120
-        while time.monotonic() < give_up and process.poll() is None:
-            with open(path) as log:
-                lines = [json.loads(line) for line in log if line.endswith("\n")]
-            if any(map(is_last, lines)):
-                return lines
-            time.sleep(0.05)
-        raise AssertionError(f"the line never came, and the last were {lines[-5:]}")
-
-    try:
-        yield read_until
-    finally:
-        process.kill()
-        process.wait()
+OPTIONS = ["--budget", "1000000", "--aging", "0.01", "--silence", "1h"]
+OFFSET = -3
 
 
 def fast_rotation(holdovers=20_000, samples_per_file=7):
     """Each sample starts or ends a holdover, so any that's lost, repeated or moved shows."""
     os.mkdir("fast")
-    with watchdog("fast") as read_until:
-        read_until(lambda line: line["msg"] == "watching")
+    with Watchdog("fast", *OPTIONS) as watchdog:
+        watchdog.wait_for("watching")
         last = 2 * holdovers
         for number, first in enumerate(range(0, last + 1, samples_per_file)):
             with open("fast/servo.log", "ab", buffering=0) as log:
                 for second in range(first, min(first + samples_per_file, last + 1)):
-                    line = sample(second, "holdover" if second % 2 else "locked").encode()
+                    state = "holdover" if second % 2 else "locked"
+                    line = sample(second, state, offset=OFFSET).encode()
                     log.write(line[: second % len(line)])
                     log.write(line[second % len(line) :])
             os.rename("fast/servo.log", f"fast/servo-{number}.log")
-        lines = read_until(lambda line: line.get("end") == stamp(last))
+        lines = watchdog.wait_until(lambda line: line.get("end") == stamp(last))
 
     expected = [("watching", None, None)]
     for second in range(0, last, 2):
@@ -79,11 +44,11 @@ def long_holdover(hours=30 * 24):
         with open(f"long/servo-{hour}.log", "w") as log:
             for second in range(hour * 3600, (hour + 1) * 3600):
                 state = "holdover" if second else "locked"
-                log.write(sample(second, state, "4000.1" if second % 2 else "4000"))
+                log.write(sample(second, state, "4000.1" if second % 2 else "4000", OFFSET))
     shutil.copy("long/servo-0.log", f"long/servo-{hours}.log")
 
-    with watchdog("long") as read_until:
-        lines = read_until(lambda line: line["msg"] == "deadline projected")
+    with Watchdog("long", *OPTIONS) as watchdog:
+        lines = watchdog.wait_for("deadline projected")
 
     def is_within_budget(second):  # The error is multiplied by 200 days, to keep it whole.
         logged = hours * 3600
@@ -107,7 +72,7 @@ def longest_windows(hours=4 * 24, flaps=20_000):
     """
     os.mkdir("windows")
     for hour in range(hours):
-        tail = f" locked -3 {4000 + hour / 10:.1f}\n"
+        tail = f" locked {OFFSET} {4000 + hour / 10:.1f}\n"
         start = (EPOCH + hour * 3600) * 10**9
         with open(f"windows/servo-{hour}.log", "w") as log:
             log.write(tail.join(map(str, range(start, start + 3600 * 10**9, 62_500_000))) + tail)
@@ -116,11 +81,11 @@ def longest_windows(hours=4 * 24, flaps=20_000):
     last = (EPOCH + hours * 3600) * 10**9 - 62_500_000
     mean = f"{4000 + (hours - 6.5) / 10:.6f}"
     with open("windows/servo.log", "w") as log:
-        log.write(f"{last} holdover 0 {mean}\n{last} locked -3 {mean}\n" * flaps)
+        log.write(f"{last} holdover 0 {mean}\n{last} locked {OFFSET} {mean}\n" * flaps)
         log.write(f"{last} holdover 0 {mean}\n")
 
-    with watchdog("windows", "--average", "12h", "--learn-aging") as read_until:
-        lines = read_until(lambda line: line["msg"] == "deadline projected")
+    with Watchdog("windows", *OPTIONS, "--average", "12h", "--learn-aging") as watchdog:
+        lines = watchdog.wait_for("deadline projected")
 
     baselines = [line for line in lines if line["msg"] == "holdover baseline"]
     full = 12 * 3600 * 16
@@ -135,13 +100,13 @@ def restart_after_flaps(seconds=2 * 86_400):
     os.mkdir("flaps")
     with open("flaps/servo.log", "w") as log:
         for second in range(seconds + 2):
-            log.write(sample(second, "holdover" if second % 10 == 1 else "locked"))
+            log.write(sample(second, "holdover" if second % 10 == 1 else "locked", offset=OFFSET))
 
     options = ["--average", "12h", "--learn-aging"]
     said = []
     for since in [], ["--since", stamp(seconds)]:
-        with watchdog("flaps", *options, *since) as read_until:
-            lines = read_until(lambda line: line["msg"] == "deadline projected")
+        with Watchdog("flaps", *OPTIONS, *options, *since) as watchdog:
+            lines = watchdog.wait_for("deadline projected")
         said.append([{**line, "time": None, "seconds_left": None} for line in lines[1:]])
 
     everything, recent = said
