@@ -215,6 +215,7 @@ fn Monitor.check(edit self) {
   // There's one check, and it goes by the settings and the time that was just read.
   claim Watchdog.refresh.calls.size == 1 and Watchdog.escalate.calls.size == 1
   claim before Watchdog.escalate(_, now, _) { last ServoClock.now returned time and now == time }
+  claim before ServoClock.now(clock) { identical(clock, old @clock) }
   claim before Watchdog.escalate(checked, _, notice) {
     checked.model == (old @settings).model
       and checked.learner?.averaging == (old @settings).averaging
