@@ -24,18 +24,14 @@
 
 ## Other rules
 ### Holdovers and alerts
-- Only a locked sample's phase offset is used.
 - Deadlines and alerts are only for a holdover that's still on once the watchdog has caught up.
 - The deadline is `none` if the budget lasts until timestamps run out in 2262.
-- A verdict goes by the modeled error at the lock, and at the holdover's highest timestamp. The
-  timestamps went back in a holdover if one of its samples, or the lock that ends it, is dated
-  before the sample read just before. A repeated timestamp isn't a step back.
-- The alerts start afresh at any check that finds the deadline `none` or further off than the
-  notice, a whole notice or more after the last alert. That logs nothing. If the checks' time goes
-  back behind that alert, the notice is counted from there. What the deadline does between two
+- The timestamps went back in a holdover if one of its samples, or the lock that ends it, is dated
+  before the sample read just before.
+- Starting the alerts afresh logs nothing, and a deadline of `none` counts as far off. The notice is
+  counted from when the last alert was first raised, even if it couldn't be written then. If the
+  checks' time goes back behind that, it's counted from there. What the deadline does between two
   checks isn't seen.
-- An alert that couldn't be written still counts from when it was first raised, for starting afresh.
-  If its deadline has since moved away, it comes as the near one with the new deadline.
 - A clock that's stepped back or stuck doesn't hold up the alerts, though they may come up to a
   second late. After a step back the deadline stays on the clock from before the step, and a restart
   forgets the time since the step.
@@ -63,6 +59,6 @@
   skipped one while `servo.log` is still being read.
 - Rotation has to be by renaming. A copy under a numbered name is skipped as out of sequence while
   `servo.log` is being read. At other times its number counts like any other.
-- A file or folder that can't be read is tried again each second. Later files wait for it, unless it
-  would only have been skipped. Alerts go on meanwhile, from the samples before it, so they may be
-  for a holdover that a later file ends.
+- Later files don't wait for one that can't be read if it would only have been skipped. While they
+  do wait, alerts go on from the samples before it, so they may be for a holdover that a later file
+  ends.
