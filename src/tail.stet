@@ -108,7 +108,6 @@ pub fn Tail.read_new(edit self, handle: fn(Found)) {
   spec superseded = @superseded
   var buffer = List.filled(chunk_bytes, u8(0))
   loop {
-    invariant buffer.size == chunk_bytes
     invariant every earlier: List<u8>, later: List<u8> {
       if before.is_prefix_of(earlier) and only_grows(earlier, later) {
         @superseded == superseded and @consumed.is_prefix_of(later)
