@@ -46,7 +46,7 @@ class Watchdog:
         give_up = time.monotonic() + self.patience_seconds
         while not any(map(is_wanted, lines := self.said())):
             assert self.process.poll() is None, f"it exited, and its last lines were {lines[-5:]}"
-            assert time.monotonic() < give_up, f"the line never came, and the last were {lines[-5:]}"
+            assert time.monotonic() < give_up, f"it never came, and the last were {lines[-5:]}"
             time.sleep(0.05)
         return lines
 
